@@ -1,0 +1,40 @@
+// A model for the other tests, which works backward from a place on the plate to the sun that
+// would throw the shadow there. It uses a navigator's formulas, and none of the program's code.
+import ./wall { Wall }
+
+// Generated floats are seldom everyday ones, so tests draw whole degrees.
+pub data AnyWall { latitude: Quarter, facing: Turn, tilt: Quarter }
+pub type Quarter = Int where -90 <= it <= 90
+pub type Turn = Int where 0 <= it <= 360
+
+pub fn AnyWall.wall(self) -> Wall {
+  Wall { latitude: F64(@latitude), facing: F64(@facing), tilt: F64(@tilt) }
+}
+
+// The garden wall of SPEC.md, in London.
+pub const garden = Wall { latitude: 51.5, facing: 255.0, tilt: 10.0 }
+
+pub data Sighting { altitude: F64, hour: F64, declination: F64 }
+
+// x and y are in pointer heights, to the right of the foot and above it.
+pub fn sight(wall: Wall, x: F64, y: F64) -> Sighting {
+  // Follow the ray from the shadow to the tip, by how far it climbs and moves away from the wall.
+  tilt = wall.tilt.to_radians()
+  climb = tilt.sin() - y * tilt.cos()
+  away = tilt.cos() + y * tilt.sin()
+  altitude = climb.atan2(away.hypot(x))
+  azimuth = wall.facing.to_radians() + x.atan2(away)
+
+  latitude = wall.latitude.to_radians()
+  polar = latitude.sin() * altitude.sin() + latitude.cos() * altitude.cos() * azimuth.cos()
+  west = -altitude.cos() * azimuth.sin()
+  south = latitude.cos() * altitude.sin() - latitude.sin() * altitude.cos() * azimuth.cos()
+  Sighting {
+    altitude: altitude.to_degrees(),
+    hour: 12.0 + west.atan2(south).to_degrees() / 15.0,
+    declination: polar.atan2(west.hypot(south)).to_degrees(),
+  }
+}
+
+// How far apart two hours are on a 24-hour clock face.
+pub fn hours_apart(a: F64, b: F64) -> F64 { ((a - b + 12.0).floor_mod(24.0) - 12.0).abs() }

@@ -1,0 +1,86 @@
+// Where the tip of a pointer throws its shadow on a wall. Angles are in degrees.
+import vectors { Vec3, vec3 }
+
+pub type Latitude = F64 where -90.0 <= it <= 90.0, "has to be from -90 to 90"
+pub type Bearing = F64 where 0.0 <= it <= 360.0, "has to be from 0 to 360"
+pub type Tilt = F64 where -90.0 <= it <= 90.0, "has to be from -90 to 90"
+
+pub data Wall {
+  latitude: Latitude,
+  facing: Bearing,  // clockwise from true north
+  tilt: Tilt,       // 0 is upright, 90 has leaned back until it's level, and below 0 it overhangs
+}
+
+// A place of the sun in the sky. It's due north or south at hour 12.
+pub data Sun { hour: F64, declination: F64 }
+
+// An Offset is measured in millionths of the pointer's height. They're whole numbers so that
+// sizing the pointer is exact.
+pub const parts_per_height = 1_000_000
+
+pub type Reach = Int where -1_000_000_000_000 <= it <= 1_000_000_000_000
+
+// A place on the plate, to the right of the pointer's foot and above it as you face the plate.
+pub data Offset { x: Reach, y: Reach }
+
+// The shadow of the tip. Every line of the dial is drawn through Shadows, and only `Wall.cast`
+// makes one. The two heights are the sines of the sun's angles.
+pub type Shadow {
+  pub readonly offset: Offset,
+  pub readonly above_horizon: F64,
+  pub readonly above_plate: F64,
+}
+  claim @above_horizon > 0.0 and @above_plate > 0.0
+
+// A sun that's exactly on the horizon, or in the wall's plane, can round to either side. Anything
+// this low counts as dark, which also keeps a shadow within a Reach.
+const lowest_sun = 2e-6
+
+// Returns none if the sun is below the horizon or behind the wall.
+pub fn Wall.cast(self, sun: Sun) -> Shadow? {
+  toward_sun = direction(sun, @latitude)
+  (right, up, outward) = @axes()
+  above_horizon = toward_sun.z
+  above_plate = toward_sun.dot(outward)
+  if not (above_horizon > lowest_sun and above_plate > lowest_sun) { return none }
+
+  offset = Offset {
+    x: reach(-toward_sun.dot(right) / above_plate),
+    y: reach(-toward_sun.dot(up) / above_plate),
+  }
+
+  Shadow { offset, above_horizon, above_plate }
+}
+
+// Whether the plate is turned toward the north celestial pole, and not the south one.
+pub fn Wall.sees_north_pole(self) -> Bool {
+  (_, _, outward) = @axes()
+  direction(Sun { hour: 12.0, declination: 90.0 }, @latitude).dot(outward) >= 0.0
+}
+
+fn reach(heights: F64) -> Reach {
+  parts = (heights * F64(parts_per_height)).round().to_int() else panic("a shadow is finite")
+  Reach(parts)
+}
+
+// This and the axes are unit vectors, whose x is east, y north and z up.
+fn direction(sun: Sun, latitude: Latitude) -> Vec3<F64> {
+  hour_angle = (15.0 * (sun.hour - 12.0)).to_radians()
+  declination = sun.declination.to_radians()
+  north = latitude.to_radians()
+  toward_meridian = declination.cos() * hour_angle.cos()
+  vec3(
+    -declination.cos() * hour_angle.sin(),
+    north.cos() * declination.sin() - north.sin() * toward_meridian,
+    north.sin() * declination.sin() + north.cos() * toward_meridian,
+  )
+}
+
+// Returns the directions of the plate's right side, its top and its face.
+fn Wall.axes(self) -> (Vec3<F64>, Vec3<F64>, Vec3<F64>) {
+  facing = @facing.to_radians()
+  tilt = @tilt.to_radians()
+  right = vec3(-facing.cos(), facing.sin(), 0.0)
+  outward = vec3(facing.sin() * tilt.cos(), facing.cos() * tilt.cos(), tilt.sin())
+  (right, outward.cross(right), outward)
+}

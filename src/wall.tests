@@ -1,0 +1,58 @@
+import ./model { AnyWall, hours_apart, sight }
+
+type Minute = Int where 0 <= it < 1440
+type Declination = Int where -23 <= it <= 23
+
+const south_wall = Wall { latitude: 45.0, facing: 180.0, tilt: 0.0 }
+
+fn offset_at(wall: Wall, hour: F64, declination: F64) -> Offset? {
+  wall.cast(Sun { hour, declination })?.offset
+}
+
+test "at noon on the equinox, at 45 degrees, the shadow is as long as the pointer" {
+  expect offset_at(south_wall, 12.0, 0.0) == Offset { x: 0, y: -1_000_000 }
+  expect offset_at(Wall { ..south_wall, tilt: 90.0 }, 12.0, 0.0) == Offset { x: 0, y: 1_000_000 }
+  expect offset_at(Wall { ..south_wall, tilt: 45.0 }, 12.0, 0.0) == Offset { x: 0, y: 0 }
+}
+
+test "morning is on the left of a south wall, and on the right of a north wall in the south" {
+  expect offset_at(south_wall, 9.0, 0.0) == Offset { x: -1_414_214, y: -1_000_000 }
+  expect offset_at(Wall { latitude: -45.0, facing: 0.0, tilt: 0.0 }, 9.0, 0.0)
+    == Offset { x: 1_414_214, y: -1_000_000 }
+}
+
+test "there's no shadow before sunrise, though the sun is in front of the wall" {
+  expect offset_at(south_wall, 7.0, -23.0) is none
+}
+
+test "there's no shadow from behind the wall, though the sun is up" {
+  expect offset_at(south_wall, 6.0, 23.0) is none
+}
+
+test "there's no shadow when the sun is exactly in the wall's plane" {
+  expect offset_at(Wall { ..south_wall, facing: each(90.0, 270.0) }, 12.0, 0.0) is none
+}
+
+test "a shadow leads back to its sun" (
+  any_wall: AnyWall,
+  minute: Minute,
+  declination: Declination,
+) {
+  sun = Sun { hour: F64(minute) / 60.0, declination: F64(declination) }
+  shadow = any_wall.wall().cast(sun) else return
+  seen = sight(any_wall.wall(), F64(shadow.offset.x) / 1e6, F64(shadow.offset.y) / 1e6)
+  expect seen.altitude > 0.0
+  expect hours_apart(seen.hour, sun.hour) < 1e-4
+  expect seen.declination.is_near(sun.declination, 1e-3)
+}
+
+test "every place on the plate that sees the sky gets its shadow" (
+  any_wall: AnyWall,
+  x: i8,
+  y: i8,
+) {
+  seen = sight(any_wall.wall(), F64(x) / 16.0, F64(y) / 16.0)
+  offset = offset_at(any_wall.wall(), seen.hour, seen.declination)
+  expect offset
+    == if seen.altitude > 1e-3 { Offset { x: Int(x) * 62_500, y: Int(y) * 62_500 } } else { none }
+}
