@@ -1,0 +1,50 @@
+// Draws the face of the dial.
+import markup
+import vectors { vec2 }
+import ./course { Run }
+import ./dial { DateCurve, Dial, HourLine }
+import ./plate { Point }
+import ./svg { Pen, ink }
+
+const stone = "#fbf6e9"
+
+// Points of a curve that are closer than this many pointer heights add nothing to its look.
+const curve_spacing = 0.03
+
+pub fn draw(dial: Dial) -> Html {
+  (width, height) = (F64(dial.plate.width), F64(dial.plate.height))
+  corners = [vec2(0.0, 0.0), vec2(width, 0.0), vec2(width, height), vec2(0.0, height)]
+  var parts: List<Html> = [
+    svg.polygon(corners, stone, Pen { color: ink, width: line_width(dial) / 2.0 }),
+  ]
+  for curve in dial.curves { parts.push(draw_curve(dial, curve)) }
+  for line in dial.hour_lines { parts.push(draw_hour(dial, line)) }
+  svg.group("face", parts)
+}
+
+fn line_width(dial: Dial) -> F64 {
+  min(dial.plate.border() / 30.0, F64(dial.pointer.height) / 50.0)
+}
+
+fn draw_hour(dial: Dial, line: HourLine) -> Html {
+  ends = [dial.point(line.inner.offset), dial.point(line.outer.offset)]
+  svg.group("hour", [svg.line(ends, Pen { color: ink, width: line_width(dial) })])
+}
+
+fn draw_curve(dial: Dial, curve: DateCurve) -> Html {
+  pen = Pen { color: "#a67c2e", width: 0.7 * line_width(dial) }
+  svg.group("date", curve.runs.map(run => svg.line(track(dial, run), pen)))
+}
+
+// Returns enough of a run's points to draw it smoothly, and both of its ends.
+fn track(dial: Dial, run: Run) -> List<Point> {
+  spacing = curve_spacing * F64(dial.pointer.height)
+  var points = List<Point>()
+  for index, shadow in run {
+    point = dial.point(shadow.offset)
+    is_crowded = points.last() is some(last) and (point - last).length() < spacing
+    if not is_crowded or index == run.size - 1 { points.push(point) }
+  }
+
+  points
+}

@@ -1,0 +1,60 @@
+// These tests run the real main on a simulated machine.
+import server/scenarios { CommandResult, read_file, run_command }
+
+const garden = "--latitude 51.5 --facing 255 --tilt 10 --width 400 --height 300"
+
+fn with_tool(scene: fn()) { scenarios.run(main, autostart: false, scene) }
+
+fn refused(exit_code: Int, message: Str) -> CommandResult {
+  CommandResult { exit_code, stderr: "sundial: {message}\n" }
+}
+
+// Returns what's said about a wrong command line.
+fn complaint(arguments: Str) -> Text {
+  outcome = run_command(arguments)
+  expect outcome.exit_code == 2 and outcome.stdout == ""
+  outcome.stderr.trim_prefix("sundial: ").trim_suffix(" (see --help)\n")
+}
+
+test "the dial is printed or saved" with scenarios {
+  with_tool(() => {
+    printed = run_command(garden)
+    expect printed.exit_code == 0
+    expect printed.stdout.starts_with("<svg ") and printed.stdout.ends_with("</svg>\n")
+    expect run_command("{garden} --out dial.svg") == CommandResult { stderr: printed.stderr }
+    expect read_file("dial.svg") == printed.stdout
+  })
+}
+
+test "an impossible dial is refused, and nothing is saved" with scenarios {
+  with_tool(() => {
+    expect run_command("--latitude 51.5 --facing 0 --tilt -90 --width 99 --height 99 -o dial.svg")
+      == refused(1, "the sun never shines on this plate at a whole hour")
+    expect run_command("{garden} --min-pointer 200 -o dial.svg") == refused(
+      1,
+      "even a pointer of 200 mm throws marks off the plate. "
+        + "Try a larger plate, a higher --min-angle or a lower --min-pointer",
+    )
+    expect read_file("dial.svg") is none
+  })
+}
+
+test "a dial that can't be saved is reported" with scenarios {
+  with_tool(() => {
+    outcome = run_command("{garden} --out missing/dial.svg")
+    expect outcome.exit_code == 3
+    expect outcome.stderr.ends_with("sundial: \"missing/dial.svg\": no such file or folder\n")
+  })
+}
+
+test "numbers are checked as they come in" with scenarios {
+  with_tool(() => {
+    expect complaint(garden.replace("51.5", "91")) == "--latitude: has to be from -90 to 90"
+    expect complaint(garden.replace("255", "-1")) == "--facing: has to be from 0 to 360"
+    expect complaint(garden.replace("255", "nan")).starts_with("--facing")
+    expect complaint(garden.replace("400", "0"))
+      == "--width: has to be from 1 to 1000000 millimetres"
+    expect complaint("{garden} --min-angle 0") == "--min-angle: has to be above 0 and below 90"
+    expect complaint("{garden} --max-pointer 4") == "--min-pointer is above --max-pointer"
+  })
+}

@@ -1,0 +1,39 @@
+// The few SVG shapes that the sheet is drawn with. Lengths are in millimetres.
+import markup
+import ./plate { Point }
+
+pub data Pen { color: Str, width: F64 }
+
+pub const ink = "#2b2622"
+
+// A thousandth of a millimetre is finer than any printer.
+pub fn number(value: F64) -> Text { value.to_fixed(3).without_trailing_zeros() }
+
+// The page prints at its true size.
+pub fn page(width: F64, height: F64, parts: [Html]) -> Text {
+  (w, h) = (number(width), number(height))
+  root: Html = """
+    <svg xmlns="http://www.w3.org/2000/svg" width="{w}mm" height="{h}mm" viewBox="0 0 {w} {h}">
+    <title>Sundial</title>
+    <rect width="{w}" height="{h}" fill="white"/>
+    {parts}</svg>
+
+    """
+  root.xml()
+}
+
+pub fn group(class: Str, parts: [Html]) -> Html { "<g class=\"{class}\">\n{parts}</g>\n" }
+
+pub fn line(points: [Point], pen: Pen) -> Html {
+  "<polyline points=\"{coordinates(points)}\" fill=\"none\" stroke=\"{pen.color}\" stroke-width=\"{number(pen.width)}\" stroke-linejoin=\"round\"/>\n"
+}
+
+pub fn polygon(corners: [Point], fill: Str, pen: Pen) -> Html {
+  "<polygon points=\"{coordinates(corners)}\" fill=\"{fill}\" stroke=\"{pen.color}\" stroke-width=\"{number(pen.width)}\" stroke-linejoin=\"round\"/>\n"
+}
+
+fn coordinates(points: [Point]) -> Text {
+  points.map(point => "{number(point.x)},{number(point.y)}").join(" ")
+}
+
+expect [number(100.0), number(0.25), number(1.0004)].join(" ") == "100 0.25 1"
