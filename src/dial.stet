@@ -26,12 +26,14 @@ pub data HourLine { hour: Hour, inner: Shadow, outer: Shadow }
 
 pub data DateCurve { season: Season, runs: List<Run> }
 
-pub data Dial {
-  plate: Plate,
-  pointer: Pointer,
-  hour_lines: List<HourLine>,
-  curves: List<DateCurve>,
+pub type Dial {
+  pub readonly plate: Plate,
+  pub readonly pointer: Pointer,
+  pub readonly hour_lines: List<HourLine>,
+  pub readonly curves: List<DateCurve>,
 }
+  // No hour has two lines.
+  claim every line in @hour_lines { @hour_lines.count(other => other.hour == line.hour) == 1 }
 
 pub type Refusal = no_sun | no_room
 
@@ -51,17 +53,12 @@ pub fn lay_out(request: Request) -> Dial {
   scene = offsets_above(wall, hours + days, lowest / 2.0)
   pointer = tallest(marks, scene, plate.field(), request.sizes) else fail Refusal.no_room
 
-  var hour_lines = List<HourLine>()
-  for hour in 0..24 {
-    if hour_line(request, pointer, hour) is some(line) { hour_lines.push(line) }
-  }
-
   curves = Season.all.map(season => DateCurve {
     season,
     runs: runs_on_plate(request, pointer, through_day(season.declination, 0, 24)),
   })
 
-  Dial { plate, pointer, hour_lines, curves }
+  Dial { plate, pointer, hour_lines: hour_lines(request, pointer), curves }
 }
 
 pub fn Dial.point(self, offset: Offset) -> Point { @plate.point(@pointer, offset) }
@@ -89,7 +86,24 @@ fn runs_on_plate(request: Request, pointer: Pointer, course: Course) -> List<Run
   course.follow(request.wall, shadow => field.holds(pointer, shadow.offset))
 }
 
+fn hour_lines(request: Request, pointer: Pointer) -> List<HourLine> {
+  claim every line in result { result.count(other => other.hour == line.hour) == 1 }
+
+  var lines = List<HourLine>()
+  for hour in 0..24 {
+    invariant every line in lines {
+      line.hour < hour and lines.count(other => other.hour == line.hour) == 1
+    }
+
+    if hour_line(request, pointer, hour) is some(line) { lines.push(line) }
+  }
+
+  lines
+}
+
 fn hour_line(request: Request, pointer: Pointer, hour: Hour) -> HourLine? {
+  claim if result is some(line) { line.hour == hour }
+
   // The sunlit part of the field is convex, so all that's between the two ends is in it too.
   runs = runs_on_plate(request, pointer, through_year(hour))
   southmost = try runs.first()?.first()

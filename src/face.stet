@@ -3,8 +3,9 @@ import markup
 import vectors { vec2 }
 import ./course { Run }
 import ./dial { DateCurve, Dial, HourLine }
+import ./numerals { Numeral }
 import ./plate { Point }
-import ./svg { Pen, ink }
+import ./svg { Font, Pen, ink }
 
 const stone = "#fbf6e9"
 
@@ -19,6 +20,7 @@ pub fn draw(dial: Dial) -> Html {
   ]
   for curve in dial.curves { parts.push(draw_curve(dial, curve)) }
   for line in dial.hour_lines { parts.push(draw_hour(dial, line)) }
+  parts.push(svg.group("numerals", numerals.number(dial).map(draw_numeral)))
   svg.group("face", parts)
 }
 
@@ -29,6 +31,10 @@ fn line_width(dial: Dial) -> F64 {
 fn draw_hour(dial: Dial, line: HourLine) -> Html {
   ends = [dial.point(line.inner.offset), dial.point(line.outer.offset)]
   svg.group("hour", [svg.line(ends, Pen { color: ink, width: line_width(dial) })])
+}
+
+fn draw_numeral(numeral: Numeral) -> Html {
+  svg.text("{numeral.hour}", numeral.center, Font { size: numeral.size, anchor: :middle })
 }
 
 fn draw_curve(dial: Dial, curve: DateCurve) -> Html {

@@ -4,6 +4,10 @@ import ./plate { Point }
 
 pub data Pen { color: Str, width: F64 }
 
+pub type Anchor = start | middle | end
+
+pub data Font { size: F64, color: Str = ink, anchor: Anchor = :start }
+
 pub const ink = "#2b2622"
 
 // A thousandth of a millimetre is finer than any printer.
@@ -13,7 +17,8 @@ pub fn number(value: F64) -> Text { value.to_fixed(3).without_trailing_zeros() }
 pub fn page(width: F64, height: F64, parts: [Html]) -> Text {
   (w, h) = (number(width), number(height))
   root: Html = """
-    <svg xmlns="http://www.w3.org/2000/svg" width="{w}mm" height="{h}mm" viewBox="0 0 {w} {h}">
+    <svg xmlns="http://www.w3.org/2000/svg" width="{w}mm" height="{h}mm" viewBox="0 0 {w} {h}"
+      font-family="'Times New Roman', 'Liberation Serif', serif">
     <title>Sundial</title>
     <rect width="{w}" height="{h}" fill="white"/>
     {parts}</svg>
@@ -30,6 +35,12 @@ pub fn line(points: [Point], pen: Pen) -> Html {
 
 pub fn polygon(corners: [Point], fill: Str, pen: Pen) -> Html {
   "<polygon points=\"{coordinates(corners)}\" fill=\"{fill}\" stroke=\"{pen.color}\" stroke-width=\"{number(pen.width)}\" stroke-linejoin=\"round\"/>\n"
+}
+
+// `at` is halfway up the capitals.
+pub fn text(words: Str, at: Point, font: Font) -> Html {
+  baseline = at.y + 0.34 * font.size
+  "<text x=\"{number(at.x)}\" y=\"{number(baseline)}\" font-size=\"{number(font.size)}\" fill=\"{font.color}\" text-anchor=\"{font.anchor}\">{words}</text>\n"
 }
 
 fn coordinates(points: [Point]) -> Text {
