@@ -1,30 +1,16 @@
-// Lays out a dial: decides which marks have to fit, sizes the pointer and finds the lines.
+// Lays out a dial: sizes the pointer for the requested marks, and finds the lines.
 import time { Hour }
-import ./course { Course, Run, through_day, through_year }
+import ./course { Course, Run, through_year }
+import ./marks { Marks }
 import ./plate { Plate, Point }
-import ./pointer { Pointer, Sizes, tallest }
-import ./sun { obliquity }
-import ./wall { Offset, Shadow, Wall }
-
-pub type MinAngle = F64 where 0.0 < it < 90.0, "has to be above 0 and below 90"
-
-pub data Request {
-  wall: Wall,
-  plate: Plate,
-  sizes: Sizes,
-  min_angle: MinAngle,  // marks have to fit while the sun is this many degrees off the plate
-}
-
-pub table Season | title: Str          | declination: F64 {
-  june           | "June solstice"     | obliquity
-  equinox        | "Equinoxes"         | 0.0
-  december       | "December solstice" | -obliquity
-}
+import ./pointer { Pointer, tallest }
+import ./request { Request, Subject }
+import ./wall { Offset, Shadow }
 
 // An hour line is straight. `outer` is the end where it's farther from its neighbours.
 pub data HourLine { hour: Hour, inner: Shadow, outer: Shadow }
 
-pub data DateCurve { season: Season, runs: List<Run> }
+pub data DateCurve { subject: Subject, runs: List<Run> }
 
 pub type Dial {
   pub readonly plate: Plate,
@@ -35,50 +21,29 @@ pub type Dial {
   // No hour has two lines.
   claim every line in @hour_lines { @hour_lines.count(other => other.hour == line.hour) == 1 }
 
-pub type Refusal = no_sun | no_room
-
-// The sun may barely get to `min_angle`, or never. So marks also have to fit while its height over
-// the plate is at least this share of the best that it does get to.
-const best_share = 0.8
-
-pub fn lay_out(request: Request) -> Dial {
-  Request { wall, plate, .. } = request
-  hours = List.filled_by(24, hour => through_year(hour))
-  days = Season.all.map(season => through_day(season.declination, 0, 24))
-  best = highest_sun(wall, hours) else fail Refusal.no_sun
-  lowest = min(request.min_angle.to_radians().sin(), best_share * best)
-  marks = offsets_above(wall, hours + days, lowest)
-
-  // The lines run on past the marks, so spare room is best spent on the side where they go.
-  scene = offsets_above(wall, hours + days, lowest / 2.0)
-  pointer = tallest(marks, scene, plate.field(), request.sizes) else fail Refusal.no_room
-
-  curves = Season.all.map(season => DateCurve {
-    season,
-    runs: runs_on_plate(request, pointer, through_day(season.declination, 0, 24)),
-  })
-
-  Dial { plate, pointer, hour_lines: hour_lines(request, pointer), curves }
+// Returns none if no allowed pointer keeps the marks on the plate.
+pub fn lay_out(request: Request, marks: Marks) -> Dial? {
+  pointer = try tallest(marks.kept, marks.scene, request.plate.field(), request.sizes)
+  Dial {
+    plate: request.plate,
+    pointer,
+    hour_lines: hour_lines(request, pointer),
+    curves: date_curves(request, pointer),
+  }
 }
 
 pub fn Dial.point(self, offset: Offset) -> Point { @plate.point(@pointer, offset) }
 
-// Returns the most that the sun rises over the plate, or none if it never shines on it.
-fn highest_sun(wall: Wall, courses: [Course]) -> F64? {
-  shadows_above(wall, courses, 0.0).max_by(shadow => shadow.above_plate)?.above_plate
+pub fn Dial.shows(self, subject: Subject) -> Bool {
+  if subject is :hour(hour) { return @hour_lines.any(line => line.hour == hour) }
+  @curves.any(curve => curve.subject == subject)
 }
 
-fn offsets_above(wall: Wall, courses: [Course], lowest: F64) -> List<Offset> {
-  shadows_above(wall, courses, lowest).map(shadow => shadow.offset)
-}
-
-fn shadows_above(wall: Wall, courses: [Course], lowest: F64) -> List<Shadow> {
-  var shadows = List<Shadow>()
-  for course in courses {
-    for run in course.follow(wall, shadow => shadow.above_plate >= lowest) { shadows.extend(run) }
-  }
-
-  shadows
+fn date_curves(request: Request, pointer: Pointer) -> List<DateCurve> {
+  request.date_subjects().filter_map(subject => {
+    runs = runs_on_plate(request, pointer, request.course(subject))
+    if runs.is_empty() { none } else { DateCurve { subject, runs } }
+  })
 }
 
 fn runs_on_plate(request: Request, pointer: Pointer, course: Course) -> List<Run> {
@@ -95,7 +60,9 @@ fn hour_lines(request: Request, pointer: Pointer) -> List<HourLine> {
       line.hour < hour and lines.count(other => other.hour == line.hour) == 1
     }
 
-    if hour_line(request, pointer, hour) is some(line) { lines.push(line) }
+    if request.has_hour(hour) and hour_line(request, pointer, hour) is some(line) {
+      lines.push(line)
+    }
   }
 
   lines

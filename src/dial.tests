@@ -1,5 +1,8 @@
+import ./marks { requested }
 import ./model { AnyWall, Sighting, garden, hours_apart, sight }
-import ./wall { Sun }
+import ./pointer { Sizes }
+import ./request { Hours }
+import ./wall { Sun, Wall }
 
 type Side = Int where 100 <= it <= 1000
 
@@ -12,9 +15,14 @@ fn request_for(wall: Wall, width: Side = 400, height: Side = 300) -> Request {
   }
 }
 
-fn hours_on(wall: Wall) -> List<Int> {
-  lay_out(request_for(wall)).hour_lines.map(line => Int(line.hour))
+fn dial_for(request: Request) -> Dial? { lay_out(request, try requested(request)) }
+
+fn hours_of(request: Request) -> List<Int> {
+  dial = dial_for(request) else panic("there's no dial")
+  dial.hour_lines.map(line => Int(line.hour))
 }
+
+fn hours_on(wall: Wall) -> List<Int> { hours_of(request_for(wall)) }
 
 fn sighting(wall: Wall, shadow: Shadow) -> Sighting {
   sight(wall, F64(shadow.offset.x) / 1e6, F64(shadow.offset.y) / 1e6)
@@ -28,9 +36,8 @@ test "a wall has only the hours when the sun can reach it" {
 // At 6 and 18, the sun is never more than 14.3 degrees off this wall.
 test "a lower angle brings in the hours that have long shadows" {
   north = request_for(Wall { ..garden, facing: 0.0, tilt: 0.0 })
-  expect lay_out(north).hour_lines.map(line => Int(line.hour)) == [4, 5, 19, 20]
-  expect lay_out(Request { ..north, min_angle: 14.0 }).hour_lines.map(line => Int(line.hour))
-    == [4, 5, 6, 18, 19, 20]
+  expect hours_of(north) == [4, 5, 19, 20]
+  expect hours_of(Request { ..north, min_angle: 14.0 }) == [4, 5, 6, 18, 19, 20]
 }
 
 test "under the midnight sun, a level plate has every hour" {
@@ -40,24 +47,44 @@ test "under the midnight sun, a level plate has every hour" {
 // At the pole, the shadow goes round at 1 / tan 15 = 3.732 heights, in a field of 257.14 mm.
 test "the pointer is as tall as the marks allow" {
   pole = request_for(Wall { latitude: 90.0, facing: 0.0, tilt: 90.0 })
-  expect lay_out(Request { ..pole, min_angle: 15.0 }).pointer.height == 34
+  expect dial_for(Request { ..pole, min_angle: 15.0 })?.pointer.height == 34
 }
 
 test "a wall that the sun only grazes still gets a dial" {
   expect not hours_on(Wall { ..garden, facing: 180.0, tilt: -80.0 }).is_empty()
 }
 
+test "hours that are named are all kept, however long their shadows" {
+  north = request_for(Wall { ..garden, facing: 0.0, tilt: 0.0 })
+  expect hours_of(Request { ..north, hours: Hours { first: 0, last: 23 } })
+    == [4, 5, 6, 7, 17, 18, 19, 20]
+}
+
+test "hours may run through midnight" {
+  pole = request_for(Wall { latitude: 90.0, facing: 0.0, tilt: 90.0 })
+  expect hours_of(Request { ..pole, hours: Hours { first: 22, last: 1 } }) == [0, 1, 22, 23]
+}
+
+test "fewer hours allow a taller pointer, and the date curves keep to them" {
+  whole = dial_for(request_for(garden)) else panic("there's no dial")
+  short = dial_for(Request { ..request_for(garden), hours: Hours { first: 15, last: 18 } })
+    else panic("there's no dial")
+  expect short.pointer.height > whole.pointer.height
+  expect short.curves.size == 3
+  for curve in short.curves {
+    expect curve.runs.join([]).all(shadow => 14.999 < sighting(garden, shadow).hour < 18.001)
+  }
+}
+
 test "refusals" {
-  expect lay_out(request_for(Wall { ..garden, tilt: -90.0 })) fails :no_sun
-  expect lay_out(Request {
-    ..request_for(garden),
-    sizes: Sizes { shortest: 200, tallest: 300 },
-  }) fails :no_room
+  expect requested(request_for(Wall { ..garden, tilt: -90.0 })) is none
+  expect dial_for(Request { ..request_for(garden), sizes: Sizes { shortest: 200, tallest: 300 } })
+    is none
 }
 
 test "every line is sunlit, true and on the plate" (any_wall: AnyWall, width: Side, height: Side) {
   wall = any_wall.wall()
-  dial = lay_out(request_for(wall, width, height)) catch _ { return }
+  dial = dial_for(request_for(wall, width, height)) else return
   var shadows = List<Shadow>()
   for line in dial.hour_lines {
     for end in [line.inner, line.outer] {
@@ -68,8 +95,9 @@ test "every line is sunlit, true and on the plate" (any_wall: AnyWall, width: Si
   }
 
   for curve in dial.curves {
+    :season(season) = curve.subject else panic("only seasons were asked for")
     for shadow in curve.runs.join([]) {
-      expect sighting(wall, shadow).declination.is_near(curve.season.declination, 1e-3)
+      expect sighting(wall, shadow).declination.is_near(season.declination, 1e-3)
       shadows.push(shadow)
     }
   }
@@ -87,7 +115,7 @@ test "no hour that the sun shines well on is left off" (
   height: Side,
 ) {
   wall = any_wall.wall()
-  outcome: Dial? = lay_out(request_for(wall, width, height)) catch _ { none }
+  outcome = dial_for(request_for(wall, width, height))
   for hour in 0..24 {
     for declination in -23..=23 {
       shadow = wall.cast(Sun { hour: F64(hour), declination: F64(declination) }) else continue

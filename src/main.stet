@@ -2,10 +2,13 @@
 import cli
 import io
 import system
-import ./dial { MinAngle, Refusal, Request }
+import ./dial { lay_out }
 import ./face
+import ./marks { requested }
 import ./plate { Plate }
 import ./pointer { Millimetres, Sizes, max_millimetres }
+import ./remarks
+import ./request { Hours, MinAngle, Request }
 import ./svg
 import ./wall { Bearing, Latitude, Tilt, Wall }
 
@@ -16,6 +19,7 @@ data Options {
   tilt: Tilt = 0.0,  // how far it leans back: 90 is level, and below 0 it overhangs
   width: Millimetres,  // of the plate
   height: Millimetres,  // of the plate
+  hours: Hours?,  // draw just these hours, such as 9-17, and keep each that's ever sunlit
   min_angle: MinAngle = 20.0,  // marks have to fit while the sun is this far off the plate
   min_pointer: Millimetres = 5,  // the shortest pointer allowed
   max_pointer: Millimetres?,  // the tallest pointer allowed
@@ -28,6 +32,7 @@ Options is cli.Cli {
   tilt as "--tilt DEGREES",
   width as "--width MM",
   height as "--height MM",
+  hours as "--hours FIRST-LAST",
   min_angle as "--min-angle DEGREES",
   min_pointer as "--min-pointer MM",
   max_pointer as "--max-pointer MM",
@@ -40,26 +45,27 @@ fn Options.request(self) -> Request {
     plate: Plate { width: @width, height: @height },
     sizes: Sizes { shortest: @min_pointer, tallest: @max_pointer else max_millimetres },
     min_angle: @min_angle,
+    hours: @hours,
   }
 }
 
-fn explain(refusal: Refusal, options: Options) -> Text {
-  match refusal {
-    :no_sun => "the sun never shines on this plate at a whole hour"
-    :no_room => "even a pointer of {options.min_pointer} mm throws marks off the plate. "
-      + "Try a larger plate, a higher --min-angle or a lower --min-pointer"
-  }
-}
+fn say(message: Str) { Log.line("sundial: {system.unquoted_line(message)}") }
 
-fn report(exit_code: u8, message: Str) -> u8 {
-  io.report(exit_code, "sundial: {system.unquoted_line(message)}")
+fn give_up(exit_code: u8, message: Str) -> u8 {
+  say(message)
+  exit_code
 }
 
 fn main() -> u8 {
   options = cli.read<Options>("sundial") catch e { return cli.report(e) }
-  layout = dial.lay_out(options.request()) catch e { return report(1, explain(e, options)) }
-  picture = svg.page(F64(options.width), F64(options.height), [face.draw(layout)])
-  io.save_or_print(options.out?.path(), add => add(picture)) catch e { return report(3, "{e}") }
+  request = options.request()
+  marks = requested(request) else return give_up(1, remarks.no_sun)
+  for remark in remarks.on_marks(request, marks) { say(remark) }
+  dial = lay_out(request, marks) else return give_up(1, remarks.no_room(request))
+  for remark in remarks.on_dial(request, marks, dial) { say(remark) }
+
+  picture = svg.page(F64(options.width), F64(options.height), [face.draw(dial)])
+  io.save_or_print(options.out?.path(), add => add(picture)) catch e { return give_up(3, "{e}") }
 
   0
 }

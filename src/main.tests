@@ -29,11 +29,11 @@ test "the dial is printed or saved" with scenarios {
 test "an impossible dial is refused, and nothing is saved" with scenarios {
   with_tool(() => {
     expect run_command("--latitude 51.5 --facing 0 --tilt -90 --width 99 --height 99 -o dial.svg")
-      == refused(1, "the sun never shines on this plate at a whole hour")
+      == refused(1, "the sun never shines on this plate at a whole hour that was asked for")
     expect run_command("{garden} --min-pointer 200 -o dial.svg") == refused(
       1,
       "even a pointer of 200 mm throws marks off the plate. "
-        + "Try a larger plate, a higher --min-angle or a lower --min-pointer",
+        + "Try a larger plate, fewer marks, a higher --min-angle or a lower --min-pointer",
     )
     expect read_file("dial.svg") is none
   })
@@ -56,5 +56,17 @@ test "numbers are checked as they come in" with scenarios {
       == "--width: has to be from 1 to 1000000 millimetres"
     expect complaint("{garden} --min-angle 0") == "--min-angle: has to be above 0 and below 90"
     expect complaint("{garden} --max-pointer 4") == "--min-pointer is above --max-pointer"
+  })
+}
+
+test "she's told what's left off, and what has cost her a shorter pointer" with scenarios {
+  north = "--latitude 51.5 --facing 0 --width 400 --height 300"
+  with_tool(() => {
+    expect run_command(north).stderr
+      == "sundial: sunlit, but the shadow misses the plate unless --min-angle is lower: 6:00, 7:00, 17:00, 18:00\n"
+    expect run_command("{north} --hours 5-9").stderr.lines() == [
+      "sundial: left off, since the sun isn't on the plate then: 8:00, 9:00",
+      "sundial: kept, but the sun only grazes the plate then, which takes a short pointer: 6:00, 7:00",
+    ]
   })
 }

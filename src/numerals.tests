@@ -1,7 +1,9 @@
-import ./dial { Request, lay_out }
+import ./dial { lay_out }
+import ./marks { requested }
 import ./model { AnyWall }
 import ./plate { Plate }
 import ./pointer { Sizes }
+import ./request { Request }
 
 type Side = Int where 30 <= it <= 1000
 type Angle = Int where 1 <= it <= 89
@@ -10,14 +12,14 @@ type Tallest = Int where 1 <= it <= 300
 data AnyDial { wall: AnyWall, width: Side, height: Side, min_angle: Angle, tallest: Tallest }
 
 fn AnyDial.dial(self) -> Dial? {
-  lay_out(Request {
+  request = Request {
     wall: @wall.wall(),
     plate: Plate { width: @width, height: @height },
     sizes: Sizes { shortest: 1, tallest: @tallest },
     min_angle: F64(@min_angle),
-  }) catch _ {
-    none
   }
+
+  lay_out(request, try requested(request))
 }
 
 // Two digits of a wide font take 1.28 by 0.76 of its size.

@@ -1,0 +1,36 @@
+// Words what the gardener should know about her dial, or why there's none.
+import ./dial { Dial }
+import ./marks { Marks }
+import ./request { Request, Subject }
+
+pub const no_sun = "the sun never shines on this plate at a whole hour that was asked for"
+
+pub fn no_room(request: Request) -> Text {
+  "even a pointer of {request.sizes.shortest} mm throws marks off the plate. "
+    + "Try a larger plate, fewer marks, a higher --min-angle or a lower --min-pointer"
+}
+
+pub fn on_marks(request: Request, marks: Marks) -> List<Text> {
+  remark(
+    "left off, since the sun isn't on the plate then",
+    marks.unlit.filter(each => request.names(each)),
+  )
+    + remark(
+      "kept, but the sun only grazes the plate then, which takes a short pointer",
+      marks.grazed,
+    )
+}
+
+pub fn on_dial(request: Request, marks: Marks, dial: Dial) -> List<Text> {
+  subjects = request.hour_subjects() + request.date_subjects()
+  remark(
+    "sunlit, but the shadow misses the plate unless --min-angle is lower",
+    subjects.filter(each => not dial.shows(each) and not marks.unlit.has(each)),
+  )
+}
+
+fn remark(words: Str, subjects: [Subject]) -> List<Text> {
+  if subjects.is_empty() { return [] }
+  titles = subjects.map(subject => subject.title()).join(", ")
+  ["{words}: {titles}"]
+}

@@ -1,0 +1,97 @@
+// What the gardener asks for.
+import time { Hour }
+import ./course { Course, through_day, through_year }
+import ./plate { Plate }
+import ./pointer { Sizes }
+import ./sun { obliquity }
+import ./wall { Wall }
+
+pub type MinAngle = F64 where 0.0 < it < 90.0, "has to be above 0 and below 90"
+
+pub data Request {
+  wall: Wall,
+  plate: Plate,
+  sizes: Sizes,
+  min_angle: MinAngle,   // marks have to fit while the sun is this many degrees off the plate
+  hours: Hours? = none,  // none is the whole day
+}
+
+// If `last` is the earlier, they run through midnight.
+pub data Hours { first: Hour, last: Hour } where first != last
+
+Hours is Shown {
+  fn text(self) -> Text { "{@first}-{@last}" }
+}
+
+pub Hours is FromText {
+  misfit = "has to be two different hours from 0 to 23, such as 9-17"
+
+  fn read(text: Str) -> Hours? {
+    (from, to) = text.cut('-')
+    first = try Hour.of(try from.parse_digits(10))
+    last = try Hour.of(try (try to).parse_digits(10))
+    if first == last { none } else { Hours { first, last } }
+  }
+}
+
+fn Hours.length(self) -> Int { (@last - @first).floor_mod(24) }
+
+pub table Season | title: Str          | declination: F64 {
+  june           | "June solstice"     | obliquity
+  equinox        | "Equinoxes"         | 0.0
+  december       | "December solstice" | -obliquity
+}
+
+// What an hour line or a date curve stands for.
+pub type Subject = hour(Hour) | season(Season)
+
+pub fn Subject.title(self) -> Text {
+  match self {
+    :hour(hour) => "{hour}:00"
+    :season(season) => season.title
+  }
+}
+
+pub fn Request.has_hour(self, hour: Hour) -> Bool {
+  hours = @hours else return true
+  (hour - hours.first).floor_mod(24) <= hours.length()
+}
+
+pub fn Request.hour_subjects(self) -> List<Subject> {
+  var subjects = List<Subject>()
+  for hour in 0..24 {
+    if @has_hour(hour) { subjects.push(:hour(hour)) }
+  }
+
+  subjects
+}
+
+pub fn Request.date_subjects(self) -> List<Subject> {
+  Season.all.map(season => Subject.season(season))
+}
+
+// Whether she asked for this in so many words.
+pub fn Request.names(self, subject: Subject) -> Bool {
+  match subject {
+    :hour(_) => @hours is not none
+    :season(_) => false
+  }
+}
+
+pub fn Request.course(self, subject: Subject) -> Course {
+  match subject {
+    :hour(hour) => through_year(hour)
+    :season(season) => @day_course(season.declination)
+  }
+}
+
+fn Request.day_course(self, declination: F64) -> Course {
+  hours = @hours else return through_day(declination, 0, 24)
+  through_day(declination, hours.first, hours.first + hours.length())
+}
+
+test "hours are read from text" {
+  expect Hours.read("9-17") == Hours { first: 9, last: 17 }
+  expect Hours.read("20-04") == Hours { first: 20, last: 4 }
+  expect Hours.read(each("", "9", "9-", "-9", "9-9", "9-24", "9-10-11", "9.5-12")) is none
+}
