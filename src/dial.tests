@@ -1,7 +1,8 @@
 import ./marks { requested }
 import ./model { AnyWall, Sighting, garden, hours_apart, sight }
 import ./pointer { Sizes }
-import ./request { Hours }
+import ./request { Anniversary, Hours }
+import ./sun { MonthDay, declination_on }
 import ./wall { Sun, Wall }
 
 type Side = Int where 100 <= it <= 1000
@@ -73,6 +74,35 @@ test "fewer hours allow a taller pointer, and the date curves keep to them" {
   expect short.curves.size == 3
   for curve in short.curves {
     expect curve.runs.join([]).all(shadow => 14.999 < sighting(garden, shadow).hour < 18.001)
+  }
+}
+
+test "an anniversary with long shadows gets a shorter pointer" {
+  level = request_for(Wall { latitude: 58.0, facing: 180.0, tilt: 90.0 })
+  yule = Anniversary { date: MonthDay { month: 12, day: 25 }, name: "Yule" }
+  plain = dial_for(level) else panic("there's no dial")
+  marked = dial_for(Request { ..level, anniversaries: [yule] }) else panic("there's no dial")
+  expect not plain.shows(:season(:december))
+  expect marked.shows(:anniversary(yule))
+  expect marked.pointer.height < plain.pointer.height
+}
+
+test "an anniversary is drawn just when the sun reaches the plate that day" (
+  any_wall: AnyWall,
+  date: MonthDay,
+) {
+  wall = any_wall.wall()
+  anniversary = Anniversary { date, name: "" }
+  dial = dial_for(Request { ..request_for(wall), anniversaries: [anniversary] }) else return
+  declination = declination_on(date, 0.0)
+  is_lit = List
+    .filled_by(1440, minute => Sun { hour: F64(minute) / 60.0, declination })
+    .any(sun => wall.cast(sun) is not none)
+  expect dial.shows(:anniversary(anniversary)) == is_lit
+  curve = dial.curves.first_where(each => each.subject is :anniversary(_)) else return
+  for shadow in curve.runs.join([]) {
+    expect sighting(wall, shadow).altitude > 0.0
+    expect sighting(wall, shadow).declination.is_near(declination, 1e-3)
   }
 }
 

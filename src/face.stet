@@ -8,6 +8,11 @@ import ./plate { Point }
 import ./svg { Font, Pen, ink }
 
 const stone = "#fbf6e9"
+const gold = "#9a7020"
+
+const anniversary_colors: [Str; 6] = [
+  "#b3263e", "#1f5fa8", "#2b7a3d", "#7b3fa0", "#0f7f86", "#d1571a",
+]
 
 // Points of a curve that are closer than this many pointer heights add nothing to its look.
 const curve_spacing = 0.03
@@ -18,10 +23,19 @@ pub fn draw(dial: Dial) -> Html {
   var parts: List<Html> = [
     svg.polygon(corners, stone, Pen { color: ink, width: line_width(dial) / 2.0 }),
   ]
-  for curve in dial.curves { parts.push(draw_curve(dial, curve)) }
+  for index, curve in dial.curves {
+    parts.push(draw_curve(dial, curve, curve_color(dial, index)))
+  }
+
   for line in dial.hour_lines { parts.push(draw_hour(dial, line)) }
   parts.push(svg.group("numerals", numerals.number(dial).map(draw_numeral)))
   svg.group("face", parts)
+}
+
+pub fn curve_color(dial: Dial, index: Int) -> Str {
+  if dial.curves[index].subject is :season(_) { return gold }
+  earlier = dial.curves[..index].count(curve => curve.subject is :anniversary(_))
+  anniversary_colors[earlier % anniversary_colors.size]
 }
 
 fn line_width(dial: Dial) -> F64 {
@@ -37,8 +51,8 @@ fn draw_numeral(numeral: Numeral) -> Html {
   svg.text("{numeral.hour}", numeral.center, Font { size: numeral.size, anchor: :middle })
 }
 
-fn draw_curve(dial: Dial, curve: DateCurve) -> Html {
-  pen = Pen { color: "#a67c2e", width: 0.7 * line_width(dial) }
+fn draw_curve(dial: Dial, curve: DateCurve, color: Str) -> Html {
+  pen = Pen { color, width: line_width(dial) }
   svg.group("date", curve.runs.map(run => svg.line(track(dial, run), pen)))
 }
 

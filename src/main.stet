@@ -8,17 +8,20 @@ import ./marks { requested }
 import ./plate { Plate }
 import ./pointer { Millimetres, Sizes, max_millimetres }
 import ./remarks
-import ./request { Hours, MinAngle, Request }
+import ./request { Anniversary, Hours, MinAngle, Request }
+import ./sun { UtcOffset }
 import ./svg
 import ./wall { Bearing, Latitude, Tilt, Wall }
 
 // Lays out a sundial for any wall, as an SVG. Angles are in degrees, and sizes in millimetres.
 data Options {
   latitude: Latitude,  // north is positive
+  utc_offset: UtcOffset,  // how far standard time is ahead of UTC, such as -5 or 5.5
   facing: Bearing,  // where the wall looks, from true north: 90 is east, 180 south, 270 west
   tilt: Tilt = 0.0,  // how far it leans back: 90 is level, and below 0 it overhangs
   width: Millimetres,  // of the plate
   height: Millimetres,  // of the plate
+  anniversaries: List<Anniversary>,  // draw the curve of an anniversary, such as 06-12=Wedding
   hours: Hours?,  // draw just these hours, such as 9-17, and keep each that's ever sunlit
   min_angle: MinAngle = 20.0,  // marks have to fit while the sun is this far off the plate
   min_pointer: Millimetres = 5,  // the shortest pointer allowed
@@ -28,10 +31,12 @@ data Options {
 
 Options is cli.Cli {
   latitude as "--latitude DEGREES",
+  utc_offset as "--utc-offset HOURS",
   facing as "--facing DEGREES",
   tilt as "--tilt DEGREES",
   width as "--width MM",
   height as "--height MM",
+  anniversaries as "--mark MM-DD=NAME",
   hours as "--hours FIRST-LAST",
   min_angle as "--min-angle DEGREES",
   min_pointer as "--min-pointer MM",
@@ -46,6 +51,8 @@ fn Options.request(self) -> Request {
     sizes: Sizes { shortest: @min_pointer, tallest: @max_pointer else max_millimetres },
     min_angle: @min_angle,
     hours: @hours,
+    anniversaries: @anniversaries,
+    utc_offset: @utc_offset,
   }
 }
 

@@ -1,7 +1,8 @@
 // These tests run the real main on a simulated machine.
 import server/scenarios { CommandResult, read_file, run_command }
 
-const garden = "--latitude 51.5 --facing 255 --tilt 10 --width 400 --height 300"
+const london = "--latitude 51.5 --utc-offset 0"
+const garden = "{london} --facing 255 --tilt 10 --width 400 --height 300"
 
 fn with_tool(scene: fn()) { scenarios.run(main, autostart: false, scene) }
 
@@ -28,7 +29,7 @@ test "the dial is printed or saved" with scenarios {
 
 test "an impossible dial is refused, and nothing is saved" with scenarios {
   with_tool(() => {
-    expect run_command("--latitude 51.5 --facing 0 --tilt -90 --width 99 --height 99 -o dial.svg")
+    expect run_command("{london} --facing 0 --tilt -90 --width 99 --height 99 -o dial.svg")
       == refused(1, "the sun never shines on this plate at a whole hour that was asked for")
     expect run_command("{garden} --min-pointer 200 -o dial.svg") == refused(
       1,
@@ -60,7 +61,7 @@ test "numbers are checked as they come in" with scenarios {
 }
 
 test "she's told what's left off, and what has cost her a shorter pointer" with scenarios {
-  north = "--latitude 51.5 --facing 0 --width 400 --height 300"
+  north = "{london} --facing 0 --width 400 --height 300"
   with_tool(() => {
     expect run_command(north).stderr
       == "sundial: sunlit, but the shadow misses the plate unless --min-angle is lower: 6:00, 7:00, 17:00, 18:00\n"
@@ -68,5 +69,22 @@ test "she's told what's left off, and what has cost her a shorter pointer" with 
       "sundial: left off, since the sun isn't on the plate then: 8:00, 9:00",
       "sundial: kept, but the sun only grazes the plate then, which takes a short pointer: 6:00, 7:00",
     ]
+  })
+}
+
+test "an anniversary that the sun misses is reported, and the dial is still made" with scenarios {
+  with_tool(() => {
+    outcome =
+      run_command("{london} --facing 0 --width 400 --height 300 --min-angle 5 --mark 12-25=Yule")
+    expect outcome.exit_code == 0
+    expect outcome.stderr.lines()[0]
+      == "sundial: left off, since the sun isn't on the plate then: Yule (25 Dec)"
+  })
+}
+
+test "a wrong date or wrong hours are refused" with scenarios {
+  with_tool(() => {
+    expect complaint("{garden} --mark 02-30").ends_with("such as 06-12=Wedding")
+    expect complaint("{garden} --hours 9").ends_with("such as 9-17")
   })
 }

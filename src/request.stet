@@ -1,9 +1,10 @@
 // What the gardener asks for.
 import time { Hour }
+import unicode
 import ./course { Course, through_day, through_year }
 import ./plate { Plate }
 import ./pointer { Sizes }
-import ./sun { obliquity }
+import ./sun { MonthDay, UtcOffset, declination_on, obliquity }
 import ./wall { Wall }
 
 pub type MinAngle = F64 where 0.0 < it < 90.0, "has to be above 0 and below 90"
@@ -14,6 +15,8 @@ pub data Request {
   sizes: Sizes,
   min_angle: MinAngle,   // marks have to fit while the sun is this many degrees off the plate
   hours: Hours? = none,  // none is the whole day
+  anniversaries: List<Anniversary> = [],
+  utc_offset: UtcOffset = 0.0,  // decides when a date begins
 }
 
 // If `last` is the earlier, they run through midnight.
@@ -36,6 +39,22 @@ pub Hours is FromText {
 
 fn Hours.length(self) -> Int { (@last - @first).floor_mod(24) }
 
+// The name may be empty.
+pub data Anniversary { date: MonthDay, name: Text }
+
+Anniversary is Shown {
+  fn text(self) -> Text { "{@date.month.zero_pad(2)}-{@date.day.zero_pad(2)}={@name}" }
+}
+
+pub Anniversary is FromText {
+  misfit = "has to be a month, a day and perhaps a name, such as 06-12=Wedding"
+
+  fn read(text: Str) -> Anniversary? {
+    (date, name) = text.cut('=')
+    Anniversary { date: try MonthDay.parse(date), name: unicode.trim(name else "") }
+  }
+}
+
 pub table Season | title: Str          | declination: F64 {
   june           | "June solstice"     | obliquity
   equinox        | "Equinoxes"         | 0.0
@@ -43,12 +62,15 @@ pub table Season | title: Str          | declination: F64 {
 }
 
 // What an hour line or a date curve stands for.
-pub type Subject = hour(Hour) | season(Season)
+pub type Subject = hour(Hour) | season(Season) | anniversary(Anniversary)
 
 pub fn Subject.title(self) -> Text {
   match self {
     :hour(hour) => "{hour}:00"
     :season(season) => season.title
+    :anniversary(Anniversary { date, name }) => {
+      if name.is_empty() { date.title() } else { "{name} ({date.title()})" }
+    }
   }
 }
 
@@ -68,6 +90,7 @@ pub fn Request.hour_subjects(self) -> List<Subject> {
 
 pub fn Request.date_subjects(self) -> List<Subject> {
   Season.all.map(season => Subject.season(season))
+    + @anniversaries.map(anniversary => Subject.anniversary(anniversary))
 }
 
 // Whether she asked for this in so many words.
@@ -75,6 +98,7 @@ pub fn Request.names(self, subject: Subject) -> Bool {
   match subject {
     :hour(_) => @hours is not none
     :season(_) => false
+    :anniversary(_) => true
   }
 }
 
@@ -82,6 +106,7 @@ pub fn Request.course(self, subject: Subject) -> Course {
   match subject {
     :hour(hour) => through_year(hour)
     :season(season) => @day_course(season.declination)
+    :anniversary(anniversary) => @day_course(declination_on(anniversary.date, @utc_offset))
   }
 }
 
@@ -94,4 +119,11 @@ test "hours are read from text" {
   expect Hours.read("9-17") == Hours { first: 9, last: 17 }
   expect Hours.read("20-04") == Hours { first: 20, last: 4 }
   expect Hours.read(each("", "9", "9-", "-9", "9-9", "9-24", "9-10-11", "9.5-12")) is none
+}
+
+test "an anniversary is read from text" {
+  expect Anniversary.read("06-12= a=b ")
+    == Anniversary { date: MonthDay { month: 6, day: 12 }, name: "a=b" }
+  expect Anniversary.read("06-12")?.name == ""
+  expect Anniversary.read(each("Wedding", "=Wedding", "06-31=Wedding")) is none
 }

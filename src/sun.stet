@@ -18,6 +18,18 @@ pub type UtcOffset = F64 where -12.0 <= it <= 14.0, "has to be from -12 to 14"
 pub data MonthDay { month: time.Month, day: time.Day }
   where month != 2 or day <= 29, day <= 30 or month is not 4 | 6 | 9 | 11
 
+// Reads MM-DD.
+pub fn MonthDay.parse(text: Str) -> MonthDay? {
+  (month, day) = text.cut('-')
+  date = try time.Date.of(first_year, try month.parse_digits(10), try (try day).parse_digits(10))
+  MonthDay { month: date.month, day: date.day }
+}
+
+// Returns a text such as "12 Jun".
+pub fn MonthDay.title(self) -> Text { "{@day} {month_title(@month)}" }
+
+pub fn month_title(month: time.Month) -> Text { time.month_names[month - 1].first_bytes(3) }
+
 data Position {
   declination: F64,
   minutes_fast: F64,  // the equation of time: how far the real sun is ahead of the mean sun

@@ -37,3 +37,9 @@ test "the correction allows for the longitude and the zone" {
 test "every date has a sun between the tropics" (date: MonthDay, utc_offset: UtcOffset) {
   expect declination_on(date, utc_offset).abs() <= obliquity
 }
+
+test "a date is read if some year has it" {
+  expect MonthDay.parse("06-12")?.title() == "12 Jun"
+  expect MonthDay.parse("2-29") == on(2, 29)
+  expect MonthDay.parse(each("", "06", "02-30", "04-31", "13-01", "00-10", "1990-06-12")) is none
+}
