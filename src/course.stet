@@ -48,6 +48,15 @@ pub fn Course.follow(self, wall: Wall, is_wanted: fn(Shadow) -> Bool) -> List<Ru
   runs
 }
 
+// Returns the most that the sun rises over the plate, or none if it never shines on it. It's taken
+// at a step, so `follow` can't miss the stretch around it, however short that is.
+pub fn Course.best_height(self, wall: Wall) -> F64? {
+  List
+    .filled_by(steps + 1, step => F64(step))
+    .filter_map(step => @shadow_at(wall, step, _ => true)?.above_plate)
+    .max()
+}
+
 fn Course.shadow_at(self, wall: Wall, step: F64, is_wanted: fn(Shadow) -> Bool) -> Shadow? {
   part = step / F64(steps)
   shadow = try wall.cast(Sun {

@@ -1,9 +1,10 @@
 // Lays out a dial: sizes the pointer for the requested marks, and finds the lines.
 import time { Hour }
+import ./base { Base, away_from }
 import ./course { Course, Run, through_year }
 import ./marks { Marks }
-import ./plate { Plate, Point }
-import ./pointer { Pointer, tallest }
+import ./plate { Plate, Point, Segment }
+import ./pointer { Pointer, tallest, will_do }
 import ./request { Request, Subject }
 import ./wall { Offset, Shadow }
 
@@ -15,24 +16,55 @@ pub data DateCurve { subject: Subject, runs: List<Run> }
 pub type Dial {
   pub readonly plate: Plate,
   pub readonly pointer: Pointer,
+  pub readonly base: Base,
   pub readonly hour_lines: List<HourLine>,
   pub readonly curves: List<DateCurve>,
 }
   // No hour has two lines.
   claim every line in @hour_lines { @hour_lines.count(other => other.hour == line.hour) == 1 }
 
-// Returns none if no allowed pointer keeps the marks on the plate.
+// Returns none if no allowed pointer keeps the marks and its own base on the plate.
 pub fn lay_out(request: Request, marks: Marks) -> Dial? {
-  pointer = try tallest(marks.kept, marks.scene, request.plate.field(), request.sizes)
+  spec needed = marks.kept + away_from(marks.kept).corners()
+  claim if result is some(dial) {
+    dial.plate == request.plate
+      and dial.base == away_from(marks.kept)
+      and will_do(dial.pointer, needed, dial.plate.field(), request.sizes)
+  }
+
+  claim every rival: Pointer {
+    if will_do(rival, needed, request.plate.field(), request.sizes) {
+      result is some(dial) and rival.height <= dial.pointer.height
+    }
+  }
+
+  base = away_from(marks.kept)
+  pointer =
+    try tallest(marks.kept + base.corners(), marks.scene, request.plate.field(), request.sizes)
   Dial {
     plate: request.plate,
     pointer,
+    base,
     hour_lines: hour_lines(request, pointer),
     curves: date_curves(request, pointer),
   }
 }
 
 pub fn Dial.point(self, offset: Offset) -> Point { @plate.point(@pointer, offset) }
+
+// It runs from the inner end to the outer one.
+pub fn Dial.segment(self, line: HourLine) -> Segment {
+  Segment { start: @point(line.inner.offset), end: @point(line.outer.offset) }
+}
+
+// Whether a point is under the pointer's base, or within about `distance` millimetres of it.
+pub fn Dial.is_near_base(self, point: Point, distance: F64) -> Bool {
+  corners = @base.corners().map(corner => @point(corner))
+  [0, 1, 2].all(index => {
+    side = corners[(index + 1) % 3] - corners[index]
+    side.cross(point - corners[index]) > -distance * side.length()
+  })
+}
 
 pub fn Dial.shows(self, subject: Subject) -> Bool {
   if subject is :hour(hour) { return @hour_lines.any(line => line.hour == hour) }

@@ -30,7 +30,7 @@ fn sighting(wall: Wall, shadow: Shadow) -> Sighting {
 }
 
 test "a wall has only the hours when the sun can reach it" {
-  expect hours_on(Wall { ..garden, facing: 90.0, tilt: 0.0 }) == [4, 5, 6, 7, 8, 9, 10]
+  expect hours_on(Wall { ..garden, facing: 90.0, tilt: 0.0 }) == [4, 5, 6, 7, 8, 9, 10, 11]
   expect hours_on(garden) == [12, 13, 14, 15, 16, 17, 18, 19, 20]
 }
 
@@ -104,6 +104,27 @@ test "an anniversary is drawn just when the sun reaches the plate that day" (
     expect sighting(wall, shadow).altitude > 0.0
     expect sighting(wall, shadow).declination.is_near(declination, 1e-3)
   }
+}
+
+test "an anniversary that has the sun for just a minute is drawn" {
+  eaves = request_for(Wall { latitude: 15.0, facing: 151.0, tilt: -88.0 })
+  anniversary = Anniversary { date: MonthDay { month: 4, day: 3 }, name: "" }
+  dial = dial_for(Request {
+    ..eaves,
+    plate: Plate { width: 9000, height: 9000 },
+    anniversaries: [anniversary],
+  })
+
+  expect dial?.shows(:anniversary(anniversary)) == true
+}
+
+test "the base is on the plate, and is told from what's around it" (any_wall: AnyWall) {
+  dial = dial_for(request_for(any_wall.wall())) else return
+  [foot, left, right] = dial.base.corners().map(corner => dial.point(corner)) else panic("three")
+  expect [foot, left, right].all(corner => 0.0 < corner.x < 400.0 and 0.0 < corner.y < 300.0)
+  expect dial.is_near_base((foot + left + right).scale(1.0 / 3.0), 0.0)
+  expect not dial.is_near_base(left + right - foot, 0.0)
+  expect not dial.is_near_base(foot.scale(2.0) - left, 0.0)
 }
 
 test "refusals" {

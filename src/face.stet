@@ -5,9 +5,9 @@ import ./course { Run }
 import ./dial { DateCurve, Dial, HourLine }
 import ./numerals { Numeral }
 import ./plate { Point }
-import ./svg { Font, Pen, ink }
+import ./svg { Block, Font, Pen, ink, stone }
 
-const stone = "#fbf6e9"
+const grey = "#d9d3c5"
 const gold = "#9a7020"
 
 const anniversary_colors: [Str; 6] = [
@@ -17,19 +17,20 @@ const anniversary_colors: [Str; 6] = [
 // Points of a curve that are closer than this many pointer heights add nothing to its look.
 const curve_spacing = 0.03
 
-pub fn draw(dial: Dial) -> Html {
+pub fn draw(dial: Dial) -> Block {
   (width, height) = (F64(dial.plate.width), F64(dial.plate.height))
   corners = [vec2(0.0, 0.0), vec2(width, 0.0), vec2(width, height), vec2(0.0, height)]
   var parts: List<Html> = [
     svg.polygon(corners, stone, Pen { color: ink, width: line_width(dial) / 2.0 }),
   ]
+  parts.push(draw_base(dial))
   for index, curve in dial.curves {
     parts.push(draw_curve(dial, curve, curve_color(dial, index)))
   }
 
   for line in dial.hour_lines { parts.push(draw_hour(dial, line)) }
   parts.push(svg.group("numerals", numerals.number(dial).map(draw_numeral)))
-  svg.group("face", parts)
+  Block { width, height, drawing: svg.group("face", parts) }
 }
 
 pub fn curve_color(dial: Dial, index: Int) -> Str {
@@ -40,6 +41,12 @@ pub fn curve_color(dial: Dial, index: Int) -> Str {
 
 fn line_width(dial: Dial) -> F64 {
   min(dial.plate.border() / 30.0, F64(dial.pointer.height) / 50.0)
+}
+
+fn draw_base(dial: Dial) -> Html {
+  corners = dial.base.corners().map(corner => dial.point(corner))
+  triangle = svg.polygon(corners, grey, Pen { color: ink, width: line_width(dial) / 3.0 })
+  svg.group("base", [triangle, svg.dot(corners[0], 1.5 * line_width(dial))])
 }
 
 fn draw_hour(dial: Dial, line: HourLine) -> Html {

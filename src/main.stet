@@ -3,14 +3,13 @@ import cli
 import io
 import system
 import ./dial { lay_out }
-import ./face
 import ./marks { requested }
 import ./plate { Plate }
 import ./pointer { Millimetres, Sizes, max_millimetres }
 import ./remarks
 import ./request { Anniversary, Hours, MinAngle, Request }
+import ./sheet
 import ./sun { UtcOffset }
-import ./svg
 import ./wall { Bearing, Latitude, Tilt, Wall }
 
 // Lays out a sundial for any wall, as an SVG. Angles are in degrees, and sizes in millimetres.
@@ -71,7 +70,7 @@ fn main() -> u8 {
   dial = lay_out(request, marks) else return give_up(1, remarks.no_room(request))
   for remark in remarks.on_dial(request, marks, dial) { say(remark) }
 
-  picture = svg.page(F64(options.width), F64(options.height), [face.draw(dial)])
+  picture = sheet.draw(dial)
   io.save_or_print(options.out?.path(), add => add(picture)) catch e { return give_up(3, "{e}") }
 
   0

@@ -17,12 +17,12 @@ const best_share = 0.8
 // Returns none if the sun doesn't shine on the plate at any of the hours.
 pub fn requested(request: Request) -> Marks? {
   hours = request.hour_subjects()
-  best = try hours.filter_map(hour => best_height(request, hour)).max()
+  best = try hours.filter_map(hour => request.course(hour).best_height(request.wall)).max()
   usual_lowest = min(request.min_angle.to_radians().sin(), best_share * best)
 
   var marks = Marks {}
   for subject in hours + request.date_subjects() {
-    own_best = best_height(request, subject) else {
+    own_best = request.course(subject).best_height(request.wall) else {
       marks.unlit.push(subject)
       continue
     }
@@ -35,11 +35,6 @@ pub fn requested(request: Request) -> Marks? {
   }
 
   marks
-}
-
-// Returns the most that the sun rises over the plate, or none if it never shines on it.
-fn best_height(request: Request, subject: Subject) -> F64? {
-  shadows(request, subject, 0.0).max_by(shadow => shadow.above_plate)?.above_plate
 }
 
 fn shadows(request: Request, subject: Subject, lowest: F64) -> List<Shadow> {

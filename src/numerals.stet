@@ -21,9 +21,9 @@ pub fn number(dial: Dial) -> List<Numeral> {
   claim every line in dial.hour_lines { result.count(numeral => numeral.hour == line.hour) == 1 }
   claim result.size == dial.hour_lines.size
 
-  // This ends, since hour lines are at least a fifth of the pointer's height apart.
+  // Hour lines are a fifth of the pointer's height apart or more, so a small size isn't crowded.
   var size = largest_per_border * dial.plate.border()
-  while is_crowded(number_at_size(dial, size)) { size *= 0.95 }
+  while needs_shrinking(dial, size) { size *= 0.95 }
   number_at_size(dial, size)
 }
 
@@ -31,8 +31,11 @@ fn number_at_size(dial: Dial, size: F64) -> List<Numeral> {
   dial.hour_lines.map(line => Numeral { hour: line.hour, center: center(dial, line, size), size })
 }
 
+// There's more room at a line's outer end, unless the pointer stands there.
 fn center(dial: Dial, line: HourLine, size: F64) -> Point {
-  beyond(dial.point(line.inner.offset), dial.point(line.outer.offset), size)
+  (inner, outer) = (dial.point(line.inner.offset), dial.point(line.outer.offset))
+  spot = beyond(inner, outer, size)
+  if dial.is_near_base(spot, radius_per_size * size) { beyond(outer, inner, size) } else { spot }
 }
 
 fn beyond(start: Point, end: Point, size: F64) -> Point {
@@ -40,8 +43,22 @@ fn beyond(start: Point, end: Point, size: F64) -> Point {
   end + onward.scale(distance_per_size * size)
 }
 
-fn is_crowded(numerals: [Numeral]) -> Bool {
-  numerals.any(a => numerals.any(b => {
-    a.hour != b.hour and (a.center - b.center).length() < a.radius() + b.radius()
-  }))
+fn needs_shrinking(dial: Dial, size: F64) -> Bool {
+  numerals = number_at_size(dial, size)
+  is_crowded = numerals.any(numeral => numeral.is_crowded(dial, numerals))
+  is_covered = numerals.any(numeral => dial.is_near_base(numeral.center, numeral.radius()))
+
+  // No size would free a line that has both ends under the pointer.
+  is_crowded or (is_covered and size > F64(dial.pointer.height) / 12.0)
+}
+
+// Whether it touches another numeral, or could be taken for another line's.
+fn Numeral.is_crowded(self, dial: Dial, numerals: [Numeral]) -> Bool {
+  touches = numerals.any(other => {
+    other.hour != @hour and (other.center - @center).length() < other.radius() + @radius()
+  })
+
+  touches or dial.hour_lines.any(line => {
+    line.hour != @hour and dial.segment(line).distance_to(@center) <= distance_per_size * @size
+  })
 }

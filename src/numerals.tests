@@ -23,7 +23,9 @@ fn AnyDial.dial(self) -> Dial? {
 }
 
 // Two digits of a wide font take 1.28 by 0.76 of its size.
-test "numerals are on the plate, clear of each other, and next to their lines" (drawn: AnyDial) {
+test "numerals are on the plate, clear of each other and the pointer, and next to their lines" (
+  drawn: AnyDial,
+) {
   dial = drawn.dial() else return
   numerals = number(dial)
   for index, Numeral { hour, center, size } in numerals {
@@ -41,7 +43,25 @@ test "numerals are on the plate, clear of each other, and next to their lines" (
       )
     })
 
+    expect not dial.is_near_base(center, 0.64 * size)
     expect nearest?.hour == hour
     expect size >= min(F64(min(drawn.width, drawn.height)) / 26.0, F64(dial.pointer.height) / 16.0)
+  }
+}
+
+test "numerals shrink to stay clear of a tiny pointer" {
+  wall = AnyWall { latitude: 31, facing: 8, tilt: 30 }
+  dial =
+    AnyDial { wall, width: 50, height: 50, min_angle: 3, tallest: 1 }.dial() else panic("it fits")
+  expect number(dial).all(numeral => not dial.is_near_base(numeral.center, numeral.radius()))
+}
+
+test "a numeral that's moved off the pointer can't be taken for another line's" {
+  wall = AnyWall { latitude: 43, facing: 15, tilt: 4 }
+  dial =
+    AnyDial { wall, width: 44, height: 41, min_angle: 3, tallest: 1 }.dial() else panic("it fits")
+  for numeral in number(dial) {
+    nearest = dial.hour_lines.min_by(line => dial.segment(line).distance_to(numeral.center))
+    expect nearest?.hour == numeral.hour
   }
 }
