@@ -1,6 +1,5 @@
 // Draws the face of the dial.
 import markup
-import vectors { vec2 }
 import ./course { Run }
 import ./dial { DateCurve, Dial, HourLine }
 import ./numerals { Numeral }
@@ -19,9 +18,8 @@ const curve_spacing = 0.03
 
 pub fn draw(dial: Dial) -> Block {
   (width, height) = (F64(dial.plate.width), F64(dial.plate.height))
-  corners = [vec2(0.0, 0.0), vec2(width, 0.0), vec2(width, height), vec2(0.0, height)]
   var parts: List<Html> = [
-    svg.polygon(corners, stone, Pen { color: ink, width: line_width(dial) / 2.0 }),
+    svg.rectangle(width, height, stone, Pen { color: ink, width: line_width(dial) / 2.0 }),
   ]
   parts.push(draw_base(dial))
   for index, curve in dial.curves {

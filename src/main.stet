@@ -9,12 +9,13 @@ import ./pointer { Millimetres, Sizes, max_millimetres }
 import ./remarks
 import ./request { Anniversary, Hours, MinAngle, Request }
 import ./sheet
-import ./sun { UtcOffset }
+import ./sun { Longitude, UtcOffset }
 import ./wall { Bearing, Latitude, Tilt, Wall }
 
 // Lays out a sundial for any wall, as an SVG. Angles are in degrees, and sizes in millimetres.
 data Options {
   latitude: Latitude,  // north is positive
+  longitude: Longitude,  // east is positive
   utc_offset: UtcOffset,  // how far standard time is ahead of UTC, such as -5 or 5.5
   facing: Bearing,  // where the wall looks, from true north: 90 is east, 180 south, 270 west
   tilt: Tilt = 0.0,  // how far it leans back: 90 is level, and below 0 it overhangs
@@ -30,6 +31,7 @@ data Options {
 
 Options is cli.Cli {
   latitude as "--latitude DEGREES",
+  longitude as "--longitude DEGREES",
   utc_offset as "--utc-offset HOURS",
   facing as "--facing DEGREES",
   tilt as "--tilt DEGREES",
@@ -51,6 +53,7 @@ fn Options.request(self) -> Request {
     min_angle: @min_angle,
     hours: @hours,
     anniversaries: @anniversaries,
+    longitude: @longitude,
     utc_offset: @utc_offset,
   }
 }
@@ -70,7 +73,7 @@ fn main() -> u8 {
   dial = lay_out(request, marks) else return give_up(1, remarks.no_room(request))
   for remark in remarks.on_dial(request, marks, dial) { say(remark) }
 
-  picture = sheet.draw(dial)
+  picture = sheet.draw(request, dial)
   io.save_or_print(options.out?.path(), add => add(picture)) catch e { return give_up(3, "{e}") }
 
   0

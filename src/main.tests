@@ -1,7 +1,7 @@
 // These tests run the real main on a simulated machine.
 import server/scenarios { CommandResult, read_file, run_command }
 
-const london = "--latitude 51.5 --utc-offset 0"
+const london = "--latitude 51.5 --longitude -0.13 --utc-offset 0"
 const garden = "{london} --facing 255 --tilt 10 --width 400 --height 300"
 
 fn with_tool(scene: fn()) { scenarios.run(main, autostart: false, scene) }
@@ -86,5 +86,17 @@ test "a wrong date or wrong hours are refused" with scenarios {
   with_tool(() => {
     expect complaint("{garden} --mark 02-30").ends_with("such as 06-12=Wedding")
     expect complaint("{garden} --hours 9").ends_with("such as 9-17")
+  })
+}
+
+// Boston is 3.94 degrees east of its zone's meridian, and the sun is 14.1 minutes slow on 15
+// February.
+test "the table is for her own longitude and zone" with scenarios {
+  boston = "--latitude 42.36 --longitude -71.06 --utc-offset -5"
+  with_tool(() => {
+    sheet = run_command("{boston} --facing 180 --width 400 --height 300").stdout
+    after_heading = sheet.cut_text(">15th<").1 else panic("there's no row for the 15th")
+    expect after_heading.split_text("</text>").get(1)?.ends_with(">−2") == true
+    expect sheet.contains("UTC−5.") and sheet.contains("42.36° N, 71.06° W, facing 180°")
   })
 }

@@ -4,7 +4,7 @@ import unicode
 import ./course { Course, through_day, through_year }
 import ./plate { Plate }
 import ./pointer { Sizes }
-import ./sun { MonthDay, UtcOffset, declination_on, obliquity }
+import ./sun { Longitude, MonthDay, UtcOffset, declination_on, obliquity }
 import ./wall { Wall }
 
 pub type MinAngle = F64 where 0.0 < it < 90.0, "has to be above 0 and below 90"
@@ -16,7 +16,8 @@ pub data Request {
   min_angle: MinAngle,   // marks have to fit while the sun is this many degrees off the plate
   hours: Hours? = none,  // none is the whole day
   anniversaries: List<Anniversary> = [],
-  utc_offset: UtcOffset = 0.0,  // decides when a date begins
+  longitude: Longitude = 0.0,
+  utc_offset: UtcOffset = 0.0,
 }
 
 // If `last` is the earlier, they run through midnight.

@@ -1,33 +1,68 @@
 // Puts the face and all that goes with it on one sheet, at their true sizes.
+import vectors { vec2 }
+import ./corrections
 import ./cutout
 import ./dial { Dial }
 import ./face
-import ./svg { Block, Font }
+import ./request { Request }
+import ./svg { Block, Font, Pen }
 
 // Lettering and gaps are in units, which are millimetres unless the plate is wider than this many.
-const units_across = 170.0
+// The table is as wide.
+const units_across = 169.0
 
-pub fn draw(dial: Dial) -> Text {
+pub fn draw(request: Request, dial: Dial) -> Text {
   unit = max(F64(dial.plate.width) / units_across, 1.0)
   gap = 7.0 * unit
-  pointer = svg.row([cutout.draw(dial), instructions(dial, unit)], gap)
-  svg.page(svg.column([face.draw(dial), pointer], gap), gap)
+  notes = svg.column([instructions(dial, unit), key(dial, unit), site(request, unit)], 0.6 * gap)
+  pointer = svg.row([cutout.draw(dial), notes], gap)
+  svg.page(svg.column([face.draw(dial), clock_table(request, unit), pointer], gap), gap)
+}
+
+fn clock_table(request: Request, unit: F64) -> Block {
+  sign = if request.utc_offset < 0.0 { "−" } else { "+" }
+  zone = "UTC{sign}{svg.number(request.utc_offset.abs())}"
+  advice =
+    "This gives standard time, {zone}. While the clocks are forward for summer, add that too."
+  heading = section("Minutes to add to the dial for clock time", [sentence(advice, unit)], unit)
+  svg.column([heading, corrections.draw(request.longitude, request.utc_offset, unit)], 2.0 * unit)
 }
 
 fn instructions(dial: Dial, unit: F64) -> Block {
-  paragraph(
-    "Pointer, {dial.pointer.height} mm tall",
-    [
-      "Print at full size: the plate measures {dial.plate.width} × {dial.plate.height} mm.",
-      "Cut the pointer out of card, and fold it away from you on each dashed line.",
-      "Bring the two tabs together, and glue them to the grey triangle, fold on the dot.",
-      "Read the hour and the date where the shadow of the tip falls.",
-    ],
-    unit,
-  )
+  steps: List<Text> = [
+    "Print at full size: the plate measures {dial.plate.width} × {dial.plate.height} mm.",
+    "Cut the pointer out of card, and fold it away from you on each dashed line.",
+    "Glue its tabs side by side on the grey triangle, with the upright fold on the dot.",
+    "Read the hour and the date where the shadow of the tip falls.",
+  ]
+  section("Pointer, {dial.pointer.height} mm tall", steps.map(step => sentence(step, unit)), unit)
 }
 
-fn paragraph(heading: Str, lines: [Text], unit: F64) -> Block {
-  body = lines.map(line => svg.caption(line, Font { size: 3.0 * unit }))
-  svg.column([svg.caption(heading, Font { size: 4.2 * unit })] + body, 1.2 * unit)
+fn key(dial: Dial, unit: F64) -> Block {
+  var entries = List<Block>()
+  for index, curve in dial.curves {
+    pen = Pen { color: face.curve_color(dial, index), width: 0.5 * unit }
+    stroke = svg.line([vec2(0.0, 1.5 * unit), vec2(8.0 * unit, 1.5 * unit)], pen)
+    swatch = Block { width: 8.0 * unit, height: 3.0 * unit, drawing: stroke }
+    entries.push(svg.row([swatch, sentence(curve.subject.title(), unit)], 2.0 * unit))
+  }
+
+  section("Dates", entries, unit)
 }
+
+fn site(request: Request, unit: F64) -> Block {
+  wall = request.wall
+  place = "{degrees(wall.latitude, "N", "S")}, {degrees(request.longitude, "E", "W")}"
+  aspect = "facing {svg.number(wall.facing)}° from true north, leaning {degrees(wall.tilt, "back", "forward")}"
+  section("Wall", [sentence("{place}, {aspect}", unit)], unit)
+}
+
+fn degrees(angle: F64, if_positive: Str, if_negative: Str) -> Text {
+  "{svg.number(angle.abs())}° {if angle < 0.0 { if_negative } else { if_positive }}"
+}
+
+fn section(heading: Str, lines: List<Block>, unit: F64) -> Block {
+  svg.column([svg.caption(heading, Font { size: 4.2 * unit })] + lines, 1.2 * unit)
+}
+
+fn sentence(words: Str, unit: F64) -> Block { svg.caption(words, Font { size: 3.0 * unit }) }
