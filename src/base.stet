@@ -6,7 +6,7 @@ import ./wall { Offset, parts_per_height }
 pub data Base { left: Offset, right: Offset }
 
 // How far the base reaches back from the foot, and to each side.
-const depth = 300_000
+const depth = 250_000
 
 // The base can lie above the foot, below it or to either side. A tie goes to the first.
 const choices: List<Base> = [

@@ -15,11 +15,8 @@ const steps = 1440
 const halvings = 16
 
 // From the December solstice to the June one.
-pub fn through_year(hour: Int) -> Course {
-  Course {
-    start: Sun { hour: F64(hour), declination: -obliquity },
-    end: Sun { hour: F64(hour), declination: obliquity },
-  }
+pub fn through_year(hour: F64) -> Course {
+  Course { start: Sun { hour, declination: -obliquity }, end: Sun { hour, declination: obliquity } }
 }
 
 pub fn through_day(declination: F64, from_hour: Int, to_hour: Int) -> Course {

@@ -38,5 +38,5 @@ test "a run ends just where its shadows stop being wanted" {
 }
 
 test "an hour's track is never broken" (any_wall: AnyWall, hour: Hour) {
-  expect through_year(hour).follow(any_wall.wall(), _ => true).size <= 1
+  expect through_year(F64(hour)).follow(any_wall.wall(), _ => true).size <= 1
 }

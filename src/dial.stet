@@ -11,6 +11,9 @@ import ./wall { Offset, Shadow }
 // An hour line is straight. `outer` is the end where it's farther from its neighbours.
 pub data HourLine { hour: Hour, inner: Shadow, outer: Shadow }
 
+// A faint line between two hour lines, which has no numeral.
+pub data QuarterLine { hour: Hour, minute: Int, inner: Shadow, outer: Shadow }
+
 pub data DateCurve { subject: Subject, runs: List<Run> }
 
 pub type Dial {
@@ -18,6 +21,7 @@ pub type Dial {
   pub readonly pointer: Pointer,
   pub readonly base: Base,
   pub readonly hour_lines: List<HourLine>,
+  pub readonly quarter_lines: List<QuarterLine>,
   pub readonly curves: List<DateCurve>,
 }
   // No hour has two lines.
@@ -46,6 +50,7 @@ pub fn lay_out(request: Request, marks: Marks) -> Dial? {
     pointer,
     base,
     hour_lines: hour_lines(request, pointer),
+    quarter_lines: quarter_lines(request, pointer),
     curves: date_curves(request, pointer),
   }
 }
@@ -103,6 +108,25 @@ fn hour_lines(request: Request, pointer: Pointer) -> List<HourLine> {
 fn hour_line(request: Request, pointer: Pointer, hour: Hour) -> HourLine? {
   claim if result is some(line) { line.hour == hour }
 
+  (inner, outer) = try ends(request, pointer, F64(hour))
+  HourLine { hour, inner, outer }
+}
+
+fn quarter_lines(request: Request, pointer: Pointer) -> List<QuarterLine> {
+  var lines = List<QuarterLine>()
+  for hour in 0..24 {
+    if not request.has_hour_after(hour) { continue }
+    for minute in [15, 30, 45] {
+      (inner, outer) = ends(request, pointer, F64(hour) + F64(minute) / 60.0) else continue
+      lines.push(QuarterLine { hour, minute, inner, outer })
+    }
+  }
+
+  lines
+}
+
+// Returns the inner and outer ends of the line for a time of day.
+fn ends(request: Request, pointer: Pointer, hour: F64) -> (Shadow, Shadow)? {
   // The sunlit part of the field is convex, so all that's between the two ends is in it too.
   runs = runs_on_plate(request, pointer, through_year(hour))
   southmost = try runs.first()?.first()
@@ -110,9 +134,5 @@ fn hour_line(request: Request, pointer: Pointer, hour: Hour) -> HourLine? {
   if southmost.offset == northmost.offset { return none }
 
   // The lines fan out from the shadow of the pole that's in front of the plate.
-  if request.wall.sees_north_pole() {
-    HourLine { hour, inner: northmost, outer: southmost }
-  } else {
-    HourLine { hour, inner: southmost, outer: northmost }
-  }
+  if request.wall.sees_north_pole() { (northmost, southmost) } else { (southmost, northmost) }
 }

@@ -66,11 +66,12 @@ test "hours may run through midnight" {
   expect hours_of(Request { ..pole, hours: Hours { first: 22, last: 1 } }) == [0, 1, 22, 23]
 }
 
-test "fewer hours allow a taller pointer, and the date curves keep to them" {
+test "fewer hours allow a taller pointer, and the other lines keep to them" {
   whole = dial_for(request_for(garden)) else panic("there's no dial")
   short = dial_for(Request { ..request_for(garden), hours: Hours { first: 15, last: 18 } })
     else panic("there's no dial")
   expect short.pointer.height > whole.pointer.height
+  expect short.quarter_lines.map(line => Int(line.hour)) == [15, 15, 15, 16, 16, 16, 17, 17, 17]
   expect short.curves.size == 3
   for curve in short.curves {
     expect curve.runs.join([]).all(shadow => 14.999 < sighting(garden, shadow).hour < 18.001)
@@ -141,6 +142,13 @@ test "every line is sunlit, true and on the plate" (any_wall: AnyWall, width: Si
     for end in [line.inner, line.outer] {
       expect hours_apart(sighting(wall, end).hour, F64(line.hour)) < 1e-4
       expect sighting(wall, end).declination.abs() < 23.44
+      shadows.push(end)
+    }
+  }
+
+  for line in dial.quarter_lines {
+    for end in [line.inner, line.outer] {
+      expect hours_apart(sighting(wall, end).hour, F64(line.hour) + F64(line.minute) / 60.0) < 1e-4
       shadows.push(end)
     }
   }

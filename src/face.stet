@@ -1,13 +1,15 @@
 // Draws the face of the dial.
 import markup
+import vectors { vec2 }
 import ./course { Run }
-import ./dial { DateCurve, Dial, HourLine }
+import ./dial { DateCurve, Dial, HourLine, QuarterLine }
 import ./numerals { Numeral }
 import ./plate { Point }
+import ./request { Season }
 import ./svg { Block, Font, Pen, ink, stone }
 
 const grey = "#d9d3c5"
-const gold = "#9a7020"
+const gold = "#d9b86a"
 
 const anniversary_colors: [Str; 6] = [
   "#b3263e", "#1f5fa8", "#2b7a3d", "#7b3fa0", "#0f7f86", "#d1571a",
@@ -21,7 +23,9 @@ pub fn draw(dial: Dial) -> Block {
   var parts: List<Html> = [
     svg.rectangle(width, height, stone, Pen { color: ink, width: line_width(dial) / 2.0 }),
   ]
+  parts.push(draw_frame(dial))
   parts.push(draw_base(dial))
+  parts.push(svg.group("quarters", dial.quarter_lines.map(line => draw_quarter(dial, line))))
   for index, curve in dial.curves {
     parts.push(draw_curve(dial, curve, curve_color(dial, index)))
   }
@@ -32,13 +36,27 @@ pub fn draw(dial: Dial) -> Block {
 }
 
 pub fn curve_color(dial: Dial, index: Int) -> Str {
-  if dial.curves[index].subject is :season(_) { return gold }
+  if dial.curves[index].subject is :season(season) { return season_color(season) }
   earlier = dial.curves[..index].count(curve => curve.subject is :anniversary(_))
   anniversary_colors[earlier % anniversary_colors.size]
 }
 
+table season_color(season: Season) -> Str {
+  :june     => "#a8720f"
+  :equinox  => "#6f7040"
+  :december => "#587089"
+}
+
 fn line_width(dial: Dial) -> F64 {
   min(dial.plate.border() / 30.0, F64(dial.pointer.height) / 50.0)
+}
+
+// It's close enough to the edge to miss the numerals.
+fn draw_frame(dial: Dial) -> Html {
+  inset = 0.08 * dial.plate.border()
+  (right, bottom) = (F64(dial.plate.width) - inset, F64(dial.plate.height) - inset)
+  corners = [vec2(inset, inset), vec2(right, inset), vec2(right, bottom), vec2(inset, bottom)]
+  svg.polygon(corners, "none", Pen { color: gold, width: 0.04 * dial.plate.border() })
 }
 
 fn draw_base(dial: Dial) -> Html {
@@ -50,6 +68,12 @@ fn draw_base(dial: Dial) -> Html {
 fn draw_hour(dial: Dial, line: HourLine) -> Html {
   ends = [dial.point(line.inner.offset), dial.point(line.outer.offset)]
   svg.group("hour", [svg.line(ends, Pen { color: ink, width: line_width(dial) })])
+}
+
+fn draw_quarter(dial: Dial, line: QuarterLine) -> Html {
+  weight = if line.minute == 30 { 0.7 } else { 0.3 }
+  ends = [dial.point(line.inner.offset), dial.point(line.outer.offset)]
+  svg.line(ends, Pen { color: gold, width: weight * line_width(dial) })
 }
 
 fn draw_numeral(numeral: Numeral) -> Html {

@@ -80,6 +80,9 @@ pub fn Request.has_hour(self, hour: Hour) -> Bool {
   (hour - hours.first).floor_mod(24) <= hours.length()
 }
 
+// Whether the time between this hour and the next is wanted.
+pub fn Request.has_hour_after(self, hour: Hour) -> Bool { @has_hour(hour) and @hours?.last != hour }
+
 pub fn Request.hour_subjects(self) -> List<Subject> {
   var subjects = List<Subject>()
   for hour in 0..24 {
@@ -105,7 +108,7 @@ pub fn Request.names(self, subject: Subject) -> Bool {
 
 pub fn Request.course(self, subject: Subject) -> Course {
   match subject {
-    :hour(hour) => through_year(hour)
+    :hour(hour) => through_year(F64(hour))
     :season(season) => @day_course(season.declination)
     :anniversary(anniversary) => @day_course(declination_on(anniversary.date, @utc_offset))
   }
