@@ -27,6 +27,9 @@ pub type Dial {
   // No hour has two lines.
   claim every line in @hour_lines { @hour_lines.count(other => other.hour == line.hour) == 1 }
 
+// Points of a curve that are closer than this many pointer heights add nothing to its look.
+const curve_spacing = 0.03
+
 // Returns none if no allowed pointer keeps the marks and its own base on the plate.
 pub fn lay_out(request: Request, marks: Marks) -> Dial? {
   spec needed = marks.kept + away_from(marks.kept).corners()
@@ -60,6 +63,19 @@ pub fn Dial.point(self, offset: Offset) -> Point { @plate.point(@pointer, offset
 // It runs from the inner end to the outer one.
 pub fn Dial.segment(self, line: HourLine) -> Segment {
   Segment { start: @point(line.inner.offset), end: @point(line.outer.offset) }
+}
+
+// Returns enough of a run's points to draw it smoothly, and both of its ends.
+pub fn Dial.track(self, run: Run) -> List<Point> {
+  spacing = curve_spacing * F64(@pointer.height)
+  var points = List<Point>()
+  for index, shadow in run {
+    point = @point(shadow.offset)
+    is_crowded = points.last() is some(last) and (point - last).length() < spacing
+    if not is_crowded or index == run.size - 1 { points.push(point) }
+  }
+
+  points
 }
 
 // Whether a point is under the pointer's base, or within about `distance` millimetres of it.

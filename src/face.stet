@@ -1,10 +1,9 @@
 // Draws the face of the dial.
 import markup
 import vectors { vec2 }
-import ./course { Run }
 import ./dial { DateCurve, Dial, HourLine, QuarterLine }
+import ./labels { Label }
 import ./numerals { Numeral }
-import ./plate { Point }
 import ./request { Season }
 import ./svg { Block, Font, Pen, ink, stone }
 
@@ -14,9 +13,6 @@ const gold = "#d9b86a"
 const anniversary_colors: [Str; 6] = [
   "#b3263e", "#1f5fa8", "#2b7a3d", "#7b3fa0", "#0f7f86", "#d1571a",
 ]
-
-// Points of a curve that are closer than this many pointer heights add nothing to its look.
-const curve_spacing = 0.03
 
 pub fn draw(dial: Dial) -> Block {
   (width, height) = (F64(dial.plate.width), F64(dial.plate.height))
@@ -31,7 +27,10 @@ pub fn draw(dial: Dial) -> Block {
   }
 
   for line in dial.hour_lines { parts.push(draw_hour(dial, line)) }
-  parts.push(svg.group("numerals", numerals.number(dial).map(draw_numeral)))
+
+  hours = numerals.number(dial)
+  parts.push(svg.group("labels", labels.place(dial, hours).map(label => draw_label(dial, label))))
+  parts.push(svg.group("numerals", hours.map(draw_numeral)))
   Block { width, height, drawing: svg.group("face", parts) }
 }
 
@@ -82,18 +81,12 @@ fn draw_numeral(numeral: Numeral) -> Html {
 
 fn draw_curve(dial: Dial, curve: DateCurve, color: Str) -> Html {
   pen = Pen { color, width: line_width(dial) }
-  svg.group("date", curve.runs.map(run => svg.line(track(dial, run), pen)))
+  svg.group("date", curve.runs.map(run => svg.line(dial.track(run), pen)))
 }
 
-// Returns enough of a run's points to draw it smoothly, and both of its ends.
-fn track(dial: Dial, run: Run) -> List<Point> {
-  spacing = curve_spacing * F64(dial.pointer.height)
-  var points = List<Point>()
-  for index, shadow in run {
-    point = dial.point(shadow.offset)
-    is_crowded = points.last() is some(last) and (point - last).length() < spacing
-    if not is_crowded or index == run.size - 1 { points.push(point) }
-  }
-
-  points
+fn draw_label(dial: Dial, label: Label) -> Html {
+  along = label.line.end - label.line.start
+  font = Font { size: label.size, color: curve_color(dial, label.curve), anchor: :middle }
+  words = svg.text(label.words, label.middle(), font)
+  svg.turned(words, along.y.atan2(along.x).to_degrees(), label.middle())
 }

@@ -33,6 +33,8 @@ pub fn Plate.field(self) -> Field {
 // Returns the width of the border, in millimetres.
 pub fn Plate.border(self) -> F64 { millimetres(@border_nanometres()) }
 
+pub fn Plate.middle(self) -> Point { vec2(F64(@width), F64(@height)).scale(0.5) }
+
 pub fn Plate.point(self, pointer: Pointer, offset: Offset) -> Point {
   (x, y) = pointer.place(offset)
   vec2(@border() + millimetres(x), F64(@height) - @border() - millimetres(y))

@@ -76,6 +76,10 @@ pub fn text_width(words: Str, size: F64) -> F64 {
 
 pub fn group(class: Str, parts: [Html]) -> Html { "<g class=\"{class}\">\n{parts}</g>\n" }
 
+pub fn turned(drawing: Html, degrees: F64, about: Point) -> Html {
+  "<g transform=\"rotate({number(degrees)} {number(about.x)} {number(about.y)})\">\n{drawing}</g>\n"
+}
+
 pub fn line(points: [Point], pen: Pen) -> Html {
   dashes = if pen.is_dashed { number(5.0 * pen.width) } else { "none" }
   """

@@ -1,0 +1,56 @@
+import ./dial { lay_out }
+import ./marks { requested }
+import ./model { AnyWall, garden }
+import ./plate { Plate }
+import ./pointer { Sizes }
+import ./request { Anniversary, Request }
+import ./sun { MonthDay }
+import ./wall { Wall }
+
+fn dial_for(wall: Wall, anniversaries: [Anniversary]) -> Dial? {
+  request = Request {
+    wall,
+    plate: Plate { width: 400, height: 300 },
+    sizes: Sizes { shortest: 1, tallest: 1000 },
+    min_angle: 15.0,
+    anniversaries,
+  }
+
+  lay_out(request, try requested(request))
+}
+
+fn words_for(name: Str) -> List<Text> {
+  dial = dial_for(garden, [Anniversary { date: MonthDay { month: 5, day: 2 }, name }])
+    else panic("there's no dial")
+  place(dial, numerals.number(dial)).map(label => label.words)
+}
+
+test "each curve on the garden wall has its name" {
+  expect words_for("Wedding")
+    == ["Wedding (2 May)", "June solstice", "Equinoxes", "December solstice"]
+}
+
+test "a name that's too long gives way to its date" {
+  expect words_for("very ".repeat(100))[0] == "2 May"
+}
+
+test "labels are on the plate, upright, and clear of other lettering" (
+  any_wall: AnyWall,
+  dates: [MonthDay; 3],
+) {
+  dial =
+    dial_for(any_wall.wall(), dates.map(date => Anniversary { date, name: "Party" })) else return
+  hours = numerals.number(dial)
+  labels = place(dial, hours)
+  for index, Label { line, size, .. } in labels {
+    expect line.start.x <= line.end.x
+    for step in 0..=100 {
+      point = line.start.mix(line.end, F64(step) / 100.0)
+      expect size / 2.0 < point.x < 400.0 - size / 2.0 and size / 2.0 < point.y < 300.0 - size / 2.0
+      expect hours.all(
+        numeral => (numeral.center - point).length() > size / 2.0 + 0.64 * numeral.size
+      )
+      expect labels[..index].all(other => other.line.distance_to(point) > size)
+    }
+  }
+}
