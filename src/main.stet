@@ -23,7 +23,7 @@ data Options {
   height: Millimetres,  // of the plate
   anniversaries: List<Anniversary>,  // draw the curve of an anniversary, such as 06-12=Wedding
   hours: Hours?,  // draw just these hours, such as 9-17, and keep each that's ever sunlit
-  min_angle: MinAngle = 20.0,  // marks have to fit while the sun is this far off the plate
+  min_angle: MinAngle = 15.0,  // marks have to fit while the sun is this far off the plate
   min_pointer: Millimetres = 5,  // the shortest pointer allowed
   max_pointer: Millimetres?,  // the tallest pointer allowed
   out: cli.File?,  // save the SVG here, and don't print it

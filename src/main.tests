@@ -100,3 +100,11 @@ test "the table is for her own longitude and zone" with scenarios {
     expect sheet.contains("UTC−5.") and sheet.contains("42.36° N, 71.06° W, facing 180°")
   })
 }
+
+// The sun is only 15.06 degrees high there at noon on the shortest day.
+test "by default, a level dial in London has its winter" with scenarios {
+  with_tool(() => {
+    sheet = run_command("{london} --facing 180 --tilt 90 --width 400 --height 300").stdout
+    expect sheet.contains("December solstice")
+  })
+}
