@@ -17,3 +17,26 @@
 5. The dial tells the truth: the tip's shadow falls on the line of the hour and the curve of the
    date, and the table turns that hour into clock time.
 6. The pointer that I cut out is the one that the face was drawn for.
+
+## Other rules
+- The dial shows local sun time, on a 24-hour clock, with faint unnumbered lines at the quarters.
+- The table is for the 5th, 15th and 25th of each month. It allows for the longitude and gives
+  standard time, so summer time is the reader's to add.
+- The sun is its centre, without refraction. One that's exactly on the horizon, or in the wall's
+  plane, counts as dark. Trees, eaves and hills aren't known.
+- Dates are averaged over the leap cycle from 2028 to 2031, and each uses the sun's declination at
+  noon by the clock. So a curve also serves the matching date on the other side of the solstice.
+- Sunlight that lasts less than a minute may be missed.
+- Marks also have to fit while the sine of the sun's angle over the plate is at least four fifths of
+  its best. That goes for the dial as a whole, and for each hour or date that's named.
+- An hour or a season that isn't named, and that only has a low sun, is drawn if it happens to fall
+  on the plate. Otherwise it's left off, with a remark.
+- A named hour or date with no sun is left off, with a remark, and the dial is still made. If no
+  requested whole hour has any sun, there's no dial.
+- `--hours` also cuts the date curves, and may run through midnight, as in `20-4`.
+- The border is a fourteenth of the plate's shorter side. No size is over a kilometre.
+- The top of a level plate is the side opposite `--facing`.
+- The program chooses where the pointer stands. Its base is turned to the side with the fewest
+  marks, but on a wall that the sun can face squarely, it may still cover a little of a line.
+- A curve with no room for its name gets just its date, or else only its colour in the key. The
+  colours repeat after six anniversaries.
