@@ -63,13 +63,10 @@ pub fn tallest(marks: [Offset], scene: [Offset], field: Field, sizes: Sizes) -> 
     if will_do(rival, marks, field, sizes) { rival.height <= height }
   } by {
     if will_do(rival, marks, field, sizes) {
-      // Each end of a span is a mark or the foot, so the rival has both ends on the field.
+      // Each end of a span is a mark or the foot, so the rival has both ends on the field. The
+      // prover only needs to be shown the low ones.
       prove 0 <= rival.foot_x + rival.height * across.low
-      prove rival.foot_x + rival.height * across.high <= field.width
       prove 0 <= rival.foot_y + rival.height * upward.low
-      prove rival.foot_y + rival.height * upward.high <= field.height
-      prove rival.height * (across.high - across.low) <= field.width
-      prove rival.height * (upward.high - upward.low) <= field.height
     }
   }
 
