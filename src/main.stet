@@ -66,6 +66,15 @@ fn give_up(exit_code: u8, message: Str) -> u8 {
 }
 
 fn main() -> u8 {
+  // The dial that's drawn is for her plate, and has a pointer of a size that she allowed.
+  claim before sheet.draw(_, drawn) {
+    any cli.read<Options>(_, _, _, _, _) returned given {
+      drawn.plate == Plate { width: given.width, height: given.height }
+        and given.min_pointer <= drawn.pointer.height
+        and if given.max_pointer is some(most) { drawn.pointer.height <= most }
+    }
+  }
+
   options = cli.read<Options>("sundial") catch e { return cli.report(e) }
   request = options.request()
   marks = requested(request) else return give_up(1, remarks.no_sun)

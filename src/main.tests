@@ -108,3 +108,22 @@ test "by default, a level dial in London has its winter" with scenarios {
     expect sheet.contains("December solstice")
   })
 }
+
+// Returns the height that the sheet gives for its pointer.
+fn pointer_height(arguments: Str) -> Int? {
+  sheet = run_command(arguments).stdout
+  (_, after_heading) = sheet.cut_text(">Pointer, ")
+  (try after_heading).cut(' ').0.to_int()
+}
+
+test "the pointer keeps to the sizes that she allows" with scenarios {
+  with_tool(() => {
+    free = pointer_height(garden) else panic("there's no dial")
+    expect pointer_height("{garden} --max-pointer 20") == 20
+    expect pointer_height("{garden} --min-pointer 1 --max-pointer 1") == 1
+    expect pointer_height("{garden} --max-pointer {free - 1}") == free - 1
+    expect pointer_height("{garden} --max-pointer {free + 1}") == free
+    expect pointer_height("{garden} --min-pointer {free}") == free
+    expect run_command("{garden} --min-pointer {free + 1}").exit_code == 1
+  })
+}
