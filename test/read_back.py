@@ -4,20 +4,23 @@
 import calendar
 import os
 import random
+import re
 import subprocess
 import xml.etree.ElementTree as xml
 from collections import namedtuple
-from math import asin, atan2, cos, degrees, dist, floor, hypot, radians, sin
+from math import atan2, degrees, dist, floor
 
-Site = namedtuple("Site", "latitude facing tilt width height")
+from sky import SOLSTICE, almanac, hours_apart, sight
+
+Site = namedtuple("Site", "latitude facing tilt width height longitude utc_offset", defaults=[0, 0])
 SVG = "{http://www.w3.org/2000/svg}"
 GARDEN = Site(51.5, 255, 10, 400, 300)
-SOLSTICE = 23.436
+MONTHS = "Jan Feb Mar Apr May Jun Jul Aug Sep Oct Nov Dec".split()
 
 
 def run(site, *options):
-    arguments = [f"--{name}={value}" for name, value in site._asdict().items()]
-    command = [os.environ["PROGRAM"], "--longitude=0", "--utc-offset=0", *arguments, *options]
+    arguments = [f"--{name.replace('_', '-')}={value}" for name, value in site._asdict().items()]
+    command = [os.environ["PROGRAM"], *arguments, *options]
     return subprocess.run(command, capture_output=True, timeout=50)
 
 
@@ -35,6 +38,10 @@ def points(shape):
     return [tuple(map(float, pair.split(","))) for pair in shape.get("points").split()]
 
 
+def words(shape):
+    return [text.text for text in shape.iter(f"{SVG}text")]
+
+
 def pointer_height(sheet):
     """Also checks that the cutout folds up to stand on the base that's drawn on the face."""
     tip, right, tab, foot, _, left = points(groups(sheet, "cutout")[0][0])
@@ -46,19 +53,56 @@ def pointer_height(sheet):
     return dist(tip, foot)
 
 
-def sight(site, x, y):
-    """Returns the sun's altitude, hour and declination for a shadow, in pointer heights."""
-    latitude, tilt = radians(site.latitude), radians(site.tilt)
-    away = cos(tilt) + y * sin(tilt)
-    altitude = atan2(sin(tilt) - y * cos(tilt), hypot(x, away))
-    azimuth = radians(site.facing) + atan2(x, away)
-    polar = sin(latitude) * sin(altitude) + cos(latitude) * cos(altitude) * cos(azimuth)
-    south = cos(latitude) * sin(altitude) - sin(latitude) * cos(altitude) * cos(azimuth)
-    hour = 12 + degrees(atan2(-cos(altitude) * sin(azimuth), south)) / 15
-    return degrees(altitude), hour, degrees(asin(polar))
+def check_page(site, sheet):
+    """The sheet prints at its true size, and no part is off the page or on top of another."""
+    left, top, width, height = sheet.get("viewBox").split()
+    assert (left, top, sheet.get("width"), sheet.get("height")) == ("0", "0", f"{width}mm", f"{height}mm")
+
+    corners = {}
+
+    def walk(shape, x, y):
+        if transform := shape.get("transform"):
+            right, down = re.fullmatch(r"translate\((\S+) (\S+)\)", transform).groups()
+            x, y = x + float(right), y + float(down)
+        if shape.get("class") in ["face", "corrections", "cutout"]:
+            corners[shape.get("class")] = [(x + right, y + down) for right, down in points(shape[0])]
+        # Only a curve's name is turned, and nothing is ever scaled.
+        if shape.get("class") != "labels":
+            for part in shape:
+                walk(part, x, y)
+
+    walk(sheet, 0, 0)
+    outline = points(groups(sheet, "face")[0][0])
+    assert outline == [(0, 0), (site.width, 0), (site.width, site.height), (0, site.height)], site
+    bottom = 0
+    for name in ["face", "corrections", "cutout"]:
+        assert all(0 < x < float(width) and bottom < y < float(height) for x, y in corners[name]), (site, name)
+        bottom = max(y for _, y in corners[name])
+
+    assert f"Pointer, {pointer_height(sheet):.0f} mm tall" in words(sheet), site
+    assert f"Print at full size: the plate measures {site.width} × {site.height} mm." in words(sheet), site
+
+
+def check_table(site, sheet):
+    """Each cell, added to the dial's noon, gives the time on the clock to the nearest minute."""
+    table = groups(sheet, "corrections")[0]
+    cells = {(text.get("x"), text.get("y")): text.text for text in table.iter(f"{SVG}text")}
+    (left, top), = [place for place, text in cells.items() if text == "Day"]
+    read = set()
+    for (x, y), text in cells.items():
+        if x != left and y != top:
+            month, day = MONTHS.index(cells[x, top]) + 1, int(cells[left, y].removesuffix("th"))
+            _, minutes_fast = almanac(month, day, site.utc_offset)
+            on_clock = 12 - minutes_fast / 60 - site.longitude / 15 + site.utc_offset
+            minutes = int(text.replace("−", "-"))
+            assert 60 * hours_apart(12 + minutes / 60, on_clock) < 0.55, (site, month, day)
+            read.add((month, day))
+    assert read == {(month, day) for month in range(1, 13) for day in [5, 15, 25]}
 
 
 def check_rules(site, sheet):
+    check_page(site, sheet)
+    check_table(site, sheet)
     height = pointer_height(sheet)
     base = points(groups(sheet, "base")[0][0])
 
@@ -80,7 +124,7 @@ def check_rules(site, sheet):
         center = (float(text.get("x")), float(text.get("y")) - 0.34 * float(text.get("font-size")))
         nearest = min(hour_lines, key=lambda ends: min(dist(center, end) for end in ends))
         for end in nearest:
-            assert abs((seen(end)[1] - int(text.text) + 12) % 24 - 12) < 0.005, (site, text.text)
+            assert hours_apart(seen(end)[1], int(text.text)) < 0.005, (site, text.text)
 
 
 def check_tallest(site, sheet):
@@ -105,15 +149,16 @@ def check_tallest(site, sheet):
 for site in [GARDEN, Site(-34, 20, 0, 300, 300), Site(70, 180, 90, 200, 500), Site(40, 100, -30, 600, 200)]:
     check_tallest(site, sheet_for(site))
 
-chance = random.Random(1)
+chance, zones = random.Random(1), random.Random(2)
 for _ in range(60):
     angles = [chance.uniform(-90, 90), chance.uniform(0, 360), chance.uniform(-45, 90)]
     site = Site(*angles, chance.randint(200, 900), chance.randint(200, 900))
+    site = site._replace(longitude=zones.uniform(-180, 180), utc_offset=zones.randint(-48, 56) / 4)
     check_rules(site, sheet_for(site))
 
 # A name can't break the SVG.
 name = "</text><script>&\"é\x01"
-texts = [text.text for text in sheet_for(GARDEN, f"--mark=05-02={name}").iter(f"{SVG}text")]
+texts = words(sheet_for(GARDEN, f"--mark=05-02={name}"))
 assert name.replace("\x01", "\ufffd") + " (2 May)" in texts
 
 # The smallest plate has no room for a pointer.

@@ -1,0 +1,42 @@
+"""A model of the sun for read_back.py. It uses other formulas than the program does."""
+import calendar
+from datetime import datetime, timedelta
+from math import asin, atan2, cos, degrees, hypot, radians, sin
+from statistics import mean
+
+SOLSTICE = 23.436
+
+
+def hours_apart(a, b):
+    return abs((a - b + 12) % 24 - 12)
+
+
+def almanac(month, day, utc_offset):
+    """Returns the sun's declination at noon by the clock, and how many minutes fast it is.
+
+    These are the Astronomical Almanac's short formulas, averaged from 2028 to 2031.
+    """
+    years = []
+    for year in range(2028, 2032):
+        if day > calendar.monthrange(year, month)[1]:
+            continue
+        noon = datetime(year, month, day, 12) - timedelta(hours=utc_offset)
+        days = (noon - datetime(2000, 1, 1, 12)) / timedelta(days=1)
+        anomaly = radians(357.528 + 0.9856003 * days)
+        center = 1.915 * sin(anomaly) + 0.020 * sin(2 * anomaly)
+        longitude = radians(280.460 + 0.9856474 * days + center)
+        declination = degrees(asin(sin(radians(SOLSTICE)) * sin(longitude)))
+        years.append((declination, 4 * (2.466 * sin(2 * longitude) - 0.053 * sin(4 * longitude) - center)))
+    return [mean(column) for column in zip(*years)]
+
+
+def sight(site, x, y):
+    """Returns the sun's altitude, hour and declination for a shadow, in pointer heights."""
+    latitude, tilt = radians(site.latitude), radians(site.tilt)
+    away = cos(tilt) + y * sin(tilt)
+    altitude = atan2(sin(tilt) - y * cos(tilt), hypot(x, away))
+    azimuth = radians(site.facing) + atan2(x, away)
+    polar = sin(latitude) * sin(altitude) + cos(latitude) * cos(altitude) * cos(azimuth)
+    south = cos(latitude) * sin(altitude) - sin(latitude) * cos(altitude) * cos(azimuth)
+    hour = 12 + degrees(atan2(-cos(altitude) * sin(azimuth), south)) / 15
+    return degrees(altitude), hour, degrees(asin(polar))
