@@ -10,16 +10,23 @@ import xml.etree.ElementTree as xml
 from collections import namedtuple
 from math import atan2, degrees, dist, floor
 
-from sky import SOLSTICE, almanac, hours_apart, sight
+from sky import SOLSTICE, almanac, hours_apart, sight, sun_angle
 
-Site = namedtuple("Site", "latitude facing tilt width height longitude utc_offset", defaults=[0, 0])
+# `hours` is the first and the last, and each of the `marks` is a month and a day.
+Site = namedtuple(
+    "Site",
+    "latitude facing tilt width height longitude utc_offset min_angle hours marks",
+    defaults=[0, 0, None, None, []],
+)
 SVG = "{http://www.w3.org/2000/svg}"
 GARDEN = Site(51.5, 255, 10, 400, 300)
 MONTHS = "Jan Feb Mar Apr May Jun Jul Aug Sep Oct Nov Dec".split()
 
 
 def run(site, *options):
-    arguments = [f"--{name.replace('_', '-')}={value}" for name, value in site._asdict().items()]
+    values = site._replace(hours=site.hours and "{}-{}".format(*site.hours), marks=None)._asdict()
+    arguments = [f"--{name.replace('_', '-')}={value}" for name, value in values.items() if value is not None]
+    arguments += [f"--mark={month}-{day}=Day" for month, day in site.marks]
     command = [os.environ["PROGRAM"], *arguments, *options]
     return subprocess.run(command, capture_output=True, timeout=50)
 
@@ -100,20 +107,104 @@ def check_table(site, sheet):
     assert read == {(month, day) for month in range(1, 13) for day in [5, 15, 25]}
 
 
+def is_asked_for(site, hour):
+    first, last = site.hours or (0, 24)
+    return (hour - first + 0.005) % 24 <= ((last - first) % 24 or 24) + 0.01
+
+
+def dates(site):
+    """Returns the declination for each title that the key may have."""
+    named = {f"Day ({day} {MONTHS[month - 1]})": almanac(month, day, site.utc_offset)[0] for month, day in site.marks}
+    return {"June solstice": SOLSTICE, "Equinoxes": 0, "December solstice": -SOLSTICE} | named
+
+
+def key(sheet):
+    """Returns the title and the colour of each entry."""
+    path = f"{SVG}g/{SVG}polyline"
+    rows = [row for row in sheet.iter(f"{SVG}g") if len(row) == 2 and row.find(path) is not None and words(row)]
+    return [(words(row)[0], row.find(path).get("stroke")) for row in rows if len(words(row)) == 1]
+
+
+class Face:
+    """Reads the face as the sun would, along the whole of each stroke and not just at its corners."""
+
+    def __init__(self, site, sheet):
+        self.site = site
+        self.height = pointer_height(sheet)
+        self.foot = points(groups(sheet, "base")[0][0])[0]
+
+    def seen(self, point):
+        return sight(self.site, (point[0] - self.foot[0]) / self.height, (self.foot[1] - point[1]) / self.height)
+
+    def along(self, line):
+        corners = points(line)
+        suns = [self.seen(corners[0])]
+        for (x0, y0), (x1, y1) in zip(corners, corners[1:]):
+            steps = 2 + floor(20 * dist((x0, y0), (x1, y1)) / self.height)
+            suns += [self.seen((x0 + (x1 - x0) * n / steps, y0 + (y1 - y0) * n / steps)) for n in range(1, steps + 1)]
+        return suns
+
+
+def check_curves(site, sheet):
+    """Each curve is for the date that has its colour in the key, and has all of that day's marks."""
+    face, entries, declinations = Face(site, sheet), key(sheet), dates(site)
+    spans = {title: [] for title in declinations}
+    for (title, color), curve in zip(entries, groups(sheet, "date"), strict=True):
+        for line in curve:
+            assert line.get("stroke") == color, (site, title)
+
+            # A stroke across the hours when the sun is behind the wall would leave the curve.
+            _, hours, found = zip(*face.along(line))
+            assert all(abs(each - declinations[title]) < 0.03 for each in found), (site, title)
+            spans[title].append((hours[0], sum(map(hours_apart, hours, hours[1:]))))
+
+    # There are six colours for anniversaries, and three for the seasons.
+    colors = [color for _, color in entries]
+    assert all(len(set(colors[at:at + 6])) == len(colors[at:at + 6]) for at in range(len(colors))), site
+    assert len(site.marks) > 6 or len(set(colors)) == len(colors), site
+    for label in groups(sheet, "labels")[0].iter(f"{SVG}text"):
+        assert any((title, label.get("fill")) in entries for title in [label.text, f"Day ({label.text})"]), site
+
+    for title, declination in declinations.items():
+        for hour in [minute / 60 for minute in range(0, 1440, 10)]:
+            if is_asked_for(site, hour) and is_well_lit(site, hour, declination):
+                assert any((hour - start + 0.01) % 24 <= length + 0.02 for start, length in spans[title]), (site, title)
+
+
+def is_well_lit(site, hour, declination):
+    """Whether it's a requested mark, with room for the model's error in the declination."""
+    return all(sun_angle(site, hour, declination + error) >= (site.min_angle or 15) for error in [-0.03, 0.03])
+
+
+def check_hour_lines(site, sheet):
+    """Each line keeps to one quarter of an hour, and each whole hour's has all of its marks."""
+    face, spans = Face(site, sheet), {}
+    whole = [group[0] for group in groups(sheet, "hour")]
+    for line in whole + list(groups(sheet, "quarters")[0]):
+        _, hours, declinations = zip(*face.along(line))
+        hour = round(4 * hours[0]) / 4 % 24
+        assert all(hours_apart(each, hour) < 0.005 for each in hours), (site, hour)
+        assert hour not in spans and hour.is_integer() == (line in whole), (site, hour)
+        spans[hour] = (min(declinations), max(declinations))
+
+    for hour in range(24):
+        for declination in range(-23, 24):
+            if is_asked_for(site, hour) and is_well_lit(site, hour, declination):
+                assert hour in spans and spans[hour][0] <= declination <= spans[hour][1], (site, hour)
+
+
 def check_rules(site, sheet):
     check_page(site, sheet)
     check_table(site, sheet)
-    height = pointer_height(sheet)
+    check_curves(site, sheet)
+    check_hour_lines(site, sheet)
+    face = Face(site, sheet)
     base = points(groups(sheet, "base")[0][0])
-
-    def seen(point):
-        return sight(site, (point[0] - base[0][0]) / height, (base[0][1] - point[1]) / height)
 
     # Any point on the plate is a shadow from in front of it, so only the horizon needs checking.
     lines = list(groups(sheet, "face")[0].iter(f"{SVG}polyline"))
-    for point in [point for line in lines for point in points(line)]:
-        altitude, _, declination = seen(point)
-        assert altitude > -0.02 and abs(declination) < SOLSTICE + 0.02, (site, point)
+    for altitude, hour, declination in [sun for line in lines for sun in face.along(line)]:
+        assert altitude > -0.02 and abs(declination) < SOLSTICE + 0.02 and is_asked_for(site, hour), (site, hour)
     for x, y in base + [point for line in lines for point in points(line)]:
         assert 0 < x < site.width and 0 < y < site.height, site
 
@@ -124,7 +215,21 @@ def check_rules(site, sheet):
         center = (float(text.get("x")), float(text.get("y")) - 0.34 * float(text.get("font-size")))
         nearest = min(hour_lines, key=lambda ends: min(dist(center, end) for end in ends))
         for end in nearest:
-            assert hours_apart(seen(end)[1], int(text.text)) < 0.005, (site, text.text)
+            assert hours_apart(face.seen(end)[1], int(text.text)) < 0.005, (site, text.text)
+
+
+def check_refusal(site, outcome):
+    """A pointer of 5 mm fits a plate of 200 mm, unless the sun only grazes something that's named."""
+    assert (outcome.returncode, outcome.stdout) == (1, b""), (site, outcome.stderr)
+    hours = [hour for hour in range(24) if is_asked_for(site, hour)]
+    best = [max(sun_angle(site, hour, SOLSTICE * step / 720) for step in range(-720, 721)) for hour in hours]
+    assert (b"never shines" in outcome.stderr) == (max(best) == 0), site
+    if max(best) > 0:
+        minutes = [minute / 60 for minute in range(1440) if is_asked_for(site, minute / 60)]
+        for month, day in site.marks:
+            declination, _ = almanac(month, day, site.utc_offset)
+            best.append(max(sun_angle(site, hour, declination) for hour in minutes))
+        assert any(0 < angle < 5 for angle in best), site
 
 
 def check_tallest(site, sheet):
@@ -156,6 +261,31 @@ for _ in range(60):
     site = site._replace(longitude=zones.uniform(-180, 180), utc_offset=zones.randint(-48, 56) / 4)
     check_rules(site, sheet_for(site))
 
+# A north wall is lit at dawn and at dusk, with nothing in between.
+north = Site(51.45, 0, 10, 400, 300)
+check_rules(north, sheet_for(north))
+assert len(groups(sheet_for(north), "date")[0]) == 2
+
+# These have hours and anniversaries of their own, some of which have little sun or none.
+year = [(month, day + 1) for month in range(1, 13) for day in range(calendar.monthrange(2028, month)[1])]
+for _ in range(150):
+    angles = [chance.uniform(-90, 90), chance.uniform(0, 360), chance.uniform(-45, 90)]
+    site = Site(
+        *angles,
+        width=chance.randint(200, 900),
+        height=chance.randint(200, 900),
+        longitude=chance.uniform(-180, 180),
+        utc_offset=chance.randint(-48, 56) / 4,
+        min_angle=chance.randint(5, 60),
+        hours=chance.sample(range(24), 2),
+        marks=chance.sample(year, chance.randint(0, 7)),
+    )
+    outcome = run(site)
+    if outcome.returncode == 0:
+        check_rules(site, xml.fromstring(outcome.stdout))
+    else:
+        check_refusal(site, outcome)
+
 # A name can't break the SVG.
 name = "</text><script>&\"é\x01"
 texts = words(sheet_for(GARDEN, f"--mark=05-02={name}"))
@@ -165,8 +295,7 @@ assert name.replace("\x01", "\ufffd") + " (2 May)" in texts
 assert run(GARDEN._replace(width=1, height=1), "--min-pointer=1").returncode == 1
 
 # The largest plate, with every day of the year marked.
-largest = GARDEN._replace(width=1_000_000, height=1_000_000)
-year = [(month, day + 1) for month in range(1, 13) for day in range(calendar.monthrange(2028, month)[1])]
-sheet = sheet_for(largest, *[f"--mark={month}-{day}=Day" for month, day in year])
+largest = GARDEN._replace(width=1_000_000, height=1_000_000, marks=year)
+sheet = sheet_for(largest)
 assert len(groups(sheet, "date")) == 366 + 3
 check_rules(largest, sheet)

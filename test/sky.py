@@ -40,3 +40,15 @@ def sight(site, x, y):
     south = cos(latitude) * sin(altitude) - sin(latitude) * cos(altitude) * cos(azimuth)
     hour = 12 + degrees(atan2(-cos(altitude) * sin(azimuth), south)) / 15
     return degrees(altitude), hour, degrees(asin(polar))
+
+
+def sun_angle(site, hour, declination):
+    """Returns the sun's angle off the plate, or 0 if it's below the horizon or behind the wall."""
+    latitude, tilt, north = radians(site.latitude), radians(site.tilt), radians(declination)
+    turn = radians(15 * (hour - 12))
+    rise = sin(latitude) * sin(north) + cos(latitude) * cos(north) * cos(turn)
+    south = sin(latitude) * cos(north) * cos(turn) - cos(latitude) * sin(north)
+    west = cos(north) * sin(turn)
+    aside = atan2(-west, -south) - radians(site.facing)
+    off_plate = rise * sin(tilt) + hypot(south, west) * cos(tilt) * cos(aside)
+    return degrees(asin(min(off_plate, 1))) if min(rise, off_plate) > 2e-6 else 0
