@@ -1,5 +1,5 @@
-// A model for the other tests, which works backward from a place on the plate to the sun that
-// would throw the shadow there. It uses a navigator's formulas, and none of the program's code.
+// A model for the other tests, which works from the sun to its shadow and back. It uses a
+// navigator's formulas, and none of the program's code.
 import ./wall { Wall }
 
 // Generated floats are seldom everyday ones, so tests draw whole degrees.
@@ -34,6 +34,25 @@ pub fn sight(wall: Wall, x: F64, y: F64) -> Sighting {
     hour: 12.0 + west.atan2(south).to_degrees() / 15.0,
     declination: polar.atan2(west.hypot(south)).to_degrees(),
   }
+}
+
+// x and y are as for `sight`, and `above_plate` is the sine of the sun's angle off the plate.
+pub data Spot { x: F64, y: F64, above_plate: F64 }
+
+// Returns none if the sun is below the horizon or behind the wall, or within a rounding of that.
+pub fn spot(wall: Wall, hour: F64, declination: F64) -> Spot? {
+  (latitude, tilt) = (wall.latitude.to_radians(), wall.tilt.to_radians())
+  (north, turn) = (declination.to_radians(), (15.0 * (hour - 12.0)).to_radians())
+  rise = latitude.sin() * north.sin() + latitude.cos() * north.cos() * turn.cos()
+  south = latitude.sin() * north.cos() * turn.cos() - latitude.cos() * north.sin()
+  west = north.cos() * turn.sin()
+  aside = (-west).atan2(-south) - wall.facing.to_radians()
+  (across, away) = (south.hypot(west) * aside.sin(), south.hypot(west) * aside.cos())
+  above_plate = rise * tilt.sin() + away * tilt.cos()
+  if min(rise, above_plate) <= 2e-6 { return none }
+
+  y = (away * tilt.sin() - rise * tilt.cos()) / above_plate
+  Spot { x: across / above_plate, y, above_plate }
 }
 
 // How far apart two hours are on a 24-hour clock face.
