@@ -12,7 +12,10 @@
 ## Rules that must always hold
 1. No mark is drawn for a moment when the sun is below the horizon or behind the wall.
 2. Every mark that I asked for is on the plate, and so is the pointer's base.
-3. The pointer is the tallest allowed size that does that. I'm refused only if no size does.
+3. The base is turned first, to keep it off the marks, and it covers one only if it would on all four
+   sides of the foot. With the base on that side, the pointer is the tallest allowed size that keeps
+   rule 2, and I'm refused for lack of room only if no size does. Another side might allow a taller
+   pointer.
 4. Each hour line is numbered exactly once, where I can read it.
 5. The dial tells the truth: the tip's shadow falls on the line of the hour and the curve of the
    date, and the table turns that hour into clock time.
@@ -26,7 +29,8 @@
   plane, counts as dark. Trees, eaves and hills aren't known.
 - Dates are averaged over the leap cycle from 2028 to 2031, and each uses the sun's declination at
   noon by the clock. So a curve also serves the matching date on the other side of the solstice.
-- Sunlight that lasts less than a minute may be missed.
+- The sun is followed in 1,440 steps along each hour line and date curve, so sunlight that lasts
+  less than a minute may be missed. Its best height over the plate is the best at a step.
 - Marks also have to fit while the sine of the sun's angle over the plate is at least four fifths of
   its best. That goes for the dial as a whole, and for each hour or date that's named.
 - An hour or a season that isn't named, and that only has a low sun, is drawn if it happens to fall
@@ -36,7 +40,8 @@
 - `--hours` also cuts the date curves, and may run through midnight, as in `20-4`.
 - The border is a fourteenth of the plate's shorter side. No size is over a kilometre.
 - The top of a level plate is the side opposite `--facing`.
-- The program chooses where the pointer stands. Its base is turned to the side with the fewest
-  marks, but on a wall that the sun can face squarely, it may still cover a little of a line.
+- The program chooses where the pointer stands. Its base goes above the foot, below it or to either
+  side. If several sides are clear, or none is, it takes the one with the fewest marks near the foot.
+  It may cover quarter-hour lines, or just clip a line between two of its marks.
 - A curve with no room for its name gets just its date, or else only its colour in the key. The
   colours repeat after six anniversaries.

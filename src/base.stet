@@ -16,10 +16,33 @@ const choices: List<Base> = [
   Base { left: Offset { x: depth, y: depth }, right: Offset { x: depth, y: -depth } },
 ]
 
-// Turns the base to the side where the fewest marks are near the foot.
+// The mark is inside the base's triangle, whose corners go round clockwise.
+pub spec fn is_under(base: Base, mark: Offset) -> Bool {
+  foot = Offset { x: 0, y: 0 }
+  turns_right(foot, base.left, mark)
+    and turns_right(base.left, base.right, mark)
+    and turns_right(base.right, foot, mark)
+}
+
+spec fn turns_right(from: Offset, via: Offset, to: Offset) -> Bool {
+  (via.x - from.x) * (to.y - from.y) < (via.y - from.y) * (to.x - from.x)
+}
+
+// Turns the base to a side where it covers no mark, if there is one. Of the sides that are left, it
+// takes the one where the fewest marks are near the foot.
 pub fn away_from(marks: [Offset]) -> Base {
+  claim choices.has(result)
+
+  // It covers a mark only if it would on every side.
+  claim if any mark in marks { is_under(result, mark) } {
+    every side in choices {
+      any mark in marks { is_under(side, mark) }
+    }
+  }
+
   near = marks.filter(mark => max(mark.x.abs(), mark.y.abs()) <= parts_per_height)
-  choices.min_by(base => near.count(mark => base.opens_toward(mark))) else panic("there are four")
+  choices.min_by(base => (base.covers_any(marks), near.count(mark => base.opens_toward(mark))))
+    else panic("there are four")
 }
 
 pub fn Base.corners(self) -> List<Offset> { [Offset { x: 0, y: 0 }, @left, @right] }
@@ -31,9 +54,14 @@ fn Base.opens_toward(self, mark: Offset) -> Bool {
   [@left, @right].all(end => end.x * mark.x + end.y * mark.y >= 0)
 }
 
-test "the base keeps out of the marks' way" {
-  (below, above) = (Offset { x: 0, y: -500_000 }, Offset { x: 0, y: 500_000 })
-  expect away_from([below]).corners().all(corner => corner.y >= 0)
-  expect away_from([above]).corners().all(corner => corner.y <= 0)
-  expect away_from([above, below, Offset { x: -9, y: 0 }]).corners().all(corner => corner.x >= 0)
+fn Base.covers_any(self, marks: [Offset]) -> Bool {
+  claim if choices.has(self) {
+    result == any mark in marks { is_under(self, mark) }
+  }
+
+  marks.any(mark => {
+    // How far it is along each wing, where a whole wing is 2 * depth * depth.
+    (left, right) = (@left.x * mark.x + @left.y * mark.y, @right.x * mark.x + @right.y * mark.y)
+    left > 0 and right > 0 and left + right < 2 * depth * depth
+  })
 }
