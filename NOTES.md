@@ -8,6 +8,8 @@
 - **Which sizes are "allowed"?** We take whole millimetres, from `--min-pointer` to `--max-pointer`.
 - **Does "on the plate" reach its very edge?** We keep a border for the numerals, and size the
   pointer for the part inside it.
+- **How small may a numeral be?** They shrink until they're apart, and we set no least size. With a
+  pointer of 5 mm they can be under a millimetre tall. A higher `--min-pointer` refuses such dials.
 
 ## Rules that must always hold
 1. No mark is drawn for a moment when the sun is below the horizon or behind the wall.
@@ -43,5 +45,7 @@
 - The program chooses where the pointer stands. Its base goes above the foot, below it or to either
   side. If several sides are clear, or none is, it takes the one with the fewest marks near the foot.
   It may cover quarter-hour lines, or just clip a line between two of its marks.
+- Where no side is clear, the base can hide all of a very short hour line. A numeral that has no room
+  at either end of its line stands beside the base.
 - A curve with no room for its name gets just its date, or else only its colour in the key. The
   colours repeat after six anniversaries.

@@ -78,12 +78,17 @@ pub fn Dial.track(self, run: Run) -> List<Point> {
   points
 }
 
+// They go round the base clockwise.
+pub fn Dial.base_edges(self) -> List<Segment> {
+  corners = @base.corners().map(corner => @point(corner))
+  [0, 1, 2].map(index => Segment { start: corners[index], end: corners[(index + 1) % 3] })
+}
+
 // Whether a point is under the pointer's base, or within about `distance` millimetres of it.
 pub fn Dial.is_near_base(self, point: Point, distance: F64) -> Bool {
-  corners = @base.corners().map(corner => @point(corner))
-  [0, 1, 2].all(index => {
-    side = corners[(index + 1) % 3] - corners[index]
-    side.cross(point - corners[index]) > -distance * side.length()
+  @base_edges().all(edge => {
+    along = edge.end - edge.start
+    along.cross(point - edge.start) > -distance * along.length()
   })
 }
 

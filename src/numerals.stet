@@ -21,6 +21,14 @@ pub fn number(dial: Dial) -> List<Numeral> {
   claim every line in dial.hour_lines { result.count(numeral => numeral.hour == line.hour) == 1 }
   claim result.size == dial.hour_lines.size
 
+  // No numeral is hidden by the pointer or by another numeral.
+  claim every numeral in result { not dial.is_near_base(numeral.center, numeral.radius()) }
+  claim every numeral in result {
+    every other in result {
+      if other.hour != numeral.hour { not numeral.touches(other) }
+    }
+  }
+
   // Hour lines are a fifth of the pointer's height apart or more, so a small size isn't crowded.
   var size = largest_per_border * dial.plate.border()
   while needs_shrinking(dial, size) { size *= 0.95 }
@@ -34,8 +42,24 @@ fn number_at_size(dial: Dial, size: F64) -> List<Numeral> {
 // There's more room at a line's outer end, unless the pointer stands there.
 fn center(dial: Dial, line: HourLine, size: F64) -> Point {
   (inner, outer) = (dial.point(line.inner.offset), dial.point(line.outer.offset))
-  spot = beyond(inner, outer, size)
-  if dial.is_near_base(spot, radius_per_size * size) { beyond(outer, inner, size) } else { spot }
+  spots = [beyond(inner, outer, size), beyond(outer, inner, size)]
+  clear = spots.first_where(spot => not dial.is_near_base(spot, radius_per_size * size))
+  if clear is some(spot) { return spot }
+
+  // Shrinking is tried first, but it may never free a short line that's right by the base.
+  is_small = size <= F64(dial.pointer.height) / 12.0
+  if is_small { beside_base(dial, [inner, outer], size) } else { spots[1] }
+}
+
+// Steps straight out from an edge of the base, starting at the end that's farthest outside one.
+fn beside_base(dial: Dial, ends: [Point], size: F64) -> Point {
+  ways = dial.base_edges().flat_map(edge => {
+    outward = (edge.start - edge.end).perpendicular().normalize() else panic("a base has some size")
+    ends.map(end => (end, outward, (edge.start - end).dot(outward)))
+  })
+
+  (end, outward, depth) = ways.min_by(way => way.2) else panic("a base has edges")
+  end + outward.scale(max(depth, 0.0) + distance_per_size * size)
 }
 
 fn beyond(start: Point, end: Point, size: F64) -> Point {
@@ -45,19 +69,18 @@ fn beyond(start: Point, end: Point, size: F64) -> Point {
 
 fn needs_shrinking(dial: Dial, size: F64) -> Bool {
   numerals = number_at_size(dial, size)
-  is_crowded = numerals.any(numeral => numeral.is_crowded(dial, numerals))
-  is_covered = numerals.any(numeral => dial.is_near_base(numeral.center, numeral.radius()))
+  numerals.any(numeral => {
+    numeral.is_crowded(dial, numerals) or dial.is_near_base(numeral.center, numeral.radius())
+  })
+}
 
-  // No size would free a line that has both ends under the pointer.
-  is_crowded or (is_covered and size > F64(dial.pointer.height) / 12.0)
+fn Numeral.touches(self, other: Numeral) -> Bool {
+  (other.center - @center).length() < other.radius() + @radius()
 }
 
 // Whether it touches another numeral, or could be taken for another line's.
 fn Numeral.is_crowded(self, dial: Dial, numerals: [Numeral]) -> Bool {
-  touches = numerals.any(other => {
-    other.hour != @hour and (other.center - @center).length() < other.radius() + @radius()
-  })
-
+  touches = numerals.any(other => other.hour != @hour and @touches(other))
   touches or dial.hour_lines.any(line => {
     line.hour != @hour and dial.segment(line).distance_to(@center) <= distance_per_size * @size
   })

@@ -4,6 +4,8 @@ import ./model { AnyWall }
 import ./plate { Plate }
 import ./pointer { Sizes }
 import ./request { Request }
+import ./samples { AnyRequest }
+import ./wall { Wall }
 
 type Side = Int where 30 <= it <= 1000
 type Angle = Int where 1 <= it <= 89
@@ -23,14 +25,12 @@ fn AnyDial.dial(self) -> Dial? {
 }
 
 // Two digits of a wide font take 1.28 by 0.76 of its size.
-test "numerals are on the plate, clear of each other and the pointer, and next to their lines" (
-  drawn: AnyDial,
-) {
-  dial = drawn.dial() else return
+fn check_numerals(dial: Dial) {
+  Plate { width, height } = dial.plate
   numerals = number(dial)
   for index, Numeral { hour, center, size } in numerals {
-    expect 0.64 * size <= center.x <= F64(drawn.width) - 0.64 * size
-    expect 0.38 * size <= center.y <= F64(drawn.height) - 0.38 * size
+    expect 0.64 * size <= center.x <= F64(width) - 0.64 * size
+    expect 0.38 * size <= center.y <= F64(height) - 0.38 * size
     for other in numerals[..index] {
       apart = (other.center - center).abs()
       expect apart.x >= 1.28 * size or apart.y >= 0.76 * size
@@ -45,8 +45,19 @@ test "numerals are on the plate, clear of each other and the pointer, and next t
 
     expect not dial.is_near_base(center, 0.64 * size)
     expect nearest?.hour == hour
-    expect size >= min(F64(min(drawn.width, drawn.height)) / 26.0, F64(dial.pointer.height) / 16.0)
+    expect size >= min(F64(min(width, height)) / 26.0, F64(dial.pointer.height) / 16.0)
   }
+}
+
+test "numerals are on the plate, clear of each other and the pointer, and next to their lines" (
+  drawn: AnyDial,
+) {
+  check_numerals(drawn.dial() else return)
+}
+
+test "so they are when she names hours and dates" (drawn: AnyRequest) {
+  marks = requested(drawn.request()) else return
+  check_numerals(lay_out(drawn.request(), marks) else return)
 }
 
 test "numerals shrink to stay clear of a tiny pointer" {
@@ -64,4 +75,21 @@ test "a numeral that's moved off the pointer can't be taken for another line's" 
     nearest = dial.hour_lines.min_by(line => dial.segment(line).distance_to(numeral.center))
     expect nearest?.hour == numeral.hour
   }
+}
+
+// Each wall faces the sun as it rises or sets at a solstice, just before or after a whole hour.
+// That hour has a very short line, which is beside the base or, on the last wall, under it.
+test "a short line by the foot has its numeral clear of the base" {
+  wall = each(
+    Wall { latitude: 31.0, facing: 54.0, tilt: 5.0 },
+    Wall { latitude: -31.95, facing: 235.0, tilt: 7.0 },
+    Wall { latitude: 31.4, facing: 308.0, tilt: 10.0 },
+    Wall { latitude: -63.49, facing: 166.0, tilt: 13.0 },
+    Wall { latitude: -51.76, facing: 245.0, tilt: 8.0 },
+  )
+
+  sizes = Sizes { shortest: 1, tallest: each(1, 1000) }
+  request = Request { wall, plate: Plate { width: 400, height: 300 }, sizes, min_angle: 15.0 }
+  marks = requested(request) else panic("it's sunlit")
+  check_numerals(lay_out(request, marks) else panic("it fits"))
 }
