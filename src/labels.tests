@@ -4,6 +4,7 @@ import ./model { AnyWall, garden }
 import ./plate { Plate }
 import ./pointer { Sizes }
 import ./request { Anniversary, Request }
+import ./samples { AnyRequest }
 import ./sun { MonthDay }
 import ./wall { Wall }
 
@@ -52,5 +53,16 @@ test "labels are on the plate, upright, and clear of other lettering" (
       )
       expect labels[..index].all(other => other.line.distance_to(point) > size)
     }
+  }
+}
+
+test "a label runs beside the curve that it names" (drawn: AnyRequest) {
+  marks = requested(drawn.request()) else return
+  dial = lay_out(drawn.request(), marks) else return
+  for label in place(dial, numerals.number(dial)) {
+    curve = dial.curves[label.curve]
+    expect label.words == curve.subject.title()
+    points = curve.runs.join([]).map(shadow => dial.point(shadow.offset))
+    expect points.any(point => label.line.distance_to(point) <= label.size)
   }
 }
