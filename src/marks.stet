@@ -1,5 +1,7 @@
 // Decides which shadows are the requested marks, which the pointer has to keep on the plate.
-import ./request { Request, Subject }
+import time { Hour }
+import ./course { is_on, steps }
+import ./request { Request, Subject, asks_for }
 import ./wall { Offset, Shadow }
 
 pub data Marks {
@@ -14,14 +16,57 @@ pub data Marks {
 // whole, and for each subject that's named.
 const best_share = 0.8
 
+// The rule in NOTES.md for which of a subject's shadows have to fit.
+pub spec fn is_requested(request: Request, subject: Subject, shadow: Shadow) -> Bool {
+  height = shadow.above_plate
+  is_named = subject is :anniversary(_) or (subject is :hour(_) and request.hours is not none)
+  asks_for(request, subject)
+    and (height >= request.min_angle.to_radians().sin()
+      or (best_of_hours(request) is some(best) and height >= 0.8 * best)
+      or (is_named
+        and request.course(subject).best_height(request.wall) is some(own)
+        and height >= 0.8 * own))
+}
+
 // Returns none if the sun doesn't shine on the plate at any of the hours.
 pub fn requested(request: Request) -> Marks? {
-  hours = request.hour_subjects()
-  best = try hours.filter_map(hour => request.course(hour).best_height(request.wall)).max()
-  usual_lowest = min(request.min_angle.to_radians().sin(), best_share * best)
+  claim (result is none) == (best_of_hours(request) is none)
+
+  // No requested shadow at a step is left out.
+  claim if result is some(found) {
+    every subject: Subject {
+      every step in 0..=steps {
+        if request.course(subject).at_step(request.wall, step) is some(shadow)
+            and is_requested(request, subject, shadow) {
+          found.kept.has(shadow.offset)
+        }
+      }
+    }
+  }
+
+  // Nothing else is kept, which could only make the pointer shorter.
+  claim if result is some(found) {
+    every mark in found.kept { is_mark(request, mark) }
+  }
+
+  best = try best_of_hours(request)
+
+  // The sine is never NaN, but the prover doesn't know that.
+  usual_lowest = request.min_angle.to_radians().sin().min_ignoring_nan(best_share * best)
 
   var marks = Marks {}
-  for subject in hours + request.date_subjects() {
+  subjects = request.hour_subjects() + request.date_subjects()
+  for at, subject in subjects {
+    invariant every mark in marks.kept { is_mark(request, mark) }
+    invariant every done in subjects[..at] {
+      every step in 0..=steps {
+        if request.course(done).at_step(request.wall, step) is some(shadow)
+            and is_requested(request, done, shadow) {
+          marks.kept.has(shadow.offset)
+        }
+      }
+    }
+
     own_best = request.course(subject).best_height(request.wall) else {
       marks.unlit.push(subject)
       continue
@@ -30,13 +75,62 @@ pub fn requested(request: Request) -> Marks? {
     is_named = request.names(subject)
     if is_named and own_best < usual_lowest { marks.grazed.push(subject) }
     lowest = if is_named { min(usual_lowest, best_share * own_best) } else { usual_lowest }
-    marks.kept.append(shadows(request, subject, lowest).map(shadow => shadow.offset))
-    marks.scene.append(shadows(request, subject, lowest / 2.0).map(shadow => shadow.offset))
+    prove every shadow: Shadow {
+      is_requested(request, subject, shadow) == (shadow.above_plate >= lowest)
+    }
+
+    marks.kept.append(offsets(request, subject, lowest))
+    marks.scene.append(offsets(request, subject, lowest / 2.0))
   }
 
   marks
 }
 
-fn shadows(request: Request, subject: Subject, lowest: F64) -> List<Shadow> {
-  request.course(subject).follow(request.wall, shadow => shadow.above_plate >= lowest).join([])
+// It's where a requested shadow falls.
+pub spec fn is_mark(request: Request, mark: Offset) -> Bool {
+  any subject: Subject {
+    any shadow: Shadow {
+      shadow.offset == mark
+        and is_on(request.course(subject), request.wall, shadow)
+        and is_requested(request, subject, shadow)
+    }
+  }
+}
+
+// Returns the most that the sun rises over the plate at any of the hours.
+fn best_of_hours(request: Request) -> F64? {
+  claim if result is some(best) {
+    any hour: Hour {
+      request.has_hour(hour) and request.course(:hour(hour)).best_height(request.wall) == best
+    }
+  }
+
+  claim every hour: Hour {
+    if request.has_hour(hour)
+        and request.course(:hour(hour)).best_height(request.wall) is some(own) {
+      result is some(best) and own <= best
+    }
+  }
+
+  request.hour_subjects().filter_map(hour => request.course(hour).best_height(request.wall)).max()
+}
+
+fn offsets(request: Request, subject: Subject, lowest: F64) -> List<Offset> {
+  claim every step in 0..=steps {
+    if request.course(subject).at_step(request.wall, step) is some(shadow)
+        and shadow.above_plate >= lowest {
+      result.has(shadow.offset)
+    }
+  }
+
+  claim every offset in result {
+    any shadow: Shadow {
+      shadow.offset == offset
+        and is_on(request.course(subject), request.wall, shadow)
+        and shadow.above_plate >= lowest
+    }
+  }
+
+  runs = request.course(subject).follow(request.wall, shadow => shadow.above_plate >= lowest)
+  runs.flat_map(run => run.map(shadow => shadow.offset))
 }

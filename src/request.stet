@@ -75,7 +75,22 @@ pub fn Subject.title(self) -> Text {
   }
 }
 
+pub spec fn asks_for(request: Request, subject: Subject) -> Bool {
+  match subject {
+    :hour(hour) => match request.hours {
+      none => true
+      some(Hours { first, last }) => {
+        if first < last { first <= hour <= last } else { hour >= first or hour <= last }
+      }
+    }
+    :season(_) => true
+    :anniversary(anniversary) => request.anniversaries.has(anniversary)
+  }
+}
+
 pub fn Request.has_hour(self, hour: Hour) -> Bool {
+  claim result == asks_for(self, :hour(hour))
+
   hours = @hours else return true
   (hour - hours.first).floor_mod(24) <= hours.length()
 }
@@ -84,8 +99,17 @@ pub fn Request.has_hour(self, hour: Hour) -> Bool {
 pub fn Request.has_hour_after(self, hour: Hour) -> Bool { @has_hour(hour) and @hours?.last != hour }
 
 pub fn Request.hour_subjects(self) -> List<Subject> {
+  claim every subject: Subject {
+    result.has(subject) == (subject is :hour(_) and asks_for(self, subject))
+  }
+
   var subjects = List<Subject>()
   for hour in 0..24 {
+    invariant every subject: Subject {
+      subjects.has(subject)
+        == (subject is :hour(earlier) and earlier < hour and asks_for(self, subject))
+    }
+
     if @has_hour(hour) { subjects.push(:hour(hour)) }
   }
 
@@ -93,6 +117,10 @@ pub fn Request.hour_subjects(self) -> List<Subject> {
 }
 
 pub fn Request.date_subjects(self) -> List<Subject> {
+  claim every subject: Subject {
+    result.has(subject) == (subject is not :hour(_) and asks_for(self, subject))
+  }
+
   Season.all.map(season => Subject.season(season))
     + @anniversaries.map(anniversary => Subject.anniversary(anniversary))
 }
