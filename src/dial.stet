@@ -1,11 +1,13 @@
 // Lays out a dial: sizes the pointer for the requested marks, and finds the lines.
+part dial_terms
+
 import time { Hour }
 import ./base { Base, away_from }
-import ./course { Course, Run, through_year }
-import ./marks { Marks }
+import ./course { Course, Run, is_between, is_on, passes_through, steps, through_year }
+import ./marks { Marks, is_mark, is_requested, requested }
 import ./plate { Plate, Point, Segment }
-import ./pointer { Pointer, tallest, will_do }
-import ./request { Request, Subject }
+import ./pointer { Pointer, lands_on, tallest, will_do }
+import ./request { Request, Subject, asks_for }
 import ./wall { Offset, Shadow }
 
 // An hour line is straight. `outer` is the end where it's farther from its neighbours.
@@ -32,6 +34,8 @@ const curve_spacing = 0.03
 
 // Returns none if no allowed pointer keeps the marks and its own base on the plate.
 pub fn lay_out(request: Request, marks: Marks) -> Dial? {
+  proved require requested(request)?.kept == marks.kept
+
   spec needed = marks.kept + away_from(marks.kept).corners()
   claim if result is some(dial) {
     dial.plate == request.plate
@@ -45,9 +49,50 @@ pub fn lay_out(request: Request, marks: Marks) -> Dial? {
     }
   }
 
+  // Each requested shadow is on the plate, and its line or curve is drawn.
+  claim if result is some(dial) {
+    every subject: Subject {
+      every step in 0..=steps {
+        if request.course(subject).at_step(request.wall, step) is some(shadow)
+            and is_requested(request, subject, shadow) {
+          lands_on(request.plate.field(), dial.pointer, shadow.offset)
+            and is_drawn(request, dial, subject, shadow)
+        }
+      }
+    }
+  }
+
+  // Nothing but a requested shadow or the base holds the pointer down.
+  claim every rival: Pointer {
+    if will_do(rival, away_from(marks.kept).corners(), request.plate.field(), request.sizes)
+        and every mark: Offset {
+          if is_mark(request, mark) { lands_on(request.plate.field(), rival, mark) }
+        } {
+      result is some(dial) and rival.height <= dial.pointer.height
+    }
+  }
+
+  // Each line and curve was asked for, and is made of its own hour's or date's shadows.
+  claim if result is some(dial) {
+    every line in dial.hour_lines { is_true_line(request, dial.pointer, line) }
+      and every curve in dial.curves { is_true_curve(request, dial.pointer, curve) }
+  }
+
+  prove every mark in marks.kept { is_mark(request, mark) }
   base = away_from(marks.kept)
   pointer =
     try tallest(marks.kept + base.corners(), marks.scene, request.plate.field(), request.sizes)
+  prove every subject: Subject {
+    every step in 0..=steps {
+      if request.course(subject).at_step(request.wall, step) is some(shadow)
+          and is_requested(request, subject, shadow) {
+        lands_on(request.plate.field(), pointer, shadow.offset)
+          and shadow_on_plate(request, pointer, request.course(subject), step) is some(kept)
+          and kept.offset == shadow.offset
+      }
+    }
+  }
+
   Dial {
     plate: request.plate,
     pointer,
@@ -98,6 +143,17 @@ pub fn Dial.shows(self, subject: Subject) -> Bool {
 }
 
 fn date_curves(request: Request, pointer: Pointer) -> List<DateCurve> {
+  claim every curve in result { is_true_curve(request, pointer, curve) }
+  claim every subject in request.date_subjects() {
+    every step in 0..=steps {
+      if shadow_on_plate(request, pointer, request.course(subject), step) is some(shadow) {
+        any curve in result {
+          curve.subject == subject and passes_through(curve.runs, shadow.offset)
+        }
+      }
+    }
+  }
+
   request.date_subjects().filter_map(subject => {
     runs = runs_on_plate(request, pointer, request.course(subject))
     if runs.is_empty() { none } else { DateCurve { subject, runs } }
@@ -105,15 +161,44 @@ fn date_curves(request: Request, pointer: Pointer) -> List<DateCurve> {
 }
 
 fn runs_on_plate(request: Request, pointer: Pointer, course: Course) -> List<Run> {
+  claim every run in result {
+    run.size > 0 and every shadow in run { belongs(request, pointer, course, shadow) }
+  }
+
+  claim every step in 0..=steps {
+    if shadow_on_plate(request, pointer, course, step) is some(shadow) {
+      passes_through(result, shadow.offset)
+    }
+  }
+
+  claim if result.first()?.first() is some(first) and result.last()?.last() is some(last) {
+    encloses(request, pointer, course, first, last)
+  }
+
   field = request.plate.field()
   course.follow(request.wall, shadow => field.holds(pointer, shadow.offset))
 }
 
 fn hour_lines(request: Request, pointer: Pointer) -> List<HourLine> {
   claim every line in result { result.count(other => other.hour == line.hour) == 1 }
+  claim every line in result { is_true_line(request, pointer, line) }
+  claim every subject: Subject {
+    if subject is :hour(hour) and asks_for(request, subject) {
+      has_no_line(request, pointer, request.course(subject))
+        or any line in result { line.hour == hour }
+    }
+  }
 
   var lines = List<HourLine>()
   for hour in 0..24 {
+    invariant every line in lines { is_true_line(request, pointer, line) }
+    invariant every earlier: Hour {
+      if earlier < hour and asks_for(request, :hour(earlier)) {
+        has_no_line(request, pointer, request.course(:hour(earlier)))
+          or any line in lines { line.hour == earlier }
+      }
+    }
+
     invariant every line in lines {
       line.hour < hour and lines.count(other => other.hour == line.hour) == 1
     }
@@ -128,8 +213,10 @@ fn hour_lines(request: Request, pointer: Pointer) -> List<HourLine> {
 
 fn hour_line(request: Request, pointer: Pointer, hour: Hour) -> HourLine? {
   claim if result is some(line) { line.hour == hour }
+  claim if result is some(line) and request.has_hour(hour) { is_true_line(request, pointer, line) }
+  claim if result is none { has_no_line(request, pointer, request.course(:hour(hour))) }
 
-  (inner, outer) = try ends(request, pointer, F64(hour))
+  (inner, outer) = try ends(request, pointer, request.course(:hour(hour)))
   HourLine { hour, inner, outer }
 }
 
@@ -138,7 +225,8 @@ fn quarter_lines(request: Request, pointer: Pointer) -> List<QuarterLine> {
   for hour in 0..24 {
     if not request.has_hour_after(hour) { continue }
     for minute in [15, 30, 45] {
-      (inner, outer) = ends(request, pointer, F64(hour) + F64(minute) / 60.0) else continue
+      course = through_year(F64(hour) + F64(minute) / 60.0)
+      (inner, outer) = ends(request, pointer, course) else continue
       lines.push(QuarterLine { hour, minute, inner, outer })
     }
   }
@@ -146,10 +234,16 @@ fn quarter_lines(request: Request, pointer: Pointer) -> List<QuarterLine> {
   lines
 }
 
-// Returns the inner and outer ends of the line for a time of day.
-fn ends(request: Request, pointer: Pointer, hour: F64) -> (Shadow, Shadow)? {
+// Returns the inner and outer ends of the line for one time of day, followed through the year.
+fn ends(request: Request, pointer: Pointer, course: Course) -> (Shadow, Shadow)? {
+  claim match result {
+    some((inner, outer)) => encloses(request, pointer, course, inner, outer)
+      or encloses(request, pointer, course, outer, inner)
+    none => has_no_line(request, pointer, course)
+  }
+
   // The sunlit part of the field is convex, so all that's between the two ends is in it too.
-  runs = runs_on_plate(request, pointer, through_year(hour))
+  runs = runs_on_plate(request, pointer, course)
   southmost = try runs.first()?.first()
   northmost = try runs.last()?.last()
   if southmost.offset == northmost.offset { return none }

@@ -135,6 +135,8 @@ pub fn Request.names(self, subject: Subject) -> Bool {
 }
 
 pub fn Request.course(self, subject: Subject) -> Course {
+  claim if subject is :hour(hour) { identical(result, through_year(F64(hour))) }
+
   match subject {
     :hour(hour) => through_year(F64(hour))
     :season(season) => @day_course(season.declination)

@@ -1,0 +1,76 @@
+// The terms that dial.stet's claims use to join the requested marks to the lines that are drawn.
+part of dial
+
+// It's a shadow from the course, and falls inside the plate's border.
+spec fn belongs(request: Request, pointer: Pointer, course: Course, shadow: Shadow) -> Bool {
+  is_on(course, request.wall, shadow) and lands_on(request.plate.field(), pointer, shadow.offset)
+}
+
+// The shadow at that step, if it falls inside the border.
+spec fn shadow_on_plate(request: Request, pointer: Pointer, course: Course, step: Int) -> Shadow? {
+  if not 0 <= step <= steps { return none }
+  shadow = try course.at_step(request.wall, step)
+  if lands_on(request.plate.field(), pointer, shadow.offset) { shadow } else { none }
+}
+
+// Of the course's shadows on the plate, none comes before `first` or after `last`.
+spec fn encloses(
+  request: Request,
+  pointer: Pointer,
+  course: Course,
+  first: Shadow,
+  last: Shadow,
+) -> Bool {
+  belongs(request, pointer, course, first)
+    and belongs(request, pointer, course, last)
+    and every step in 0..=steps {
+      if shadow_on_plate(request, pointer, course, step) is not none {
+        is_between(course, request.wall, first, 0, step)
+          and is_between(course, request.wall, last, step, steps)
+      }
+    }
+}
+
+// The course's shadows on the plate end just where they began, so there's no line to draw.
+spec fn is_a_point(request: Request, pointer: Pointer, course: Course) -> Bool {
+  opaque
+  any first: Shadow {
+    any last: Shadow {
+      encloses(request, pointer, course, first, last) and first.offset == last.offset
+    }
+  }
+}
+
+spec fn has_no_line(request: Request, pointer: Pointer, course: Course) -> Bool {
+  is_a_point(request, pointer, course)
+    or every step in 0..=steps { shadow_on_plate(request, pointer, course, step) is none }
+}
+
+// It was asked for, and runs from the hour's first shadow on the plate to its last.
+spec fn is_true_line(request: Request, pointer: Pointer, line: HourLine) -> Bool {
+  course = request.course(:hour(line.hour))
+  asks_for(request, :hour(line.hour))
+    and (encloses(request, pointer, course, line.inner, line.outer)
+      or encloses(request, pointer, course, line.outer, line.inner))
+}
+
+// It was asked for, and all of its points are that day's shadows on the plate.
+spec fn is_true_curve(request: Request, pointer: Pointer, curve: DateCurve) -> Bool {
+  asks_for(request, curve.subject) and every run in curve.runs {
+    every shadow in run {
+      belongs(request, pointer, request.course(curve.subject), shadow)
+    }
+  }
+}
+
+// A date's curve has the shadow as a point. An hour has a line, whose ends `is_true_line` gives.
+spec fn is_drawn(request: Request, dial: Dial, subject: Subject, shadow: Shadow) -> Bool {
+  if subject is :hour(hour) {
+    is_a_point(request, dial.pointer, request.course(subject))
+      or any line in dial.hour_lines { line.hour == hour }
+  } else {
+    any curve in dial.curves {
+      curve.subject == subject and passes_through(curve.runs, shadow.offset)
+    }
+  }
+}
