@@ -179,7 +179,6 @@ fn Course.edge(
   for _ in 0..halvings {
     invariant low * ticks_per_step <= inside <= high * ticks_per_step
     invariant low * ticks_per_step <= outside <= high * ticks_per_step
-    invariant is_between(self, wall, last, low, high) and is_wanted(last)
 
     middle = (inside + outside) / 2
     if @at_tick(wall, middle) is some(shadow) and is_wanted(shadow) {

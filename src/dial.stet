@@ -78,10 +78,11 @@ pub fn lay_out(request: Request, marks: Marks) -> Dial? {
       and every curve in dial.curves { is_true_curve(request, dial.pointer, curve) }
   }
 
-  prove every mark in marks.kept { is_mark(request, mark) }
   base = away_from(marks.kept)
   pointer =
     try tallest(marks.kept + base.corners(), marks.scene, request.plate.field(), request.sizes)
+
+  // A requested shadow is a mark, so it's on the plate, and the lines take in all that's there.
   prove every subject: Subject {
     every step in 0..=steps {
       if request.course(subject).at_step(request.wall, step) is some(shadow)

@@ -66,6 +66,8 @@ pub fn tallest(marks: [Offset], scene: [Offset], field: Field, sizes: Sizes) -> 
       // Each end of a span is a mark or the foot, so the rival has both ends on the field. The
       // prover only needs to be shown the low ones.
       prove 0 <= rival.foot_x + rival.height * across.low
+
+      // The same goes for the other side of the field.
       prove 0 <= rival.foot_y + rival.height * upward.low
     }
   }
