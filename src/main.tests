@@ -101,6 +101,16 @@ test "the table is for her own longitude and zone" with scenarios {
   })
 }
 
+test "the sheet says which wall it's for" with scenarios {
+  sydney = "--latitude -33.87 --longitude 151.21 --utc-offset 10 --width 400 --height 300"
+  with_tool(() => {
+    sheet = run_command("{sydney} --facing 20 --tilt -5").stdout
+    expect sheet.contains("33.87° S, 151.21° E, facing 20° from true north, leaning 5° forward")
+    expect sheet.contains("UTC+10.")
+    expect run_command(garden).stdout.contains("leaning 10° back")
+  })
+}
+
 // The sun is only 15.06 degrees high there at noon on the shortest day.
 test "by default, a level dial in London has its winter" with scenarios {
   with_tool(() => {

@@ -51,12 +51,20 @@ def words(shape):
 
 def pointer_height(sheet):
     """Also checks that the cutout folds up to stand on the base that's drawn on the face."""
-    tip, right, tab, foot, _, left = points(groups(sheet, "cutout")[0][0])
-    corner, *wing_ends = points(groups(sheet, "base")[0][0])
+    outline, *folds = map(points, groups(sheet, "cutout")[0])
+    tip, right, right_tab, foot, left_tab, left = outline
+    triangle, dot = groups(sheet, "base")[0]
+    corner, *wing_ends = points(triangle)
+    assert folds == [[tip, foot], [left, right]]
+    assert (float(dot.get("cx")), float(dot.get("cy"))) == corner
     assert tip[0] == foot[0] and left[1] == foot[1] == right[1]
     for drawn, cut in zip(wing_ends, [left, right]):
         assert abs(dist(corner, drawn) - dist(foot, cut)) < 0.01
-    assert abs(dist(*wing_ends) - 2 * dist(tab, right)) < 0.01
+
+    # Each tab is half of the base, and hangs below its wing.
+    for tab, end in [(left_tab, left), (right_tab, right)]:
+        assert tab[1] > foot[1]
+        assert all(abs(dist(*wing_ends) - 2 * dist(tab, each)) < 0.01 for each in [end, foot])
     return dist(tip, foot)
 
 
@@ -191,6 +199,11 @@ def check_hour_lines(site, sheet):
         for declination in range(-23, 24):
             if is_asked_for(site, hour) and is_well_lit(site, hour, declination):
                 assert hour in spans and spans[hour][0] <= declination <= spans[hour][1], (site, hour)
+
+    # A quarter's line is on the plate at least where it crosses the equinox's marks.
+    for hour in [quarter / 4 for quarter in range(96)]:
+        if is_asked_for(site, hour) and is_well_lit(site, hour, 0):
+            assert hour in spans, (site, hour)
 
 
 def check_rules(site, sheet):
