@@ -40,6 +40,10 @@ pub spec fn is_on(course: Course, wall: Wall, shadow: Shadow) -> Bool {
   is_between(course, wall, shadow, 0, steps)
 }
 
+pub spec fn is_within(course: Course, wall: Wall, run: [Shadow], first: Int, last: Int) -> Bool {
+  every shadow in run { is_between(course, wall, shadow, first, last) }
+}
+
 pub spec fn passes_through(runs: [Run], offset: Offset) -> Bool {
   any run in runs {
     any shadow in run { shadow.offset == offset }
@@ -122,10 +126,6 @@ pub fn Course.follow(self, wall: Wall, is_wanted: fn(Shadow) -> Bool) -> List<Ru
 
   if not run.is_empty() { runs.push(run) }
   runs
-}
-
-spec fn is_within(course: Course, wall: Wall, run: [Shadow], first: Int, last: Int) -> Bool {
-  every shadow in run { is_between(course, wall, shadow, first, last) }
 }
 
 // Returns the most that the sun rises over the plate, or none if it never shines on it. It's taken

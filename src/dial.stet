@@ -3,7 +3,7 @@ part dial_terms
 
 import time { Hour }
 import ./base { Base, away_from }
-import ./course { Course, Run, is_between, is_on, passes_through, steps, through_year }
+import ./course { Course, Run, is_between, is_on, is_within, passes_through, steps, through_year }
 import ./marks { Marks, is_mark, is_requested, requested }
 import ./plate { Plate, Point, Segment }
 import ./pointer { Pointer, lands_on, tallest, will_do }
@@ -172,6 +172,7 @@ fn runs_on_plate(request: Request, pointer: Pointer, course: Course) -> List<Run
     }
   }
 
+  claim keeps_gaps(request, pointer, course, result)
   claim if result.first()?.first() is some(first) and result.last()?.last() is some(last) {
     encloses(request, pointer, course, first, last)
   }

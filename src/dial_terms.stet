@@ -54,13 +54,27 @@ spec fn is_true_line(request: Request, pointer: Pointer, line: HourLine) -> Bool
       or encloses(request, pointer, course, line.outer, line.inner))
 }
 
-// It was asked for, and all of its points are that day's shadows on the plate.
-spec fn is_true_curve(request: Request, pointer: Pointer, curve: DateCurve) -> Bool {
-  asks_for(request, curve.subject) and every run in curve.runs {
-    every shadow in run {
-      belongs(request, pointer, request.course(curve.subject), shadow)
+// No run crosses a step whose shadow is missing or off the plate.
+spec fn keeps_gaps(request: Request, pointer: Pointer, course: Course, runs: [Run]) -> Bool {
+  every step in 0..=steps {
+    if shadow_on_plate(request, pointer, course, step) is none {
+      every run in runs {
+        is_within(course, request.wall, run, 0, step)
+          or is_within(course, request.wall, run, step, steps)
+      }
     }
   }
+}
+
+// It was asked for, its points are that day's shadows on the plate, and it bridges no gap in them.
+spec fn is_true_curve(request: Request, pointer: Pointer, curve: DateCurve) -> Bool {
+  asks_for(request, curve.subject)
+    and keeps_gaps(request, pointer, request.course(curve.subject), curve.runs)
+    and every run in curve.runs {
+      every shadow in run {
+        belongs(request, pointer, request.course(curve.subject), shadow)
+      }
+    }
 }
 
 // A date's curve has the shadow as a point. An hour has a line, whose ends `is_true_line` gives.
