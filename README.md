@@ -30,20 +30,51 @@ It exits with 1 if no dial is possible, 2 for a wrong option, and 3 if the SVG c
 
 ## What's proved
 
-- A shadow exists only if the sun's height, as the program works it out, is above both the horizon
-  and the plate. A dial's lines hold nothing but shadows.
-- Given the requested marks, the pointer is an allowed size, and keeps them and its own base inside
-  the plate's border. No taller allowed pointer with that base would, wherever it stood, and a dial
-  is refused for lack of room only if none would.
-- No hour has two lines, each hour line gets exactly one numeral, and there are no other numerals.
+The proofs run from the request to the laid-out dial, and stop before the SVG. They take the sun's
+position and its shadow as the program works them out, and are about calls that return. A *step* is
+one of the 1,441 moments at which an hour line or a date curve is followed.
+
+- **Sunlight.** A shadow exists only if the sun is above both the horizon and the plate. A dial's
+  lines hold nothing but shadows, and no stretch of a date curve bridges a step that's dark or off
+  the plate.
+- **The requested marks.** At each step, a shadow that NOTES.md calls requested falls inside the
+  plate's border. If it's a date's, it's a point of that date's curve. If it's an hour's, that hour
+  has a line, which runs from its first shadow on the plate to its last, unless those are the same
+  point. The base is inside the border too.
+- **True lines.** Each hour line and date curve was asked for, and is made of shadows of that hour or
+  date that are inside the border.
+- **The base.** It covers a step's requested mark only if it would cover a requested mark on all
+  four sides of the foot.
+- **The pointer.** The dial that's drawn is for `--width` and `--height`, and its pointer is from
+  `--min-pointer` to `--max-pointer`. With the base on the side that was chosen, no taller allowed
+  pointer would keep the requested marks and the base inside the border, wherever it stood. A dial is
+  refused for lack of room only if no such pointer would, and for lack of sun only if no requested
+  hour has a shadow at any step.
+- **Numerals.** No hour has two lines, each hour line gets exactly one numeral, and there are no
+  other numerals.
+
+## What's checked at run time
+
+- The ranges of the options.
+- That the numerals are clear of the base and of each other. They shrink until that check passes, and
+  it's proved that none is placed before then. The check's own geometry is only tested, and so is
+  that the shrinking ends.
 
 ## What's only tested
 
-- The sun's position and the corrections, against published values.
-- The trigonometry, against a model that works back from each shadow to the sun.
-- Finding the requested marks, and that the drawn lines cover them and stay on the plate.
-- That numerals and names are on the plate and clear of each other.
-- Writing the SVG. test/read_back.py measures the built program's drawings, and checks the sunlight,
-  the numerals, the pointer's height, and that the cutout fits the face.
-
-The ranges of the options are checked at run time.
+- The sun's position and the corrections, against published values and a second set of formulas.
+- The trigonometry, and which moments belong to an hour or a date, against a model that works back
+  from each shadow to the sun.
+- What lies between two steps, and between the two ends of an hour line. A model that knows only the
+  rules sizes the pointer for generated walls, hours, anniversaries and sizes, and has to agree to
+  within 0.02 mm before rounding down.
+- The border's width, and turning a shadow's place into millimetres on the page.
+- The side that the base takes, against the lines that are drawn. Where several sides would do, just
+  a few examples check the choice.
+- That numerals and names are on the plate and beside their own lines, and that names are clear of
+  other lettering.
+- The quarter-hour lines, the remarks, and that the other options reach the dial.
+- Writing the SVG. test/read_back.py measures some 170 of the built program's drawings. It checks the
+  true size, that each stroke is sunlit and true along its whole length, that no well-lit moment is
+  missing, the numerals, the key's colours, every cell of the table, and that the cutout fits the
+  face.
