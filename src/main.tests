@@ -137,3 +137,20 @@ test "the pointer keeps to the sizes that she allows" with scenarios {
     expect run_command("{garden} --min-pointer {free + 1}").exit_code == 1
   })
 }
+
+// The base is clear of every line both above the foot and beside it, where it takes less height.
+test "a wide plate on a south wall gets the tallest pointer, and isn't refused it" with scenarios {
+  south = "--latitude 51.45 --longitude 0 --utc-offset 0 --facing 180 --width 600 --height 200"
+  with_tool(() => {
+    expect pointer_height(south) == 62
+    expect pointer_height("{south} --min-pointer 62") == 62
+    expect run_command("{south} --min-pointer 63").exit_code == 1
+  })
+}
+
+test "a wall with no clear side for the base gets the tallest pointer too" with scenarios {
+  west = "--latitude 41.69 --longitude 0 --utc-offset 0 --facing 293 --tilt 4"
+  with_tool(() => {
+    expect pointer_height("{west} --width 400 --height 300") == 73
+  })
+}
