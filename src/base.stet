@@ -28,17 +28,22 @@ spec fn turns_right(from: Offset, via: Offset, to: Offset) -> Bool {
   (via.x - from.x) * (to.y - from.y) < (via.y - from.y) * (to.x - from.x)
 }
 
+spec fn covers_a_mark(base: Base, marks: [Offset]) -> Bool {
+  any mark in marks { is_under(base, mark) }
+}
+
+// It's on one of the four sides, and covers a mark only if it would on every side.
+pub spec fn is_out_of_the_way(base: Base, marks: [Offset]) -> Bool {
+  choices.has(base)
+    and if covers_a_mark(base, marks) {
+      every side in choices { covers_a_mark(side, marks) }
+    }
+}
+
 // Turns the base to a side where it covers no mark, if there is one. Of the sides that are left, it
 // takes the one where the fewest marks are near the foot.
 pub fn away_from(marks: [Offset]) -> Base {
-  claim choices.has(result)
-
-  // It covers a mark only if it would on every side.
-  claim if any mark in marks { is_under(result, mark) } {
-    every side in choices {
-      any mark in marks { is_under(side, mark) }
-    }
-  }
+  claim is_out_of_the_way(result, marks)
 
   near = marks.filter(mark => max(mark.x.abs(), mark.y.abs()) <= parts_per_height)
   choices.min_by(base => (base.covers_any(marks), near.count(mark => base.opens_toward(mark))))
@@ -55,9 +60,7 @@ fn Base.opens_toward(self, mark: Offset) -> Bool {
 }
 
 fn Base.covers_any(self, marks: [Offset]) -> Bool {
-  claim if choices.has(self) {
-    result == any mark in marks { is_under(self, mark) }
-  }
+  claim if choices.has(self) { result == covers_a_mark(self, marks) }
 
   marks.any(mark => {
     // How far it is along each wing, where a whole wing is 2 * depth * depth.

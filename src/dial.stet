@@ -2,7 +2,7 @@
 part dial_terms
 
 import time { Hour }
-import ./base { Base, away_from }
+import ./base { Base, away_from, is_out_of_the_way }
 import ./course { Course, Run, is_between, is_on, is_within, passes_through, steps, through_year }
 import ./marks { Marks, is_mark, is_requested, requested }
 import ./plate { Plate, Point, Segment }
@@ -36,17 +36,11 @@ const curve_spacing = 0.03
 pub fn lay_out(request: Request, marks: Marks) -> Dial? {
   proved require requested(request)?.kept == marks.kept
 
-  spec needed = marks.kept + away_from(marks.kept).corners()
   claim if result is some(dial) {
     dial.plate == request.plate
-      and dial.base == away_from(marks.kept)
-      and will_do(dial.pointer, needed, dial.plate.field(), request.sizes)
-  }
-
-  claim every rival: Pointer {
-    if will_do(rival, needed, request.plate.field(), request.sizes) {
-      result is some(dial) and rival.height <= dial.pointer.height
-    }
+      and is_out_of_the_way(dial.base, marks.kept)
+      and stands(request, dial.pointer, dial.base)
+      and will_do(dial.pointer, marks.kept, request.plate.field(), request.sizes)
   }
 
   // Each requested shadow is on the plate, and its line or curve is drawn.
@@ -62,13 +56,17 @@ pub fn lay_out(request: Request, marks: Marks) -> Dial? {
     }
   }
 
-  // Nothing but a requested shadow or the base holds the pointer down.
-  claim every rival: Pointer {
-    if will_do(rival, away_from(marks.kept).corners(), request.plate.field(), request.sizes)
-        and every mark: Offset {
-          if is_mark(request, mark) { lands_on(request.plate.field(), rival, mark) }
-        } {
-      result is some(dial) and rival.height <= dial.pointer.height
+  // No taller pointer keeps the requested shadows on the plate, wherever it stands and on whichever
+  // side its base is out of the way.
+  claim every side: Base {
+    every rival: Pointer {
+      if is_out_of_the_way(side, marks.kept)
+          and stands(request, rival, side)
+          and every mark: Offset {
+            if is_mark(request, mark) { lands_on(request.plate.field(), rival, mark) }
+          } {
+        result is some(dial) and rival.height <= dial.pointer.height
+      }
     }
   }
 

@@ -1,6 +1,11 @@
 // The terms that dial.stet's claims use to join the requested marks to the lines that are drawn.
 part of dial
 
+// The pointer is of an allowed size, and its foot and the ends of its wings are inside the border.
+spec fn stands(request: Request, pointer: Pointer, base: Base) -> Bool {
+  will_do(pointer, [base.left, base.right], request.plate.field(), request.sizes)
+}
+
 // It's a shadow from the course, and falls inside the plate's border.
 spec fn belongs(request: Request, pointer: Pointer, course: Course, shadow: Shadow) -> Bool {
   is_on(course, request.wall, shadow) and lands_on(request.plate.field(), pointer, shadow.offset)
