@@ -14,10 +14,9 @@
 ## Rules that must always hold
 1. No mark is drawn for a moment when the sun is below the horizon or behind the wall.
 2. Every mark that I asked for is on the plate, and so is the pointer's base.
-3. The base is turned first, to keep it off the marks, and it covers one only if it would on all four
-   sides of the foot. With the base on that side, the pointer is the tallest allowed size that keeps
-   rule 2, and I'm refused for lack of room only if no size does. Another side might allow a taller
-   pointer.
+3. The base covers a mark only if it would on all four sides of the foot. The pointer is the tallest
+   allowed size that keeps that rule and rule 2, on whichever side, and I'm refused for lack of room
+   only if no size does.
 4. Each hour line is numbered exactly once, where I can read it.
 5. The dial tells the truth: the tip's shadow falls on the line of the hour and the curve of the
    date, and the table turns that hour into clock time.
@@ -43,7 +42,7 @@
 - The border is a fourteenth of the plate's shorter side. No size is over a kilometre.
 - The top of a level plate is the side opposite `--facing`.
 - The program chooses where the pointer stands. Its base goes above the foot, below it or to either
-  side. If several sides are clear, or none is, it takes the one with the fewest marks near the foot.
+  side. If several allow the same pointer, it takes the one with the fewest marks near the foot.
   It may cover quarter-hour lines, or just clip a line between two of its marks.
 - Where no side is clear, the base can hide all of a very short hour line. A numeral that has no room
   at either end of its line stands beside the base.

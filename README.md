@@ -46,10 +46,10 @@ one of the 1,441 moments at which an hour line or a date curve is followed.
 - **The base.** It covers a step's requested mark only if it would cover a requested mark on all
   four sides of the foot.
 - **The pointer.** The dial that's drawn is for `--width` and `--height`, and its pointer is from
-  `--min-pointer` to `--max-pointer`. With the base on the side that was chosen, no taller allowed
-  pointer would keep the requested marks and the base inside the border, wherever it stood. A dial is
-  refused for lack of room only if no such pointer would, and for lack of sun only if no requested
-  hour has a shadow at any step.
+  `--min-pointer` to `--max-pointer`. No taller allowed pointer would keep the requested marks and
+  the base inside the border, wherever it stood, with its base on any side that the rule above allows.
+  A dial is refused for lack of room only if no such pointer would, and for lack of sun only if no
+  requested hour has a shadow at any step.
 - **Numerals.** No hour has two lines, each hour line gets exactly one numeral, and there are no
   other numerals.
 
@@ -69,8 +69,8 @@ one of the 1,441 moments at which an hour line or a date curve is followed.
   rules sizes the pointer for generated walls, hours, anniversaries and sizes, and has to agree to
   within 0.02 mm before rounding down.
 - The border's width, and turning a shadow's place into millimetres on the page.
-- The side that the base takes, against the lines that are drawn. Where several sides would do, just
-  a few examples check the choice.
+- The side that the base takes, against the lines that are drawn. Where several sides allow the same
+  pointer, just a few examples check the choice.
 - That numerals and names are on the plate and beside their own lines, and that names are clear of
   other lettering.
 - The quarter-hour lines, the remarks, and that the other options reach the dial.

@@ -40,14 +40,15 @@ pub spec fn is_out_of_the_way(base: Base, marks: [Offset]) -> Bool {
     }
 }
 
-// Turns the base to a side where it covers no mark, if there is one. Of the sides that are left, it
-// takes the one where the fewest marks are near the foot.
-pub fn away_from(marks: [Offset]) -> Base {
-  claim is_out_of_the_way(result, marks)
+// Returns the sides where the base covers no mark, or all four if there are none. Those with the
+// fewest marks near the foot come first.
+pub fn best_sides(marks: [Offset]) -> List<Base> {
+  claim every base: Base { result.has(base) == is_out_of_the_way(base, marks) }
 
+  clear = choices.filter(base => not base.covers_any(marks))
+  sides = if clear.is_empty() { choices } else { clear }
   near = marks.filter(mark => max(mark.x.abs(), mark.y.abs()) <= parts_per_height)
-  choices.min_by(base => (base.covers_any(marks), near.count(mark => base.opens_toward(mark))))
-    else panic("there are four")
+  sides.sorted_by(base => near.count(mark => base.opens_toward(mark)))
 }
 
 pub fn Base.corners(self) -> List<Offset> { [Offset { x: 0, y: 0 }, @left, @right] }

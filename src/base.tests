@@ -10,9 +10,11 @@ import ./wall { Wall }
 
 test "the base keeps out of the marks' way" {
   (below, above) = (Offset { x: 0, y: -500_000 }, Offset { x: 0, y: 500_000 })
-  expect away_from([below]).corners().all(corner => corner.y >= 0)
-  expect away_from([above]).corners().all(corner => corner.y <= 0)
-  expect away_from([above, below, Offset { x: -9, y: 0 }]).corners().all(corner => corner.x >= 0)
+  expect best_sides([below])[0].corners().all(corner => corner.y >= 0)
+  expect best_sides([above])[0].corners().all(corner => corner.y <= 0)
+  expect best_sides([above, below, Offset { x: -9, y: 0 }])[0]
+    .corners()
+    .all(corner => corner.x >= 0)
 }
 
 // Places and directions here are in pointer heights from the foot.

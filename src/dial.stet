@@ -2,7 +2,7 @@
 part dial_terms
 
 import time { Hour }
-import ./base { Base, away_from, is_out_of_the_way }
+import ./base { Base, best_sides, is_out_of_the_way }
 import ./course { Course, Run, is_between, is_on, is_within, passes_through, steps, through_year }
 import ./marks { Marks, is_mark, is_requested, requested }
 import ./plate { Plate, Point, Segment }
@@ -76,9 +76,7 @@ pub fn lay_out(request: Request, marks: Marks) -> Dial? {
       and every curve in dial.curves { is_true_curve(request, dial.pointer, curve) }
   }
 
-  base = away_from(marks.kept)
-  pointer =
-    try tallest(marks.kept + base.corners(), marks.scene, request.plate.field(), request.sizes)
+  (base, pointer) = try tallest_on_any_side(request, marks)
 
   // A requested shadow is a mark, so it's on the plate, and the lines take in all that's there.
   prove every subject: Subject {
@@ -100,6 +98,32 @@ pub fn lay_out(request: Request, marks: Marks) -> Dial? {
     quarter_lines: quarter_lines(request, pointer),
     curves: date_curves(request, pointer),
   }
+}
+
+// The base takes room on the plate, so its side can decide how tall the pointer is.
+fn tallest_on_any_side(request: Request, marks: Marks) -> (Base, Pointer)? {
+  claim if result is some((base, pointer)) {
+    is_out_of_the_way(base, marks.kept)
+      and stands(request, pointer, base)
+      and will_do(pointer, marks.kept, request.plate.field(), request.sizes)
+  }
+
+  claim every side: Base {
+    every rival: Pointer {
+      if is_out_of_the_way(side, marks.kept)
+          and stands(request, rival, side)
+          and will_do(rival, marks.kept, request.plate.field(), request.sizes) {
+        result is some((_, pointer)) and rival.height <= pointer.height
+      }
+    }
+  }
+
+  field = request.plate.field()
+  best_sides(marks.kept)
+    .filter_map(base => {
+      (base, try tallest(copy marks.kept + base.corners(), marks.scene, field, request.sizes))
+    })
+    .max_by(((_, pointer)) => pointer.height)
 }
 
 pub fn Dial.point(self, offset: Offset) -> Point { @plate.point(@pointer, offset) }

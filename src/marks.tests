@@ -1,6 +1,6 @@
 // Compares the pointer with one that's sized from the rules in NOTES.md alone. The model borrows
-// only the dates' declinations and the side that the base is on, which have their own tests.
-import ./base { away_from }
+// only the dates' declinations and the sides that the base may take, which have their own tests.
+import ./base { Base, best_sides }
 import ./dial { lay_out }
 import ./model { AnyWall, Spot, spot }
 import ./request { Hours }
@@ -84,6 +84,16 @@ fn fit(request: Request, side: Int, reaches: [F64]) -> F64 {
     / ((reaches.max() else panic("there's a base")) - (reaches.min() else panic("there's a base")))
 }
 
+// Returns the height at which the marks and the base would just fit.
+fn most_with(request: Request, marks: [Spot], base: Base) -> F64 {
+  places = marks.map(mark => (mark.x, mark.y))
+    + base.corners().map(corner => (F64(corner.x) / 1e6, F64(corner.y) / 1e6))
+  min(
+    fit(request, request.plate.width, places.map(place => place.0)),
+    fit(request, request.plate.height, places.map(place => place.1)),
+  )
+}
+
 // The model can stop short of a mark's end by a thousandth of a step, which is less than this.
 const slack_millimetres = 0.02
 
@@ -92,15 +102,9 @@ fn compare_with_model(request: Request) {
   expect (found is none) == (expected is none)
   (some(marks), some(wanted)) = (found, expected) else return
 
-  var places = wanted.flat_map(each => each.1.map(mark => (mark.x, mark.y)))
-  for corner in away_from(marks.kept).corners() {
-    places.push((F64(corner.x) / 1e6, F64(corner.y) / 1e6))
-  }
-
-  most = min(
-    fit(request, request.plate.width, places.map(place => place.0)),
-    fit(request, request.plate.height, places.map(place => place.1)),
-  )
+  spots = wanted.flat_map(each => each.1)
+  most = best_sides(marks.kept).map(base => most_with(request, spots, base)).max()
+    else panic("some side is best")
 
   dial = lay_out(request, marks) else {
     expect most < F64(request.sizes.shortest) + slack_millimetres
@@ -109,7 +113,7 @@ fn compare_with_model(request: Request) {
 
   height = dial.pointer.height
   expect request.sizes.shortest <= height <= request.sizes.tallest
-  expect F64(height) < most + slack_millimetres
+  expect F64(height) < most_with(request, spots, dial.base) + slack_millimetres
   expect height == request.sizes.tallest or F64(height + 1) > most - slack_millimetres
   for (subject, _) in wanted { expect dial.shows(subject) }
 }
