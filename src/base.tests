@@ -2,8 +2,9 @@ import vectors { Vec2, vec2 }
 import ./dial { Dial, lay_out }
 import ./marks { requested }
 import ./model { AnyWall }
-import ./pointer { tallest }
-import ./request { Hours, Request }
+import ./plate { Plate }
+import ./pointer { Millimetres, Sizes, tallest }
+import ./request { Anniversary, Hours, Request }
 import ./samples { AnyRequest }
 import ./sun { MonthDay }
 import ./wall { Wall }
@@ -26,21 +27,26 @@ fn Base.side(self) -> Place { (place(@left) + place(@right)).scale(2.0) }
 
 fn dial_for(request: Request) -> Dial? { lay_out(request, try requested(request)) }
 
-// Returns places all along the hour lines and date curves that are drawn.
-fn drawn_places(dial: Dial) -> List<Place> {
-  var places = dial.curves.flat_map(curve => curve.runs.join([]).map(each => place(each.offset)))
-  for line in dial.hour_lines {
-    (inner, outer) = (place(line.inner.offset), place(line.outer.offset))
-    steps = 1 + ((outer - inner).length() / 0.001).to_int_clamped(0, 20_000)
-    for step in 0..=steps { places.push(inner.mix(outer, F64(step) / F64(steps))) }
-  }
-
-  places
+// Returns places all along each date curve and hour line that's drawn.
+fn drawn_lines(dial: Dial) -> List<List<Place>> {
+  dial.curves.map(curve => curve.runs.join([]).map(each => place(each.offset)))
+    + dial.hour_lines.map(line => {
+      (inner, outer) = (place(line.inner.offset), place(line.outer.offset))
+      steps = 1 + ((outer - inner).length() / 0.001).to_int_clamped(0, 20_000)
+      List.filled_by(steps + 1, step => inner.mix(outer, F64(step) / F64(steps)))
+    })
 }
+
+fn drawn_places(dial: Dial) -> List<Place> { drawn_lines(dial).join([]) }
 
 // Whether a base on that side of the foot would have one of the places at least `inset` inside it.
 fn would_cover(side: Place, places: [Place], inset: F64) -> Bool {
   places.any(each => each.cross(side).abs() + inset < each.dot(side) < 0.25 - inset)
+}
+
+// Whether it would have the whole of one of the lines that far inside it.
+fn would_hide(side: Place, lines: [List<Place>], inset: F64) -> Bool {
+  lines.any(line => line.all(each => would_cover(side, [each], inset)))
 }
 
 // A line can clip the base by 0.005 between two of its marks.
@@ -96,4 +102,31 @@ test "the base keeps off the marks, even if that takes a shorter pointer" {
   expect tallest(marks.kept + below.corners(), [], request.plate.field(), request.sizes)?.height
     == 77
   expect would_cover(below.side(), drawn_places(dial), 0.005)
+}
+
+fn request_for(wall: Wall, tallest_allowed: Millimetres) -> Request {
+  Request {
+    wall,
+    plate: Plate { width: 400, height: 300 },
+    sizes: Sizes { shortest: 1, tallest: tallest_allowed },
+    min_angle: 15.0,
+  }
+}
+
+test "Christmas by the Arctic Circle isn't hidden under the base" {
+  request = Request {
+    ..request_for(Wall { latitude: 66.3, facing: 180.0, tilt: 10.0 }, 1000),
+    anniversaries: [Anniversary { date: MonthDay { month: 12, day: 25 }, name: "" }],
+  }
+
+  dial = dial_for(request) else panic("there's no dial")
+  expect dial.curves.size == 4
+  expect not would_hide(dial.base.side(), drawn_lines(dial), 0.0)
+}
+
+test "nor is an hour that the sun is only up for at midsummer" {
+  wall = Wall { latitude: -52.12, facing: 114.0, tilt: 10.0 }
+  dial = dial_for(request_for(wall, 50)) else panic("there's no dial")
+  expect dial.shows(:hour(4))
+  expect not would_hide(dial.base.side(), drawn_lines(dial), 0.0)
 }
