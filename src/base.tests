@@ -56,9 +56,15 @@ fn check_side(dial: Dial) {
   expect sides.has(dial.base.side())
   expect not would_cover(dial.base.side(), places, 0.005)
     or sides.all(side => would_cover(side, places, -0.002))
+
+  lines = drawn_lines(dial)
+  expect not would_hide(dial.base.side(), lines, 1e-5)
+    or sides.all(side => would_hide(side, lines, -1e-5))
 }
 
-test "the base covers a drawn line only if it would on every side" (drawn: AnyRequest) {
+test "the base covers a drawn line, or hides one, only if it would on every side" (
+  drawn: AnyRequest,
+) {
   check_side(dial_for(drawn.request()) else return)
 }
 
@@ -129,4 +135,34 @@ test "nor is an hour that the sun is only up for at midsummer" {
   dial = dial_for(request_for(wall, 50)) else panic("there's no dial")
   expect dial.shows(:hour(4))
   expect not would_hide(dial.base.side(), drawn_lines(dial), 0.0)
+}
+
+type Daytime = Int where 1 <= it <= 23
+type Hundredths = Int where 1 <= it <= 50
+type Aside = Int where -5 <= it <= 5
+type Lean = Int where 3 <= it <= 14
+
+// A wall that faces the sun as it just clears the horizon at a solstice, on the hour. That hour has
+// a short line by the foot, and at noon so has the solstice.
+data SunriseWall { hour: Daytime, is_june: Bool, beyond: Hundredths, aside: Aside, lean: Lean }
+
+fn SunriseWall.wall(self) -> Wall {
+  sign = if @is_june { 1.0 } else { -1.0 }
+  (north, turn) = ((sign * 23.436).to_radians(), (15.0 * F64(@hour - 12)).to_radians())
+  latitude = (-turn.cos() / north.tan()).atan() + (sign * F64(@beyond) / 100.0).to_radians()
+  south = latitude.sin() * north.cos() * turn.cos() - latitude.cos() * north.sin()
+  bearing = (-north.cos() * turn.sin()).atan2(-south).to_degrees()
+  Wall {
+    latitude: latitude.to_degrees(),
+    facing: (bearing + F64(@aside)).floor_mod(360.0),
+    tilt: F64(@lean),
+  }
+}
+
+test "no short line by the foot is hidden if another side would leave some of each in view" (
+  drawn: SunriseWall,
+  is_small: Bool,
+) {
+  request = request_for(drawn.wall(), if is_small { 20 } else { 1000 })
+  check_side(dial_for(request) else panic("there's no dial"))
 }
