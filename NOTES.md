@@ -14,9 +14,9 @@
 ## Rules that must always hold
 1. No mark is drawn for a moment when the sun is below the horizon or behind the wall.
 2. Every mark that I asked for is on the plate, and so is the pointer's base.
-3. The base covers a mark only if it would on all four sides of the foot. The pointer is the tallest
-   allowed size that keeps that rule and rule 2, on whichever side, and I'm refused for lack of room
-   only if no size does.
+3. The base covers a mark only if it would on all four sides of the foot, and the same goes for hiding
+   the whole of a line or curve. The pointer is the tallest allowed size that keeps to that and to
+   rule 2, on whichever side, and I'm refused for lack of room only if no size does.
 4. Each hour line is numbered exactly once, where I can read it.
 5. The dial tells the truth: the tip's shadow falls on the line of the hour and the curve of the
    date, and the table turns that hour into clock time.
@@ -44,7 +44,6 @@
 - The program chooses where the pointer stands. Its base goes above the foot, below it or to either
   side. If several allow the same pointer, it takes the one with the fewest marks near the foot.
   It may cover quarter-hour lines, or just clip a line between two of its marks.
-- Where no side is clear, the base can hide all of a very short hour line. A numeral that has no room
-  at either end of its line stands beside the base.
+- A numeral that has no room at either end of its line stands beside the base.
 - A curve with no room for its name gets just its date, or else only its colour in the key. The
   colours repeat after six anniversaries.

@@ -1,5 +1,6 @@
 // The pointer is folded into two wings that meet at a right angle over its foot. The base is the
 // triangle between them, which is glued to the plate.
+import ./marks { Line }
 import ./wall { Offset, parts_per_height }
 
 // The ends of the two wings. The third corner is the foot.
@@ -28,26 +29,44 @@ spec fn turns_right(from: Offset, via: Offset, to: Offset) -> Bool {
   (via.x - from.x) * (to.y - from.y) < (via.y - from.y) * (to.x - from.x)
 }
 
-spec fn covers_a_mark(base: Base, marks: [Offset]) -> Bool {
-  any mark in marks { is_under(base, mark) }
+spec fn covers_a_mark(base: Base, lines: [Line]) -> Bool {
+  any line in lines {
+    any mark in line.marks { is_under(base, mark) }
+  }
 }
 
-// It's on one of the four sides, and covers a mark only if it would on every side.
-pub spec fn is_out_of_the_way(base: Base, marks: [Offset]) -> Bool {
+spec fn hides_a_line(base: Base, lines: [Line]) -> Bool {
+  any line in lines {
+    line.marks.size > 0 and every mark in line.marks { is_under(base, mark) }
+  }
+}
+
+// It's on one of the four sides. It covers a mark only if it would on every side, and the same goes
+// for hiding a whole line.
+pub spec fn is_out_of_the_way(base: Base, lines: [Line]) -> Bool {
   choices.has(base)
-    and if covers_a_mark(base, marks) {
-      every side in choices { covers_a_mark(side, marks) }
-    }
+    and (not covers_a_mark(base, lines) or every side in choices { covers_a_mark(side, lines) })
+    and (not hides_a_line(base, lines) or every side in choices { hides_a_line(side, lines) })
 }
 
-// Returns the sides where the base covers no mark, or all four if there are none. Those with the
-// fewest marks near the foot come first.
-pub fn best_sides(marks: [Offset]) -> List<Base> {
-  claim every base: Base { result.has(base) == is_out_of_the_way(base, marks) }
+// Returns the sides where the base covers no mark, or else those where it hides no whole line, or
+// else all four. Those with the fewest marks near the foot come first.
+pub fn best_sides(lines: [Line]) -> List<Base> {
+  claim every base: Base { result.has(base) == is_out_of_the_way(base, lines) }
 
-  clear = choices.filter(base => not base.covers_any(marks))
-  sides = if clear.is_empty() { choices } else { clear }
-  near = marks.filter(mark => max(mark.x.abs(), mark.y.abs()) <= parts_per_height)
+  clear = choices.filter(base => not base.covers_any(lines))
+  partly_clear = choices.filter(base => not base.hides_any(lines))
+  sides = if not clear.is_empty() {
+    clear
+  } else if not partly_clear.is_empty() {
+    partly_clear
+  } else {
+    choices
+  }
+
+  near = lines
+    .flat_map(line => line.marks)
+    .filter(mark => max(mark.x.abs(), mark.y.abs()) <= parts_per_height)
   sides.sorted_by(base => near.count(mark => base.opens_toward(mark)))
 }
 
@@ -60,12 +79,22 @@ fn Base.opens_toward(self, mark: Offset) -> Bool {
   [@left, @right].all(end => end.x * mark.x + end.y * mark.y >= 0)
 }
 
-fn Base.covers_any(self, marks: [Offset]) -> Bool {
-  claim if choices.has(self) { result == covers_a_mark(self, marks) }
+fn Base.covers_any(self, lines: [Line]) -> Bool {
+  claim if choices.has(self) { result == covers_a_mark(self, lines) }
 
-  marks.any(mark => {
-    // How far it is along each wing, where a whole wing is 2 * depth * depth.
-    (left, right) = (@left.x * mark.x + @left.y * mark.y, @right.x * mark.x + @right.y * mark.y)
-    left > 0 and right > 0 and left + right < 2 * depth * depth
-  })
+  lines.any(line => line.marks.any(mark => @covers(mark)))
+}
+
+fn Base.hides_any(self, lines: [Line]) -> Bool {
+  claim if choices.has(self) { result == hides_a_line(self, lines) }
+
+  lines.any(line => not line.marks.is_empty() and line.marks.all(mark => @covers(mark)))
+}
+
+fn Base.covers(self, mark: Offset) -> Bool {
+  claim if choices.has(self) { result == is_under(self, mark) }
+
+  // How far it is along each wing, where a whole wing is 2 * depth * depth.
+  (left, right) = (@left.x * mark.x + @left.y * mark.y, @right.x * mark.x + @right.y * mark.y)
+  left > 0 and right > 0 and left + right < 2 * depth * depth
 }

@@ -9,13 +9,13 @@ import ./samples { AnyRequest }
 import ./sun { MonthDay }
 import ./wall { Wall }
 
+fn side_for(marks: List<Offset>) -> Base { best_sides([Line { subject: :hour(12), marks }])[0] }
+
 test "the base keeps out of the marks' way" {
   (below, above) = (Offset { x: 0, y: -500_000 }, Offset { x: 0, y: 500_000 })
-  expect best_sides([below])[0].corners().all(corner => corner.y >= 0)
-  expect best_sides([above])[0].corners().all(corner => corner.y <= 0)
-  expect best_sides([above, below, Offset { x: -9, y: 0 }])[0]
-    .corners()
-    .all(corner => corner.x >= 0)
+  expect side_for([below]).corners().all(corner => corner.y >= 0)
+  expect side_for([above]).corners().all(corner => corner.y <= 0)
+  expect side_for([above, below, Offset { x: -9, y: 0 }]).corners().all(corner => corner.x >= 0)
 }
 
 // Places and directions here are in pointer heights from the foot.
@@ -105,7 +105,7 @@ test "the base keeps off the marks, even if that takes a shorter pointer" {
   expect not would_cover(dial.base.side(), drawn_places(dial), 0.0)
 
   below = choices[1]
-  expect tallest(marks.kept + below.corners(), [], request.plate.field(), request.sizes)?.height
+  expect tallest(marks.kept() + below.corners(), [], request.plate.field(), request.sizes)?.height
     == 77
   expect would_cover(below.side(), drawn_places(dial), 0.005)
 }

@@ -34,13 +34,13 @@ const curve_spacing = 0.03
 
 // Returns none if no allowed pointer keeps the marks and its own base on the plate.
 pub fn lay_out(request: Request, marks: Marks) -> Dial? {
-  proved require requested(request)?.kept == marks.kept
+  proved require requested(request)?.lines == marks.lines
 
   claim if result is some(dial) {
     dial.plate == request.plate
-      and is_out_of_the_way(dial.base, marks.kept)
+      and is_out_of_the_way(dial.base, marks.lines)
       and stands(request, dial.pointer, dial.base)
-      and will_do(dial.pointer, marks.kept, request.plate.field(), request.sizes)
+      and keeps_marks(request, dial.pointer, marks)
   }
 
   // Each requested shadow is on the plate, and its line or curve is drawn.
@@ -60,7 +60,7 @@ pub fn lay_out(request: Request, marks: Marks) -> Dial? {
   // side its base is out of the way.
   claim every side: Base {
     every rival: Pointer {
-      if is_out_of_the_way(side, marks.kept)
+      if is_out_of_the_way(side, marks.lines)
           and stands(request, rival, side)
           and every mark: Offset {
             if is_mark(request, mark) { lands_on(request.plate.field(), rival, mark) }
@@ -103,27 +103,38 @@ pub fn lay_out(request: Request, marks: Marks) -> Dial? {
 // The base takes room on the plate, so its side can decide how tall the pointer is.
 fn tallest_on_any_side(request: Request, marks: Marks) -> (Base, Pointer)? {
   claim if result is some((base, pointer)) {
-    is_out_of_the_way(base, marks.kept)
+    is_out_of_the_way(base, marks.lines)
       and stands(request, pointer, base)
-      and will_do(pointer, marks.kept, request.plate.field(), request.sizes)
+      and keeps_marks(request, pointer, marks)
   }
 
   claim every side: Base {
     every rival: Pointer {
-      if is_out_of_the_way(side, marks.kept)
+      if is_out_of_the_way(side, marks.lines)
           and stands(request, rival, side)
-          and will_do(rival, marks.kept, request.plate.field(), request.sizes) {
+          and keeps_marks(request, rival, marks) {
         result is some((_, pointer)) and rival.height <= pointer.height
       }
     }
   }
 
-  field = request.plate.field()
-  best_sides(marks.kept)
-    .filter_map(base => {
-      (base, try tallest(copy marks.kept + base.corners(), marks.scene, field, request.sizes))
-    })
+  best_sides(marks.lines)
+    .filter_map(base => (base, try tallest_on(request, marks, base)))
     .max_by(((_, pointer)) => pointer.height)
+}
+
+fn tallest_on(request: Request, marks: Marks, base: Base) -> Pointer? {
+  claim if result is some(pointer) {
+    stands(request, pointer, base) and keeps_marks(request, pointer, marks)
+  }
+
+  claim every rival: Pointer {
+    if stands(request, rival, base) and keeps_marks(request, rival, marks) {
+      result is some(pointer) and rival.height <= pointer.height
+    }
+  }
+
+  tallest(marks.kept() + base.corners(), marks.scene, request.plate.field(), request.sizes)
 }
 
 pub fn Dial.point(self, offset: Offset) -> Point { @plate.point(@pointer, offset) }

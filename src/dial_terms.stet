@@ -6,6 +6,12 @@ spec fn stands(request: Request, pointer: Pointer, base: Base) -> Bool {
   will_do(pointer, [base.left, base.right], request.plate.field(), request.sizes)
 }
 
+spec fn keeps_marks(request: Request, pointer: Pointer, marks: Marks) -> Bool {
+  every line in marks.lines {
+    every mark in line.marks { lands_on(request.plate.field(), pointer, mark) }
+  }
+}
+
 // It's a shadow from the course, and falls inside the plate's border.
 spec fn belongs(request: Request, pointer: Pointer, course: Course, shadow: Shadow) -> Bool {
   is_on(course, request.wall, shadow) and lands_on(request.plate.field(), pointer, shadow.offset)

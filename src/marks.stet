@@ -4,11 +4,23 @@ import ./course { is_on, steps }
 import ./request { Request, Subject, asks_for }
 import ./wall { Offset, Shadow }
 
+// The marks of one hour line or date curve. It may have none.
+pub data Line { subject: Subject, marks: List<Offset> }
+
 pub data Marks {
-  kept: List<Offset> = [],
+  lines: List<Line> = [],
   scene: List<Offset> = [],    // the way that the lines run on, where spare room is best spent
   unlit: List<Subject> = [],   // the sun never shines on the plate then
   grazed: List<Subject> = [],  // named, and so kept, although the sun is always low over the plate
+}
+
+// Returns the marks of all the lines.
+pub fn Marks.kept(self) -> List<Offset> {
+  claim every mark: Offset {
+    result.has(mark) == any line in @lines { line.marks.has(mark) }
+  }
+
+  @lines.flat_map(line => line.marks)
 }
 
 // The sun may barely get to `min_angle`, or never. So marks also have to fit while its height over
@@ -32,21 +44,16 @@ pub spec fn is_requested(request: Request, subject: Subject, shadow: Shadow) -> 
 pub fn requested(request: Request) -> Marks? {
   claim (result is none) == (best_of_hours(request) is none)
 
-  // No requested shadow at a step is left out.
+  // Each subject with any sun has a line, so no requested shadow at a step is left out.
   claim if result is some(found) {
     every subject: Subject {
-      every step in 0..=steps {
-        if request.course(subject).at_step(request.wall, step) is some(shadow)
-            and is_requested(request, subject, shadow) {
-          found.kept.has(shadow.offset)
-        }
-      }
+      if asks_for(request, subject) { has_line_if_lit(request, subject, found.lines) }
     }
   }
 
   // Nothing else is kept, which could only make the pointer shorter.
   claim if result is some(found) {
-    every mark in found.kept { is_mark(request, mark) }
+    every line in found.lines { has_just_its_marks(request, line) }
   }
 
   best = try best_of_hours(request)
@@ -57,15 +64,8 @@ pub fn requested(request: Request) -> Marks? {
   var marks = Marks {}
   subjects = request.hour_subjects() + request.date_subjects()
   for at, subject in subjects {
-    invariant every mark in marks.kept { is_mark(request, mark) }
-    invariant every done in subjects[..at] {
-      every step in 0..=steps {
-        if request.course(done).at_step(request.wall, step) is some(shadow)
-            and is_requested(request, done, shadow) {
-          marks.kept.has(shadow.offset)
-        }
-      }
-    }
+    invariant every line in marks.lines { has_just_its_marks(request, line) }
+    invariant every done in subjects[..at] { has_line_if_lit(request, done, marks.lines) }
 
     own_best = request.course(subject).best_height(request.wall) else {
       marks.unlit.push(subject)
@@ -79,7 +79,7 @@ pub fn requested(request: Request) -> Marks? {
       is_requested(request, subject, shadow) == (shadow.above_plate >= lowest)
     }
 
-    marks.kept.append(offsets(request, subject, lowest))
+    marks.lines.push(Line { subject, marks: offsets(request, subject, lowest) })
     marks.scene.append(offsets(request, subject, lowest / 2.0))
   }
 
@@ -88,13 +88,31 @@ pub fn requested(request: Request) -> Marks? {
 
 // It's where a requested shadow falls.
 pub spec fn is_mark(request: Request, mark: Offset) -> Bool {
-  any subject: Subject {
-    any shadow: Shadow {
-      shadow.offset == mark
-        and is_on(request.course(subject), request.wall, shadow)
-        and is_requested(request, subject, shadow)
-    }
+  any subject: Subject { is_mark_of(request, subject, mark) }
+}
+
+spec fn is_mark_of(request: Request, subject: Subject, mark: Offset) -> Bool {
+  any shadow: Shadow {
+    shadow.offset == mark
+      and is_on(request.course(subject), request.wall, shadow)
+      and is_requested(request, subject, shadow)
   }
+}
+
+// It has its subject's requested shadow at each step, and nothing but that subject's marks.
+spec fn has_just_its_marks(request: Request, line: Line) -> Bool {
+  (every mark in line.marks { is_mark_of(request, line.subject, mark) })
+    and every step in 0..=steps {
+      if request.course(line.subject).at_step(request.wall, step) is some(shadow)
+          and is_requested(request, line.subject, shadow) {
+        line.marks.has(shadow.offset)
+      }
+    }
+}
+
+spec fn has_line_if_lit(request: Request, subject: Subject, lines: [Line]) -> Bool {
+  (every step in 0..=steps { request.course(subject).at_step(request.wall, step) is none })
+    or any line in lines { line.subject == subject }
 }
 
 // Returns the most that the sun rises over the plate at any of the hours.

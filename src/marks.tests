@@ -103,7 +103,7 @@ fn compare_with_model(request: Request) {
   (some(marks), some(wanted)) = (found, expected) else return
 
   spots = wanted.flat_map(each => each.1)
-  most = best_sides(marks.kept).map(base => most_with(request, spots, base)).max()
+  most = best_sides(marks.lines).map(base => most_with(request, spots, base)).max()
     else panic("some side is best")
 
   dial = lay_out(request, marks) else {

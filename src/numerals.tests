@@ -78,7 +78,7 @@ test "a numeral that's moved off the pointer can't be taken for another line's" 
 }
 
 // Each wall faces the sun as it rises or sets at a solstice, just before or after a whole hour.
-// That hour has a very short line, which is beside the base or, on the last wall, under it.
+// That hour has a very short line, which is right by the foot.
 test "a short line by the foot has its numeral clear of the base" {
   wall = each(
     Wall { latitude: 31.0, facing: 54.0, tilt: 5.0 },
