@@ -46,13 +46,23 @@ test "a shadow leads back to its sun" (
   expect seen.declination.is_near(sun.declination, 1e-3)
 }
 
+// x and y are in sixteenths of the pointer's height. A sun within a rounding of the horizon is
+// dark.
+fn check_place(wall: Wall, x: i8, y: i8) {
+  seen = sight(wall, F64(x) / 16.0, F64(y) / 16.0)
+  is_up = seen.altitude.to_radians().sin() > 2e-6
+  expect offset_at(wall, seen.hour, seen.declination)
+    == if is_up { Offset { x: Int(x) * 62_500, y: Int(y) * 62_500 } } else { none }
+}
+
 test "every place on the plate that sees the sky gets its shadow" (
   any_wall: AnyWall,
   x: i8,
   y: i8,
 ) {
-  seen = sight(any_wall.wall(), F64(x) / 16.0, F64(y) / 16.0)
-  offset = offset_at(any_wall.wall(), seen.hour, seen.declination)
-  expect offset
-    == if seen.altitude > 1e-3 { Offset { x: Int(x) * 62_500, y: Int(y) * 62_500 } } else { none }
+  check_place(any_wall.wall(), x, y)
+}
+
+test "so does one whose sun is less than a thousandth of a degree high" {
+  check_place(Wall { latitude: 0.0, facing: 0.0, tilt: -32.0 }, 100, -10)
 }
