@@ -77,5 +77,5 @@ one of the 1,441 moments at which an hour line or a date curve is followed.
 - The quarter-hour lines, the remarks, and that the other options reach the dial.
 - Writing the SVG. test/read_back.py measures some 170 of the built program's drawings. It checks the
   true size, that each stroke is sunlit and true along its whole length, that no well-lit moment is
-  missing, the numerals, the key's colours, every cell of the table, and that the cutout fits the
-  face.
+  missing, that the lines and numerals can be made out, the key's colours, every cell of the table,
+  and that the cutout fits the face. How the names are turned is checked on one wall.

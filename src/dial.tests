@@ -51,6 +51,14 @@ test "the pointer is as tall as the marks allow" {
   expect dial_for(Request { ..pole, min_angle: 15.0 })?.pointer.height == 34
 }
 
+test "an hour line's outer end is where the lines have fanned out" {
+  wall = Wall { latitude: each(51.5, -34.0), facing: 180.0, tilt: each(70.0, 90.0) }
+  dial = dial_for(request_for(wall)) else panic("there's no dial")
+  [noon, one] = dial.hour_lines.filter(line => line.hour is 12 | 13).map(line => dial.segment(line))
+    else panic("both are sunlit")
+  expect (noon.end - one.end).length() > (noon.start - one.start).length()
+}
+
 test "a wall that the sun only grazes still gets a dial" {
   expect not hours_on(Wall { ..garden, facing: 180.0, tilt: -80.0 }).is_empty()
 }

@@ -8,7 +8,8 @@ import re
 import subprocess
 import xml.etree.ElementTree as xml
 from collections import namedtuple
-from math import atan2, degrees, dist, floor
+from itertools import combinations
+from math import atan2, cos, degrees, dist, floor, radians, sin
 
 from sky import SOLSTICE, almanac, hours_apart, sight, sun_angle
 
@@ -206,11 +207,62 @@ def check_hour_lines(site, sheet):
             assert hour in spans, (site, hour)
 
 
+def brightness(color):
+    return sum(bytes.fromhex(color[1:])) / (3 * 255)
+
+
+def distance_to(line, point):
+    def to_piece(start, end):
+        along = [b - a for a, b in zip(start, end)]
+        part = sum((p - a) * step for p, a, step in zip(point, start, along)) / (dist(start, end) ** 2 or 1)
+        return dist(point, [a + min(max(part, 0), 1) * step for a, step in zip(start, along)])
+
+    return min(map(to_piece, line, line[1:] + line[-1:]))
+
+
+def center_of(text):
+    assert text.get("text-anchor") == "middle"
+    return float(text.get("x")), float(text.get("y")) - 0.34 * float(text.get("font-size"))
+
+
+def check_legible(site, sheet):
+    """The lines and the lettering can be made out, as they're written in the SVG."""
+    face, scale = groups(sheet, "face")[0], min(pointer_height(sheet), min(site.width, site.height) / 14)
+    darkest = brightness(face[0].get("fill")) - 0.4
+    for line in [line for name in ["hour", "date"] for group in groups(sheet, name) for line in group]:
+        assert brightness(line.get("stroke")) < darkest, site
+        assert scale / 60 < float(line.get("stroke-width")) < scale / 10, site
+    assert all(brightness(text.get("fill")) < darkest for text in face.iter(f"{SVG}text")), site
+
+    # Two digits of a wide font take 1.28 by 0.76 of its size.
+    numerals = [(*center_of(text), float(text.get("font-size"))) for text in groups(sheet, "numerals")[0]]
+    for x, y, size in numerals:
+        assert 0.64 * size <= x <= site.width - 0.64 * size and 0.38 * size <= y <= site.height - 0.38 * size, site
+        assert size > scale / 16, site
+    for (x0, y0, size), (x1, y1, _) in combinations(numerals, 2):
+        assert abs(x1 - x0) >= 1.28 * size or abs(y1 - y0) >= 0.76 * size, site
+
+
+def check_names(sheet):
+    """On curves that are nearly straight, each name runs beside the curve that has its colour."""
+    curves = {line.get("stroke"): points(line) for (line,) in groups(sheet, "date")}
+    assert len(groups(sheet, "labels")[0]) == len(curves)
+    for turned in groups(sheet, "labels")[0]:
+        angle, x, y = map(float, re.fullmatch(r"rotate\((\S+) (\S+) (\S+)\)", turned.get("transform")).groups())
+        (text,) = turned
+        size = float(text.get("font-size"))
+        assert dist((x, y), center_of(text)) < 0.01 and abs(angle) <= 90, text.text
+        for reach in [-2 * size, 0, 2 * size]:
+            point = (x + reach * cos(radians(angle)), y + reach * sin(radians(angle)))
+            assert 0.5 * size < distance_to(curves[text.get("fill")], point) < size, text.text
+
+
 def check_rules(site, sheet):
     check_page(site, sheet)
     check_table(site, sheet)
     check_curves(site, sheet)
     check_hour_lines(site, sheet)
+    check_legible(site, sheet)
     face = Face(site, sheet)
     base = points(groups(sheet, "base")[0][0])
 
@@ -225,7 +277,7 @@ def check_rules(site, sheet):
     hour_lines = [points(group[0]) for group in groups(sheet, "hour")]
     assert len(set(numerals)) == len(numerals) == len(hour_lines) > 0, site
     for text in groups(sheet, "numerals")[0]:
-        center = (float(text.get("x")), float(text.get("y")) - 0.34 * float(text.get("font-size")))
+        center = center_of(text)
         nearest = min(hour_lines, key=lambda ends: min(dist(center, end) for end in ends))
         for end in nearest:
             assert hours_apart(face.seen(end)[1], int(text.text)) < 0.005, (site, text.text)
@@ -298,6 +350,8 @@ for _ in range(150):
         check_rules(site, xml.fromstring(outcome.stdout))
     else:
         check_refusal(site, outcome)
+
+check_names(sheet_for(GARDEN._replace(marks=[(5, 2), (10, 20)])))
 
 # A name can't break the SVG.
 name = "</text><script>&\"é\x01"
