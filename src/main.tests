@@ -154,3 +154,12 @@ test "a wall with no clear side for the base gets the tallest pointer too" with 
     expect pointer_height("{west} --width 400 --height 300") == 73
   })
 }
+
+// The marks alone fit with a pointer of 77 mm, but the base's clear side only allows 72 mm.
+test "a refusal doesn't blame the marks alone when it's the base that has no room" with scenarios {
+  west = "--latitude 51.45 --longitude 0 --utc-offset 0 --facing 270 --width 400 --height 300"
+  with_tool(() => {
+    outcome = run_command("{west} --min-pointer 75")
+    expect outcome.exit_code == 1 and outcome.stderr.contains("the marks and its own base")
+  })
+}
