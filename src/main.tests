@@ -33,7 +33,7 @@ test "an impossible dial is refused, and nothing is saved" with scenarios {
       == refused(1, "the sun never shines on this plate at a whole hour that was asked for")
     expect run_command("{garden} --min-pointer 200 -o dial.svg") == refused(
       1,
-      "even a pointer of 200 mm throws marks off the plate. "
+      "even a pointer of 200 mm leaves no room for both the marks and its own base. "
         + "Try a larger plate, fewer marks, a higher --min-angle or a lower --min-pointer",
     )
     expect read_file("dial.svg") is none

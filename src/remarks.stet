@@ -6,7 +6,7 @@ import ./request { Request, Subject }
 pub const no_sun = "the sun never shines on this plate at a whole hour that was asked for"
 
 pub fn no_room(request: Request) -> Text {
-  "even a pointer of {request.sizes.shortest} mm throws marks off the plate. "
+  "even a pointer of {request.sizes.shortest} mm leaves no room for both the marks and its own base. "
     + "Try a larger plate, fewer marks, a higher --min-angle or a lower --min-pointer"
 }
 
