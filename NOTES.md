@@ -8,15 +8,24 @@
 - **Which sizes are "allowed"?** We take whole millimetres, from `--min-pointer` to `--max-pointer`.
 - **Does "on the plate" reach its very edge?** We keep a border for the numerals, and size the
   pointer for the part inside it.
+- **Is a mark that's under the pointer's base "on the plate"?** We take a shorter pointer to keep the
+  marks in view, as rule 3 says. A west wall at latitude 51.45, 400 by 300, gets 72 mm, where 77 mm
+  would fit with its base over some lines. If every side covers something, the tallest pointer wins,
+  though a shorter one might cover less.
 - **How small may a numeral be?** They shrink until they're apart, and we set no least size. With a
   pointer of 5 mm they can be under a millimetre tall. A higher `--min-pointer` refuses such dials.
+  The program could warn of them, or refuse them itself.
+- **How short may a line be?** We set no least length. An hour whose sun only just clears the
+  horizon at midsummer gets a numeral, and a line that may be too short to see. If it has no length
+  at all it's left off, with a remark that wrongly blames `--min-angle`, and the dial may then have
+  no hour line. Such hours could all be left off, with a remark of their own.
 
 ## Rules that must always hold
 1. No mark is drawn for a moment when the sun is below the horizon or behind the wall.
 2. Every mark that I asked for is on the plate, and so is the pointer's base.
-3. The base covers a mark only if it would on all four sides of the foot, and the same goes for hiding
-   the whole of a line or curve. The pointer is the tallest allowed size that keeps to that and to
-   rule 2, on whichever side, and I'm refused for lack of room only if no size does.
+3. The base covers a mark only if it would on all four sides of the foot, and the same goes for
+   hiding the whole of a line or curve. The pointer is the tallest allowed size that keeps to that
+   and to rule 2, on whichever side, and I'm refused for lack of room only if no size does.
 4. Each hour line is numbered exactly once, where I can read it.
 5. The dial tells the truth: the tip's shadow falls on the line of the hour and the curve of the
    date, and the table turns that hour into clock time.
@@ -47,3 +56,5 @@
 - A numeral that has no room at either end of its line stands beside the base.
 - A curve with no room for its name gets just its date, or else only its colour in the key. The
   colours repeat after six anniversaries.
+- Where dates share a curve, as a solstice and an anniversary on that day do, only the colour of the
+  last in the key shows.

@@ -24,9 +24,12 @@ This is for a level table in Sydney, from 9:00 to 15:00, with south at the top o
 The pointer is the tallest, in whole millimetres, that keeps the requested marks on the plate. They
 are the hour lines, the curves of the solstices and equinoxes, and your anniversaries, while the sun
 is at least `--min-angle` (15) off the plate. An hour in `--hours` or a date in `--mark` is kept even
-if the sun is always lower than that. Standard error says what was left off, and why.
+if the sun is always lower than that. Marks in the best of the plate's sunlight always have to fit
+(see NOTES.md), so raising `--min-angle` past 54 changes nothing. The pointer's base has to fit too,
+clear of the marks if it can be. Standard error says what was left off, and why.
 
 It exits with 1 if no dial is possible, 2 for a wrong option, and 3 if the SVG can't be written.
+A closed pipe ends it quietly with 141.
 
 ## What's proved
 
