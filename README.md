@@ -47,8 +47,8 @@ one of the 1,441 moments at which an hour line or a date curve is followed.
 - **True lines.** Each hour line and date curve was asked for, and is made of shadows of that hour or
   date that are inside the border.
 - **The base.** It covers a step's requested mark only if it would cover a requested mark on all
-  four sides of the foot. It covers all of an hour's or a date's requested marks only if it would do
-  that to some hour or date on all four sides. What's left in view may be very little.
+  four sides of the foot. It covers all of an hour's or a date's requested marks only if, on each
+  side, it would cover some hour's or date's at every step. What's left in view may be very little.
 - **The pointer.** The dial that's drawn is for `--width` and `--height`, and its pointer is from
   `--min-pointer` to `--max-pointer`. No taller allowed pointer would keep the requested marks and
   the base inside the border, wherever it stood, with its base on any side that those rules allow.
