@@ -1,17 +1,6 @@
 # Notes
 
 ## Open questions about the spec
-- **Which marks are "requested"?** A shadow grows without end as the sun sinks to the plate's own
-  plane, so no pointer keeps every sunlit moment on a plate. We take the requested marks to be the
-  hour lines and date curves while the sun is at least `--min-angle` off the plate. Beyond that,
-  they run on as far as the sunlight and the plate allow.
-- **Which sizes are "allowed"?** We take whole millimetres, from `--min-pointer` to `--max-pointer`.
-- **Does "on the plate" reach its very edge?** We keep a border for the numerals, and size the
-  pointer for the part inside it.
-- **Is a mark that's under the pointer's base "on the plate"?** We take a shorter pointer to keep the
-  marks in view, as rule 3 says. A west wall at latitude 51.45, 400 by 300, gets 72 mm, where 77 mm
-  would fit with its base over some lines. If every side covers something, the tallest pointer wins,
-  though a shorter one might cover less.
 - **How small may a numeral be?** They shrink until they're apart, and we set no least size. With a
   pointer of 5 mm they can be under a millimetre tall. A higher `--min-pointer` refuses such dials.
   The program could warn of them, or refuse them itself.
@@ -32,6 +21,14 @@
 6. The pointer that I cut out is the one that the face was drawn for.
 
 ## Other rules
+- The requested marks are the hour lines and date curves while the sun is at least `--min-angle` off
+  the plate, since a shadow grows without end as the sun sinks to the plate's own plane. Beyond
+  that, they run on as far as the sunlight and the plate allow.
+- The allowed sizes are whole millimetres, from `--min-pointer` to `--max-pointer`.
+- The plate has a border for the numerals, and the pointer is sized for the part inside it.
+- A shorter pointer is taken to keep the marks clear of its base. A west wall at latitude 51.45, 400
+  by 300, gets 72 mm, where 77 mm would fit with its base over some lines. If every side covers
+  something, the tallest pointer wins, though a shorter one might cover less.
 - The dial shows local sun time, on a 24-hour clock, with faint unnumbered lines at the quarters.
 - The table is for the 5th, 15th and 25th of each month. It allows for the longitude and gives
   standard time, so summer time is the reader's to add.
