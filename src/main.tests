@@ -1,5 +1,6 @@
 // These tests run the real main on a simulated machine.
 import server/scenarios { CommandResult, read_file, run_command }
+import ./drawings { groups }
 
 const london = "--latitude 51.5 --longitude -0.13 --utc-offset 0"
 const garden = "{london} --facing 255 --tilt 10 --width 400 --height 300"
@@ -161,5 +162,44 @@ test "a refusal doesn't blame the marks alone when it's the base that has no roo
   with_tool(() => {
     outcome = run_command("{west} --min-pointer 75")
     expect outcome.exit_code == 1 and outcome.stderr.contains("the marks and its own base")
+  })
+}
+
+const greenwich = "--longitude 0 --utc-offset 0 --width 400 --height 300"
+const unlit = "sundial: left off, since the sun isn't on the plate then"
+const off_plate = "sundial: sunlit, but the shadow misses the plate unless --min-angle is lower"
+
+// Returns the dial that's saved for a plate of 400 by 300, and the remarks on it.
+fn saved(arguments: Str) -> (Text, Text) {
+  outcome = run_command("{arguments} {greenwich} --out dial.svg")
+  expect outcome.exit_code == 0 and outcome.stdout == ""
+  (read_file("dial.svg") else panic("nothing was saved"), outcome.stderr)
+}
+
+// The hour lines on this plate are 0.714 mm wide.
+fn check_dot_at_four(sheet: Str) {
+  hours = groups(sheet, "hour")
+  expect hours[0].starts_with("<circle ") and hours[0].ends_with(` r="0.714" fill="#2b2622"/>`)
+  expect hours[1..].all(hour => hour.starts_with("<polyline "))
+
+  numerals = groups(sheet, "numerals")[0]
+  expect numerals.count(">4<") == 1 and numerals.count("<text ") == hours.size
+}
+
+test "an hour line that's too short to see is a numbered dot" with scenarios {
+  with_tool(() => {
+    (sheet, said) = saved("--latitude {each("49.1", "49.0759030")} --facing 60")
+    expect said == "{off_plate}: 10:00, 11:00\n"
+    expect sheet.contains("Pointer, 76 mm tall")
+    check_dot_at_four(sheet)
+  })
+}
+
+test "a dial whose only hour has no length still shows that hour" with scenarios {
+  with_tool(() => {
+    (sheet, said) = saved("--latitude 49.0759030 --facing 60 --hours 3-4")
+    expect said == "{unlit}: 3:00\n"
+    expect sheet.contains("Pointer, 714 mm tall")
+    check_dot_at_four(sheet)
   })
 }
