@@ -5,7 +5,7 @@ import ./model { AnyWall }
 import ./plate { Plate }
 import ./pointer { Millimetres, Sizes, tallest }
 import ./request { Anniversary, Hours, Request }
-import ./samples { AnyRequest }
+import ./samples { AnyRequest, facing_sunrise }
 import ./sun { MonthDay }
 import ./wall { Wall }
 
@@ -147,16 +147,7 @@ type Lean = Int where 3 <= it <= 14
 data SunriseWall { hour: Daytime, is_june: Bool, beyond: Hundredths, aside: Aside, lean: Lean }
 
 fn SunriseWall.wall(self) -> Wall {
-  sign = if @is_june { 1.0 } else { -1.0 }
-  (north, turn) = ((sign * 23.436).to_radians(), (15.0 * F64(@hour - 12)).to_radians())
-  latitude = (-turn.cos() / north.tan()).atan() + (sign * F64(@beyond) / 100.0).to_radians()
-  south = latitude.sin() * north.cos() * turn.cos() - latitude.cos() * north.sin()
-  bearing = (-north.cos() * turn.sin()).atan2(-south).to_degrees()
-  Wall {
-    latitude: latitude.to_degrees(),
-    facing: (bearing + F64(@aside)).floor_mod(360.0),
-    tilt: F64(@lean),
-  }
+  facing_sunrise(@hour, @is_june, F64(@beyond) / 100.0, @aside, @lean)
 }
 
 test "no short line by the foot is hidden if another side would leave some of each in view" (

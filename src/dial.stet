@@ -43,6 +43,9 @@ pub fn lay_out(request: Request, marks: Marks) -> Dial? {
       and keeps_marks(request, dial.pointer, marks)
   }
 
+  // She's never given a dial with no hour.
+  claim if result is some(dial) { dial.hour_lines.size > 0 }
+
   // Each requested shadow is on the plate, and its line or curve is drawn.
   claim if result is some(dial) {
     every subject: Subject {
@@ -50,7 +53,7 @@ pub fn lay_out(request: Request, marks: Marks) -> Dial? {
         if request.course(subject).at_step(request.wall, step) is some(shadow)
             and is_requested(request, subject, shadow) {
           lands_on(request.plate.field(), dial.pointer, shadow.offset)
-            and is_drawn(request, dial, subject, shadow)
+            and is_drawn(dial, subject, shadow)
         }
       }
     }

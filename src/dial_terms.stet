@@ -89,10 +89,9 @@ spec fn is_true_curve(request: Request, pointer: Pointer, curve: DateCurve) -> B
 }
 
 // A date's curve has the shadow as a point. An hour has a line, whose ends `is_true_line` gives.
-spec fn is_drawn(request: Request, dial: Dial, subject: Subject, shadow: Shadow) -> Bool {
+spec fn is_drawn(dial: Dial, subject: Subject, shadow: Shadow) -> Bool {
   if subject is :hour(hour) {
-    is_a_point(request, dial.pointer, request.course(subject))
-      or any line in dial.hour_lines { line.hour == hour }
+    any line in dial.hour_lines { line.hour == hour }
   } else {
     any curve in dial.curves {
       curve.subject == subject and passes_through(curve.runs, shadow.offset)

@@ -1,7 +1,24 @@
 // Reads parts of an SVG back, for the other tests.
+import vectors { Vec2, vec2 }
 
 // Returns what's in each group of that class, which mustn't have groups of its own.
 pub fn groups(drawing: Str, class: Str) -> List<Text> {
   pieces = drawing.split_text("<g class=\"{class}\">").list()
   pieces[1..].map(piece => "{piece.cut_text("</g>").0.trim()}")
 }
+
+pub fn attribute(shape: Str, name: Str) -> Text {
+  rest = shape.cut_text(" {name}=\"").1 else panic("the shape has no such attribute")
+  rest.cut('"').0
+}
+
+pub fn measure(shape: Str, name: Str) -> F64 { number(attribute(shape, name)) }
+
+pub fn points(shape: Str) -> List<Vec2<F64>> {
+  attribute(shape, "points").words().map(pair => {
+    [x, y] = pair.split(',').map(number) else panic("a point has two numbers")
+    vec2(x, y)
+  })
+}
+
+fn number(text: Str) -> F64 { text.to_float() else panic("it's not a number") }

@@ -1,0 +1,48 @@
+import ./dial { lay_out }
+import ./drawings { attribute, groups, measure, points }
+import ./marks { requested }
+import ./request { Request }
+import ./samples { AnyRequest, BriefHour }
+
+// The SVG's numbers are in thousandths of a millimetre.
+const rounding = 0.001
+
+fn dial_for(request: Request) -> Dial? { lay_out(request, try requested(request)) }
+
+fn check_hours(dial: Dial) {
+  drawing = draw(dial).drawing.xml()
+  (shapes, lettering) = (groups(drawing, "hour"), groups(drawing, "numerals")[0])
+  expect shapes.size > 0
+  expect shapes.size == dial.hour_lines.size and lettering.count("<text ") == shapes.size
+
+  width = line_width(dial)
+  for index, line in dial.hour_lines {
+    expect lettering.count(">{line.hour}<") == 1
+    (inner, outer) = (dial.point(line.inner.offset), dial.point(line.outer.offset))
+    shape = shapes[index]
+    expect shape.count("<") == 1
+    if (outer - inner).length() < 2.0 * width {
+      expect shape.starts_with("<circle ") and attribute(shape, "fill") == ink
+      expect (measure(shape, "r") - width).abs() < rounding
+      center = vec2(measure(shape, "cx"), measure(shape, "cy"))
+      expect (center - (inner + outer).scale(0.5)).length() < rounding
+    } else {
+      expect shape.starts_with("<polyline ") and attribute(shape, "stroke") == ink
+      expect (measure(shape, "stroke-width") - width).abs() < rounding
+      [start, end] = points(shape) else panic("an hour line is straight")
+      expect (start - inner).length() < rounding and (end - outer).length() < rounding
+    }
+  }
+}
+
+test "every dial has a numbered hour, and each has a line or a dot that can be seen" (
+  drawn: AnyRequest,
+) {
+  check_hours(dial_for(drawn.request()) else return)
+}
+
+test "so it is when an hour is only sunlit at a solstice" (drawn: BriefHour) {
+  dial = dial_for(drawn.request()) else panic("there's no dial")
+  expect dial.shows(:hour(drawn.hour))
+  check_hours(dial)
+}
