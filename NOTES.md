@@ -4,10 +4,6 @@
 - **How small may a numeral be?** They shrink until they're apart, and we set no least size. With a
   pointer of 5 mm they can be under a millimetre tall. A higher `--min-pointer` refuses such dials.
   The program could warn of them, or refuse them itself.
-- **How short may a line be?** We set no least length. An hour whose sun only just clears the
-  horizon at midsummer gets a numeral, and a line that may be too short to see. If it has no length
-  at all it's left off, with a remark that wrongly blames `--min-angle`, and the dial may then have
-  no hour line. Such hours could all be left off, with a remark of their own.
 
 ## Rules that must always hold
 1. No mark is drawn for a moment when the sun is below the horizon or behind the wall.
@@ -19,6 +15,8 @@
 5. The dial tells the truth: the tip's shadow falls on the line of the hour and the curve of the
    date, and the table turns that hour into clock time.
 6. The pointer that I cut out is the one that the face was drawn for.
+7. Every dial that I'm given has at least one numbered hour, and each numeral has a line or a dot
+   that I can see.
 
 ## Other rules
 - The requested marks are the hour lines and date curves while the sun is at least `--min-angle` off
@@ -30,6 +28,9 @@
   by 300, gets 72 mm, where 77 mm would fit with its base over some lines. If every side covers
   something, the tallest pointer wins, though a shorter one might cover less.
 - The dial shows local sun time, on a 24-hour clock, with faint unnumbered lines at the quarters.
+- An hour line that's shorter than twice its own width, even one of no length, is a round dot. The
+  dot has the hour lines' colour, is twice their width across, and is centred on the line's middle.
+  Its centre is the mark, and it counts as that hour's line. Quarter lines and date curves get none.
 - The table is for the 5th, 15th and 25th of each month. It allows for the longitude and gives
   standard time, so summer time is the reader's to add.
 - The sun is its centre, without refraction. One that's exactly on the horizon, or in the wall's

@@ -2,6 +2,7 @@
 part dial_terms
 
 import time { Hour }
+import vectors { Vec2, vec2 }
 import ./base { Base, best_sides, is_out_of_the_way }
 import ./course { Course, Run, is_between, is_on, is_within, passes_through, steps, through_year }
 import ./marks { Marks, is_mark, is_requested, requested }
@@ -10,8 +11,13 @@ import ./pointer { Pointer, lands_on, tallest, will_do }
 import ./request { Request, Subject, asks_for }
 import ./wall { Offset, Shadow }
 
-// An hour line is straight. `outer` is the end where it's farther from its neighbours.
-pub data HourLine { hour: Hour, inner: Shadow, outer: Shadow }
+// An hour line is straight, and may have no length.
+pub data HourLine {
+  hour: Hour,
+  inner: Shadow,
+  outer: Shadow,       // the end where it's farther from its neighbours
+  heading: Vec2<F64>,  // the way from `inner` to `outer`, even if they're the same point
+}
 
 // A faint line between two hour lines, which has no numeral.
 pub data QuarterLine { hour: Hour, minute: Int, inner: Shadow, outer: Shadow }
@@ -147,6 +153,12 @@ pub fn Dial.segment(self, line: HourLine) -> Segment {
   Segment { start: @point(line.inner.offset), end: @point(line.outer.offset) }
 }
 
+// Returns a unit vector on the page, which points on past the line's outer end.
+pub fn Dial.outward(self, line: HourLine) -> Vec2<F64> {
+  Segment { start, end } = @segment(line)
+  (end - start).normalize() else vec2(line.heading.x, -line.heading.y)
+}
+
 // Returns enough of a run's points to draw it smoothly, and both of its ends.
 pub fn Dial.track(self, run: Run) -> List<Point> {
   spacing = curve_spacing * F64(@pointer.height)
@@ -222,7 +234,7 @@ fn hour_lines(request: Request, pointer: Pointer) -> List<HourLine> {
   claim every line in result { is_true_line(request, pointer, line) }
   claim every subject: Subject {
     if subject is :hour(hour) and asks_for(request, subject) {
-      has_no_line(request, pointer, request.course(subject))
+      misses_plate(request, pointer, request.course(subject))
         or any line in result { line.hour == hour }
     }
   }
@@ -232,7 +244,7 @@ fn hour_lines(request: Request, pointer: Pointer) -> List<HourLine> {
     invariant every line in lines { is_true_line(request, pointer, line) }
     invariant every earlier: Hour {
       if earlier < hour and asks_for(request, :hour(earlier)) {
-        has_no_line(request, pointer, request.course(:hour(earlier)))
+        misses_plate(request, pointer, request.course(:hour(earlier)))
           or any line in lines { line.hour == earlier }
       }
     }
@@ -252,10 +264,10 @@ fn hour_lines(request: Request, pointer: Pointer) -> List<HourLine> {
 fn hour_line(request: Request, pointer: Pointer, hour: Hour) -> HourLine? {
   claim if result is some(line) { line.hour == hour }
   claim if result is some(line) and request.has_hour(hour) { is_true_line(request, pointer, line) }
-  claim if result is none { has_no_line(request, pointer, request.course(:hour(hour))) }
+  claim if result is none { misses_plate(request, pointer, request.course(:hour(hour))) }
 
   (inner, outer) = try ends(request, pointer, request.course(:hour(hour)))
-  HourLine { hour, inner, outer }
+  HourLine { hour, inner, outer, heading: request.wall.heading(F64(hour)) }
 }
 
 fn quarter_lines(request: Request, pointer: Pointer) -> List<QuarterLine> {
@@ -265,6 +277,7 @@ fn quarter_lines(request: Request, pointer: Pointer) -> List<QuarterLine> {
     for minute in [15, 30, 45] {
       course = through_year(F64(hour) + F64(minute) / 60.0)
       (inner, outer) = ends(request, pointer, course) else continue
+      if inner.offset == outer.offset { continue }
       lines.push(QuarterLine { hour, minute, inner, outer })
     }
   }
@@ -277,14 +290,13 @@ fn ends(request: Request, pointer: Pointer, course: Course) -> (Shadow, Shadow)?
   claim match result {
     some((inner, outer)) => encloses(request, pointer, course, inner, outer)
       or encloses(request, pointer, course, outer, inner)
-    none => has_no_line(request, pointer, course)
+    none => misses_plate(request, pointer, course)
   }
 
   // The sunlit part of the field is convex, so all that's between the two ends is in it too.
   runs = runs_on_plate(request, pointer, course)
   southmost = try runs.first()?.first()
   northmost = try runs.last()?.last()
-  if southmost.offset == northmost.offset { return none }
 
   // The lines fan out from the shadow of the pole that's in front of the plate.
   if request.wall.sees_north_pole() { (northmost, southmost) } else { (southmost, northmost) }

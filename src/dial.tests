@@ -59,6 +59,23 @@ test "an hour line's outer end is where the lines have fanned out" {
   expect (noon.end - one.end).length() > (noon.start - one.start).length()
 }
 
+test "an hour line's heading is from its inner end to its outer one" (any_wall: AnyWall) {
+  dial = dial_for(request_for(any_wall.wall())) else return
+  for line in dial.hour_lines {
+    Segment { start, end } = dial.segment(line)
+    way = dial.outward(HourLine { ..line, outer: line.inner })
+    miss = start + way.scale((end - start).length()) - end
+    expect miss.length() < 1e-5 * F64(dial.pointer.height)
+  }
+}
+
+test "a quarter line of no length is left out" {
+  wall = Wall { latitude: 52.0369681, facing: 60.0, tilt: 0.0 }
+  dial = dial_for(request_for(wall)) else panic("there's no dial")
+  expect through_year(3.75).best_height(wall) is not none
+  expect dial.quarter_lines[0].hour == 4
+}
+
 test "a wall that the sun only grazes still gets a dial" {
   expect not hours_on(Wall { ..garden, facing: 180.0, tilt: -80.0 }).is_empty()
 }

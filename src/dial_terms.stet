@@ -42,19 +42,8 @@ spec fn encloses(
     }
 }
 
-// The course's shadows on the plate end just where they began, so there's no line to draw.
-spec fn is_a_point(request: Request, pointer: Pointer, course: Course) -> Bool {
-  opaque
-  any first: Shadow {
-    any last: Shadow {
-      encloses(request, pointer, course, first, last) and first.offset == last.offset
-    }
-  }
-}
-
-spec fn has_no_line(request: Request, pointer: Pointer, course: Course) -> Bool {
-  is_a_point(request, pointer, course)
-    or every step in 0..=steps { shadow_on_plate(request, pointer, course, step) is none }
+spec fn misses_plate(request: Request, pointer: Pointer, course: Course) -> Bool {
+  every step in 0..=steps { shadow_on_plate(request, pointer, course, step) is none }
 }
 
 // It was asked for, and runs from the hour's first shadow on the plate to its last.

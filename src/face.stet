@@ -4,6 +4,7 @@ import vectors { vec2 }
 import ./dial { DateCurve, Dial, HourLine, QuarterLine }
 import ./labels { Label }
 import ./numerals { Numeral }
+import ./plate { Segment }
 import ./request { Season }
 import ./svg { Block, Font, Pen, ink, stone }
 
@@ -64,9 +65,17 @@ fn draw_base(dial: Dial) -> Html {
   svg.group("base", [triangle, svg.dot(corners[0], 1.5 * line_width(dial))])
 }
 
+// A line that's too short to see as a stroke is shown as a dot, which takes in both of its ends.
 fn draw_hour(dial: Dial, line: HourLine) -> Html {
-  ends = [dial.point(line.inner.offset), dial.point(line.outer.offset)]
-  svg.group("hour", [svg.line(ends, Pen { color: ink, width: line_width(dial) })])
+  Segment { start, end } = dial.segment(line)
+  width = line_width(dial)
+  shape = if (end - start).length() < 2.0 * width {
+    svg.dot(start.mix(end, 0.5), width)
+  } else {
+    svg.line([start, end], Pen { color: ink, width })
+  }
+
+  svg.group("hour", [shape])
 }
 
 fn draw_quarter(dial: Dial, line: QuarterLine) -> Html {

@@ -42,7 +42,8 @@ fn number_at_size(dial: Dial, size: F64) -> List<Numeral> {
 // There's more room at a line's outer end, unless the pointer stands there.
 fn center(dial: Dial, line: HourLine, size: F64) -> Point {
   (inner, outer) = (dial.point(line.inner.offset), dial.point(line.outer.offset))
-  spots = [beyond(inner, outer, size), beyond(outer, inner, size)]
+  onward = dial.outward(line).scale(distance_per_size * size)
+  spots = [outer + onward, inner - onward]
   clear = spots.first_where(spot => not dial.is_near_base(spot, radius_per_size * size))
   if clear is some(spot) { return spot }
 
@@ -60,11 +61,6 @@ fn beside_base(dial: Dial, ends: [Point], size: F64) -> Point {
 
   (end, outward, depth) = ways.min_by(way => way.2) else panic("a base has edges")
   end + outward.scale(max(depth, 0.0) + distance_per_size * size)
-}
-
-fn beyond(start: Point, end: Point, size: F64) -> Point {
-  onward = (end - start).normalize() else panic("an hour line has two different ends")
-  end + onward.scale(distance_per_size * size)
 }
 
 fn needs_shrinking(dial: Dial, size: F64) -> Bool {

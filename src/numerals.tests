@@ -4,7 +4,7 @@ import ./model { AnyWall }
 import ./plate { Plate }
 import ./pointer { Sizes }
 import ./request { Request }
-import ./samples { AnyRequest }
+import ./samples { AnyRequest, BriefHour }
 import ./wall { Wall }
 
 type Side = Int where 30 <= it <= 1000
@@ -58,6 +58,11 @@ test "numerals are on the plate, clear of each other and the pointer, and next t
 test "so they are when she names hours and dates" (drawn: AnyRequest) {
   marks = requested(drawn.request()) else return
   check_numerals(lay_out(drawn.request(), marks) else return)
+}
+
+test "so they are when a line has little or no length" (drawn: BriefHour) {
+  marks = requested(drawn.request()) else panic("it's sunlit")
+  check_numerals(lay_out(drawn.request(), marks) else panic("it fits"))
 }
 
 test "numerals shrink to stay clear of a tiny pointer" {

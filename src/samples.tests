@@ -39,8 +39,8 @@ pub fn AnyRequest.request(self) -> Request {
   }
 }
 
-// The sun of a solstice is on the horizon at that hour, at some latitude. This wall is `beyond` that
-// latitude by so many degrees, where the sun is just up, and is turned `aside` from facing it.
+// The sun of a solstice is on the horizon at that hour, at some latitude. This wall is `beyond`
+// that latitude by so many degrees, where the sun is just up, and is turned `aside` from facing it.
 pub fn facing_sunrise(hour: Int, is_june: Bool, beyond: F64, aside: Int, lean: Int) -> Wall {
   sign = if is_june { 1.0 } else { -1.0 }
   (north, turn) = ((sign * 23.436).to_radians(), (15.0 * F64(hour - 12)).to_radians())

@@ -1,5 +1,5 @@
 // Where the tip of a pointer throws its shadow on a wall. Angles are in degrees.
-import vectors { Vec3, vec3 }
+import vectors { Vec2, Vec3, vec2, vec3 }
 
 pub type Latitude = F64 where -90.0 <= it <= 90.0, "has to be from -90 to 90"
 pub type Bearing = F64 where 0.0 <= it <= 360.0, "has to be from 0 to 360"
@@ -56,6 +56,17 @@ pub fn Wall.cast(self, sun: Sun) -> Shadow? {
 pub fn Wall.sees_north_pole(self) -> Bool {
   (_, _, outward) = @axes()
   direction(Sun { hour: 12.0, declination: 90.0 }, @latitude).dot(outward) >= 0.0
+}
+
+// Returns the way that a sunlit hour's line runs from that pole's shadow, as a unit vector with an
+// Offset's axes. The line is where the plate cuts the plane that the sun keeps to at that hour.
+pub fn Wall.heading(self, hour: F64) -> Vec2<F64> {
+  (right, up, outward) = @axes()
+  equator = direction(Sun { hour, declination: 0.0 }, @latitude)
+  north_pole = direction(Sun { hour, declination: 90.0 }, @latitude)
+  pole = if @sees_north_pole() { north_pole } else { -north_pole }
+  along = pole.scale(equator.dot(outward)) - equator.scale(pole.dot(outward))
+  vec2(along.dot(right), along.dot(up)).normalize() else panic("the hour has some sun")
 }
 
 fn reach(heights: F64) -> Reach {

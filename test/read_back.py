@@ -42,7 +42,14 @@ def groups(sheet, name):
     return sheet.findall(f".//{SVG}g[@class='{name}']")
 
 
+def is_dot(shape):
+    return shape.tag == f"{SVG}circle"
+
+
 def points(shape):
+    """A dot's centre is its mark, as a stroke's centre line is."""
+    if is_dot(shape):
+        return [(float(shape.get("cx")), float(shape.get("cy")))]
     return [tuple(map(float, pair.split(","))) for pair in shape.get("points").split()]
 
 
@@ -57,7 +64,7 @@ def pointer_height(sheet):
     triangle, dot = groups(sheet, "base")[0]
     corner, *wing_ends = points(triangle)
     assert folds == [[tip, foot], [left, right]]
-    assert (float(dot.get("cx")), float(dot.get("cy"))) == corner
+    assert points(dot) == [corner]
     assert tip[0] == foot[0] and left[1] == foot[1] == right[1]
     for drawn, cut in zip(wing_ends, [left, right]):
         assert abs(dist(corner, drawn) - dist(foot, cut)) < 0.01
@@ -153,6 +160,10 @@ class Face:
             suns += [self.seen((x0 + (x1 - x0) * n / steps, y0 + (y1 - y0) * n / steps)) for n in range(1, steps + 1)]
         return suns
 
+    def around(self, dot):
+        ((x, y),), radius = points(dot), float(dot.get("r"))
+        return [self.seen((x + radius * cos(radians(n)), y + radius * sin(radians(n)))) for n in range(360)]
+
 
 def check_curves(site, sheet):
     """Each curve is for the date that has its colour in the key, and has all of that day's marks."""
@@ -194,6 +205,8 @@ def check_hour_lines(site, sheet):
         hour = round(4 * hours[0]) / 4 % 24
         assert all(hours_apart(each, hour) < 0.005 for each in hours), (site, hour)
         assert hour not in spans and hour.is_integer() == (line in whole), (site, hour)
+        if is_dot(line):
+            _, _, declinations = zip(*face.around(line))
         spans[hour] = (min(declinations), max(declinations))
 
     for hour in range(24):
@@ -230,8 +243,11 @@ def check_legible(site, sheet):
     face, scale = groups(sheet, "face")[0], min(pointer_height(sheet), min(site.width, site.height) / 14)
     darkest = brightness(face[0].get("fill")) - 0.4
     for line in [line for name in ["hour", "date"] for group in groups(sheet, name) for line in group]:
-        assert brightness(line.get("stroke")) < darkest, site
-        assert scale / 60 < float(line.get("stroke-width")) < scale / 10, site
+        color, width = ("fill", "r") if is_dot(line) else ("stroke", "stroke-width")
+        assert brightness(line.get(color)) < darkest, site
+        assert scale / 60 < float(line.get(width)) < scale / 10, site
+    for (line,) in groups(sheet, "hour"):
+        assert is_dot(line) or dist(*points(line)) > 2 * float(line.get("stroke-width")) - 0.003, site
     assert all(brightness(text.get("fill")) < darkest for text in face.iter(f"{SVG}text")), site
 
     # Two digits of a wide font take 1.28 by 0.76 of its size.
@@ -268,6 +284,7 @@ def check_rules(site, sheet):
 
     # Any point on the plate is a shadow from in front of it, so only the horizon needs checking.
     lines = list(groups(sheet, "face")[0].iter(f"{SVG}polyline"))
+    lines += [line for (line,) in groups(sheet, "hour") if is_dot(line)]
     for altitude, hour, declination in [sun for line in lines for sun in face.along(line)]:
         assert altitude > -0.02 and abs(declination) < SOLSTICE + 0.02 and is_asked_for(site, hour), (site, hour)
     for x, y in base + [point for line in lines for point in points(line)]:
@@ -330,6 +347,17 @@ for _ in range(60):
 north = Site(51.45, 0, 10, 400, 300)
 check_rules(north, sheet_for(north))
 assert len(groups(sheet_for(north), "date")[0]) == 2
+
+# At 4:00 the midsummer sun only just clears the horizon, and the line grows with the latitude. The
+# last two are 1.04 and 1.11 degrees long, or 1.40 and 1.50 mm, where twice the width is 1.43 mm.
+for latitude, has_dot in [(49.0759030, True), (49.1, True), (50.5, True), (50.6, False)]:
+    site = Site(latitude, 60, 0, 400, 300)
+    sheet = sheet_for(site)
+    check_rules(site, sheet)
+    assert words(groups(sheet, "numerals")[0])[0] == "4" and is_dot(groups(sheet, "hour")[0][0]) == has_dot, site
+
+only_dot = Site(49.0759030, 60, 0, 400, 300, hours=(3, 4))
+check_rules(only_dot, sheet_for(only_dot))
 
 # These have hours and anniversaries of their own, some of which have little sun or none.
 year = [(month, day + 1) for month in range(1, 13) for day in range(calendar.monthrange(2028, month)[1])]
