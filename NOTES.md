@@ -1,6 +1,10 @@
 # Notes
 
 ## Open questions about the spec
+- **Where does a dot go if the base covers its line's middle?** Its centre is its only mark, so there
+  it would be hidden, against rules 3 and 7. We centre it on the end of the line that's in view,
+  which moves it by less than its radius (latitude -33.62, facing 117, tilt 1, 400 by 300,
+  `--max-pointer 12`). The base could change sides instead, perhaps with a shorter pointer.
 - **How small may a numeral be?** They shrink until they're apart, and we set no least size. With a
   pointer of 5 mm they can be under a millimetre tall. A higher `--min-pointer` refuses such dials.
   The program could warn of them, or refuse them itself.

@@ -4,7 +4,7 @@ import vectors { vec2 }
 import ./dial { DateCurve, Dial, HourLine, QuarterLine }
 import ./labels { Label }
 import ./numerals { Numeral }
-import ./plate { Segment }
+import ./plate { Point, Segment }
 import ./request { Season }
 import ./svg { Block, Font, Pen, ink, stone }
 
@@ -65,17 +65,24 @@ fn draw_base(dial: Dial) -> Html {
   svg.group("base", [triangle, svg.dot(corners[0], 1.5 * line_width(dial))])
 }
 
-// A line that's too short to see as a stroke is shown as a dot, which takes in both of its ends.
+// A line that's too short to see as a stroke is shown as a dot.
 fn draw_hour(dial: Dial, line: HourLine) -> Html {
   Segment { start, end } = dial.segment(line)
   width = line_width(dial)
   shape = if (end - start).length() < 2.0 * width {
-    svg.dot(start.mix(end, 0.5), width)
+    svg.dot(dot_center(dial, start, end), width)
   } else {
     svg.line([start, end], Pen { color: ink, width })
   }
 
   svg.group("hour", [shape])
+}
+
+// The centre is a dot's only mark. So if the base covers the line's middle, a dot there would be a
+// whole line hidden, and it goes on the end that's in view.
+fn dot_center(dial: Dial, start: Point, end: Point) -> Point {
+  middle = start.mix(end, 0.5)
+  [middle, end, start].first_where(spot => not dial.is_near_base(spot, 0.0)) else middle
 }
 
 fn draw_quarter(dial: Dial, line: QuarterLine) -> Html {

@@ -1,8 +1,11 @@
 import ./dial { lay_out }
 import ./drawings { attribute, groups, measure, points }
 import ./marks { requested }
+import ./plate { Plate }
+import ./pointer { Sizes }
 import ./request { Request }
 import ./samples { AnyRequest, BriefHour }
+import ./wall { Wall }
 
 // The SVG's numbers are in thousandths of a millimetre.
 const rounding = 0.001
@@ -25,7 +28,10 @@ fn check_hours(dial: Dial) {
       expect shape.starts_with("<circle ") and attribute(shape, "fill") == ink
       expect (measure(shape, "r") - width).abs() < rounding
       center = vec2(measure(shape, "cx"), measure(shape, "cy"))
-      expect (center - (inner + outer).scale(0.5)).length() < rounding
+      middle = (inner + outer).scale(0.5)
+      spots: List<Point> = if dial.is_near_base(middle, 0.0) { [inner, outer] } else { [middle] }
+      expect spots.any(spot => (center - spot).length() < rounding)
+      expect not dial.is_near_base(center, -rounding)
     } else {
       expect shape.starts_with("<polyline ") and attribute(shape, "stroke") == ink
       expect (measure(shape, "stroke-width") - width).abs() < rounding
@@ -44,5 +50,21 @@ test "every dial has a numbered hour, and each has a line or a dot that can be s
 test "so it is when an hour is only sunlit at a solstice" (drawn: BriefHour) {
   dial = dial_for(drawn.request()) else panic("there's no dial")
   expect dial.shows(:hour(drawn.hour))
+  check_hours(dial)
+}
+
+// No side is clear on these walls, and the base covers most of a short line.
+test "a dot isn't centred under the base" {
+  (wall, tallest) = each(
+    (Wall { latitude: -32.77, facing: 107.0, tilt: 11.0 }, 3),
+    (Wall { latitude: -33.62, facing: 117.0, tilt: 1.0 }, 12),
+  )
+
+  sizes = Sizes { shortest: 1, tallest }
+  request = Request { wall, plate: Plate { width: 400, height: 300 }, sizes, min_angle: 15.0 }
+  dial = dial_for(request) else panic("there's no dial")
+  Segment { start, end } = dial.segment(dial.hour_lines[0])
+  expect (end - start).length() < 2.0 * line_width(dial)
+  expect dial.is_near_base(start.mix(end, 0.5), 0.0)
   check_hours(dial)
 }
