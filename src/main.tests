@@ -1,6 +1,6 @@
 // These tests run the real main on a simulated machine.
 import server/scenarios { CommandResult, read_file, run_command }
-import ./drawings { groups }
+import ./drawings { groups, measure }
 
 const london = "--latitude 51.5 --longitude -0.13 --utc-offset 0"
 const garden = "{london} --facing 255 --tilt 10 --width 400 --height 300"
@@ -201,5 +201,19 @@ test "a dial whose only hour has no length still shows that hour" with scenarios
     expect said == "{unlit}: 3:00\n"
     expect sheet.contains("Pointer, 714 mm tall")
     check_dot_at_four(sheet)
+  })
+}
+
+const hard_to_read = "sundial: the numerals are under 3 mm, and will be hard to read"
+
+fn numeral_size(sheet: Str) -> F64 { measure(groups(sheet, "numerals")[0], "font-size") }
+
+test "she's warned of small numerals, after the other remarks" with scenarios {
+  (tallest, size, is_warned) = each((5, 0.86, true), (15, 2.66, true), (20, 3.44, false))
+  with_tool(() => {
+    (sheet, said) = saved("--latitude 51.45 --facing 255 --tilt 10 --max-pointer {tallest}")
+    expect (numeral_size(sheet) - size).abs() < 0.005
+    others: Text = if tallest == 5 { "" } else { "{off_plate}: 11:00\n" }
+    expect said == if is_warned { "{others}{hard_to_read}\n" } else { others }
   })
 }
