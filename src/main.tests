@@ -1,6 +1,7 @@
 // These tests run the real main on a simulated machine.
 import server/scenarios { CommandResult, read_file, run_command }
 import ./drawings { groups, measure }
+import ./samples { AnyRequest }
 
 const london = "--latitude 51.5 --longitude -0.13 --utc-offset 0"
 const garden = "{london} --facing 255 --tilt 10 --width 400 --height 300"
@@ -215,5 +216,31 @@ test "she's warned of small numerals, after the other remarks" with scenarios {
     expect (numeral_size(sheet) - size).abs() < 0.005
     others: Text = if tallest == 5 { "" } else { "{off_plate}: 11:00\n" }
     expect said == if is_warned { "{others}{hard_to_read}\n" } else { others }
+  })
+}
+
+fn command_line(request: Request) -> Text {
+  Request { wall, plate, sizes, .. } = request
+  var line = "--latitude {wall.latitude} --facing {wall.facing} --tilt {wall.tilt}"
+  line += " --longitude {request.longitude} --utc-offset {request.utc_offset}"
+  line += " --width {plate.width} --height {plate.height} --min-angle {request.min_angle}"
+  line += " --min-pointer {sizes.shortest} --max-pointer {sizes.tallest}"
+  if request.hours is some(hours) { line += " --hours {hours.first}-{hours.last}" }
+  for Anniversary { date, name } in request.anniversaries {
+    line += " --mark {date.month}-{date.day}={name}"
+  }
+
+  line
+}
+
+test "she's warned once, and last, just when the SVG's numerals are under 3 mm" (drawn: AnyRequest)
+    with scenarios {
+  with_tool(() => {
+    outcome = run_command(command_line(drawn.request()))
+    if outcome.exit_code == 0 and numeral_size(outcome.stdout) < 3.0 {
+      expect outcome.stderr.count("numerals") == 1 and outcome.stderr.ends_with("{hard_to_read}\n")
+    } else {
+      expect outcome.exit_code <= 1 and not outcome.stderr.contains("numerals")
+    }
   })
 }
