@@ -5,9 +5,6 @@
   it would be hidden, against rules 3 and 7. We centre it on the end of the line that's in view,
   which moves it by less than its radius (latitude -33.62, facing 117, tilt 1, 400 by 300,
   `--max-pointer 12`). The base could change sides instead, perhaps with a shorter pointer.
-- **How small may a numeral be?** They shrink until they're apart, and we set no least size. With a
-  pointer of 5 mm they can be under a millimetre tall. A higher `--min-pointer` refuses such dials.
-  The program could warn of them, or refuse them itself.
 
 ## Rules that must always hold
 1. No mark is drawn for a moment when the sun is below the horizon or behind the wall.
@@ -56,6 +53,8 @@
   side. If several allow the same pointer, it takes the one with the fewest marks near the foot.
   It may cover quarter-hour lines, or just clip a line between two of its marks.
 - A numeral that has no room at either end of its line stands beside the base.
+- Numerals shrink until they're apart, with no least size. If their font size in the SVG is under
+  3 mm, the dial is still made, and the last remark warns of it.
 - A curve with no room for its name gets just its date, or else only its colour in the key. The
   colours repeat after six anniversaries.
 - Where dates share a curve, as a solstice and an anniversary on that day do, only the colour of the

@@ -4,6 +4,7 @@ import io
 import system
 import ./dial { lay_out }
 import ./marks { requested }
+import ./numerals
 import ./plate { Plate }
 import ./pointer { Millimetres, Sizes, max_millimetres }
 import ./remarks
@@ -81,6 +82,7 @@ fn main() -> u8 {
   for remark in remarks.on_marks(request, marks) { say(remark) }
   dial = lay_out(request, marks) else return give_up(1, remarks.no_room(request))
   for remark in remarks.on_dial(request, marks, dial) { say(remark) }
+  for remark in remarks.on_numerals(numerals.number(dial)) { say(remark) }
 
   picture = sheet.draw(request, dial)
   io.save_or_print(options.out?.path(), add => add(picture)) catch e { return give_up(3, "{e}") }

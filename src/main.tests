@@ -219,6 +219,17 @@ test "she's warned of small numerals, after the other remarks" with scenarios {
   })
 }
 
+// The last is 2.99966 mm before it's rounded for the SVG.
+test "the warning starts just under 3 mm" with scenarios {
+  (options, size) = each(("76", 2.986), ("77", 3.025), ("305 --max-pointer 17", 3.0))
+  wall = "--latitude 51.45 --longitude 0 --utc-offset 0 --facing 255 --tilt 10"
+  with_tool(() => {
+    outcome = run_command("{wall} --width 400 --height {options}")
+    expect numeral_size(outcome.stdout) == size
+    expect outcome.stderr.contains(hard_to_read) == (size < 3.0)
+  })
+}
+
 fn command_line(request: Request) -> Text {
   Request { wall, plate, sizes, .. } = request
   var line = "--latitude {wall.latitude} --facing {wall.facing} --tilt {wall.tilt}"

@@ -1,7 +1,12 @@
 // Words what the gardener should know about her dial, or why there's none.
 import ./dial { Dial }
 import ./marks { Marks }
+import ./numerals { Numeral }
 import ./request { Request, Subject }
+import ./svg
+
+// The smallest font size that's easy to read, in millimetres.
+const readable_size = 3.0
 
 pub const no_sun = "the sun never shines on this plate at a whole hour that was asked for"
 
@@ -27,6 +32,11 @@ pub fn on_dial(request: Request, marks: Marks, dial: Dial) -> List<Text> {
     "sunlit, but the shadow misses the plate unless --min-angle is lower",
     subjects.filter(each => not dial.shows(each) and not marks.unlit.has(each)),
   )
+}
+
+pub fn on_numerals(numerals: [Numeral]) -> List<Text> {
+  if numerals.all(numeral => svg.as_written(numeral.size) >= readable_size) { return [] }
+  ["the numerals are under {readable_size} mm, and will be hard to read"]
 }
 
 fn remark(words: Str, subjects: [Subject]) -> List<Text> {

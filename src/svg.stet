@@ -19,6 +19,8 @@ pub const stone = "#fbf6e9"
 // A thousandth of a millimetre is finer than any printer.
 pub fn number(value: F64) -> Text { value.to_fixed(3).without_trailing_zeros() }
 
+pub fn as_written(value: F64) -> F64 { number(value).to_float() else panic("a number reads back") }
+
 // The page prints at its true size.
 pub fn page(contents: Block, margin: F64) -> Text {
   (w, h) = (number(contents.width + 2.0 * margin), number(contents.height + 2.0 * margin))
