@@ -168,6 +168,7 @@ test "a refusal doesn't blame the marks alone when it's the base that has no roo
 
 const greenwich = "--longitude 0 --utc-offset 0 --width 400 --height 300"
 const unlit = "sundial: left off, since the sun isn't on the plate then"
+const grazed = "sundial: kept, but the sun only grazes the plate then, which takes a short pointer"
 const off_plate = "sundial: sunlit, but the shadow misses the plate unless --min-angle is lower"
 
 // Returns the dial that's saved for a plate of 400 by 300, and the remarks on it.
@@ -253,5 +254,22 @@ test "she's warned once, and last, just when the SVG's numerals are under 3 mm" 
     } else {
       expect outcome.exit_code <= 1 and not outcome.stderr.contains("numerals")
     }
+  })
+}
+
+test "a refusal advises fewer --hours if she gave them, and only then" with scenarios {
+  level = "--latitude 4 --facing 180 --tilt 90"
+  no_room = "mm leaves no room for both the marks and its own base. Try a larger plate, fewer marks"
+  options = "a higher --min-angle or a lower --min-pointer"
+  with_tool(() => {
+    expect run_command("{level} --hours 6-18 {greenwich} --out dial.svg") == CommandResult {
+      exit_code: 1,
+      stderr: "{grazed}: 6:00, 18:00\nsundial: even a pointer of 5 {no_room}, fewer --hours, {options}\n",
+    }
+
+    expect run_command("--latitude 51.45 --facing 270 --min-pointer 75 {greenwich} --out dial.svg")
+      == refused(1, "even a pointer of 75 {no_room}, {options}")
+    expect read_file("dial.svg") is none
+    expect pointer_height("{level} --hours 7-17 {greenwich}") == 42
   })
 }
