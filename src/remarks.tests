@@ -1,0 +1,40 @@
+import ./dial { lay_out }
+import ./marks { requested }
+import ./plate { Plate }
+import ./pointer { Sizes, max_millimetres }
+import ./request { Hours }
+import ./samples { AnyRequest }
+
+fn dial_for(request: Request) -> Dial? { lay_out(request, try requested(request)) }
+
+// Returns ways to ask for less of what she gave, each with the words that would advise it.
+fn concessions(request: Request) -> List<(Text, Request)> {
+  var ways: List<(Text, Request)> = [
+    ("a larger plate", Request { ..request, plate: Plate { width: 2000, height: 2000 } }),
+    ("fewer marks", Request { ..request, anniversaries: [] }),
+    ("a higher --min-angle", Request { ..request, min_angle: 89.0 }),
+    ("a lower --min-pointer", Request { ..request, sizes: Sizes { ..request.sizes, shortest: 1 } }),
+  ]
+  if request.hours is some(Hours { first, last }) and (last - first).floor_mod(24) > 1 {
+    middle = (first + (last - first).floor_mod(24) / 2) % 24
+    for hours in [Hours { first, last: middle }, Hours { first: middle, last }] {
+      ways.push(("fewer --hours", Request { ..request, hours }))
+    }
+  }
+
+  ways
+}
+
+test "a refusal names each option that she could ease to get a dial" (drawn: AnyRequest) {
+  free = AnyRequest { ..drawn, leeway: none }.request()
+  most = dial_for(free)?.pointer.height else return
+  request = Request { ..free, sizes: Sizes { shortest: most + 1, tallest: max_millimetres } }
+  expect dial_for(request) is none
+
+  advice = no_room(request)
+  for (words, eased) in concessions(request) {
+    expect advice.contains(words) or dial_for(eased) is none
+  }
+
+  expect advice.contains("--hours") == (request.hours is not none)
+}
