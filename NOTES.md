@@ -47,6 +47,7 @@
 - A named hour or date with no sun is left off, with a remark, and the dial is still made. If no
   requested whole hour has any sun, there's no dial.
 - `--hours` also cuts the date curves, and may run through midnight, as in `20-4`.
+- A refusal for lack of room advises fewer `--hours` if they were given, and only then.
 - The border is a fourteenth of the plate's shorter side. No size is over a kilometre.
 - The top of a level plate is the side opposite `--facing`.
 - The program chooses where the pointer stands. Its base goes above the foot, below it or to either

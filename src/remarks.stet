@@ -11,8 +11,9 @@ const readable_size = 3.0
 pub const no_sun = "the sun never shines on this plate at a whole hour that was asked for"
 
 pub fn no_room(request: Request) -> Text {
+  hours = if request.hours is none { "" } else { "fewer --hours, " }
   "even a pointer of {request.sizes.shortest} mm leaves no room for both the marks and its own base. "
-    + "Try a larger plate, fewer marks, a higher --min-angle or a lower --min-pointer"
+    + "Try a larger plate, fewer marks, {hours}a higher --min-angle or a lower --min-pointer"
 }
 
 pub fn on_marks(request: Request, marks: Marks) -> List<Text> {
