@@ -5,7 +5,7 @@ import time { Hour }
 import vectors { Vec2, vec2 }
 import ./base { Base, best_sides, is_out_of_the_way }
 import ./course { Course, Run, is_between, is_on, is_within, passes_through, steps, through_year }
-import ./marks { Marks, is_mark, is_requested, requested }
+import ./marks { Marks, an_hour_is_requested, is_mark, is_requested, requested }
 import ./plate { Plate, Point, Segment }
 import ./pointer { Pointer, lands_on, tallest, will_do }
 import ./request { Request, Subject, asks_for }
@@ -98,6 +98,8 @@ pub fn lay_out(request: Request, marks: Marks) -> Dial? {
       }
     }
   }
+
+  proof an_hour_is_requested(request)
 
   Dial {
     plate: request.plate,

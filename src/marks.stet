@@ -86,6 +86,23 @@ pub fn requested(request: Request) -> Marks? {
   marks
 }
 
+// If any of the hours has sun, the best of it is requested.
+pub proof fn an_hour_is_requested(request: Request) {
+  claim if best_of_hours(request) is not none {
+    any hour: Hour {
+      any step in 0..=steps {
+        request.course(:hour(hour)).at_step(request.wall, step) is some(shadow)
+          and is_requested(request, :hour(hour), shadow)
+      }
+    }
+  } by {
+    if best_of_hours(request) is some(best) {
+      prove best > 0.0
+      prove best >= 0.8 * best
+    }
+  }
+}
+
 // It's where a requested shadow falls.
 pub spec fn is_mark(request: Request, mark: Offset) -> Bool {
   any subject: Subject { is_mark_of(request, subject, mark) }
