@@ -18,6 +18,8 @@
 6. The pointer that I cut out is the one that the face was drawn for.
 7. Every dial that I'm given has at least one numbered hour, and each numeral has a line or a dot
    that I can see.
+8. An hour or a date that a remark says is missing is never drawn. Each one that I asked for, and
+   that's sunlit but isn't drawn, is named in a remark.
 
 ## Other rules
 - The requested marks are the hour lines and date curves while the sun is at least `--min-angle` off

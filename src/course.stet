@@ -68,6 +68,9 @@ pub fn Course.follow(self, wall: Wall, is_wanted: fn(Shadow) -> Bool) -> List<Ru
     }
   }
 
+  // There's no run unless some step has a shadow.
+  claim result.size == 0 or any step in 0..=steps { @at_step(wall, step) is not none }
+
   // No run crosses a step that's dark or unwanted.
   claim every step in 0..=steps {
     if not (@at_step(wall, step) is some(shadow) and is_wanted(shadow)) {
@@ -85,6 +88,8 @@ pub fn Course.follow(self, wall: Wall, is_wanted: fn(Shadow) -> Bool) -> List<Ru
         and every shadow in done { is_wanted(shadow) }
     }
 
+    invariant (runs.size == 0 and run.size == 0)
+      or any earlier in 0..step { @at_step(wall, earlier) is not none }
     invariant is_within(self, wall, run, 0, step - 1) and every shadow in run { is_wanted(shadow) }
     invariant if run.last() is some(last) { is_between(self, wall, last, step - 1, step - 1) }
     invariant every earlier in 0..step {

@@ -5,7 +5,7 @@ import time { Hour }
 import vectors { Vec2, vec2 }
 import ./base { Base, best_sides, is_out_of_the_way }
 import ./course { Course, Run, is_between, is_on, is_within, passes_through, steps, through_year }
-import ./marks { Marks, an_hour_is_requested, is_mark, is_requested, requested }
+import ./marks { Marks, an_hour_is_requested, is_mark, is_requested, is_sunlit, requested }
 import ./plate { Plate, Point, Segment }
 import ./pointer { Pointer, lands_on, tallest, will_do }
 import ./request { Request, Subject, asks_for }
@@ -83,6 +83,12 @@ pub fn lay_out(request: Request, marks: Marks) -> Dial? {
   claim if result is some(dial) {
     every line in dial.hour_lines { is_true_line(request, dial.pointer, line) }
       and every curve in dial.curves { is_true_curve(request, dial.pointer, curve) }
+  }
+
+  // Nothing is drawn for an hour or a date that has no sun.
+  claim if result is some(dial) {
+    every line in dial.hour_lines { is_sunlit(request, :hour(line.hour)) }
+      and every curve in dial.curves { is_sunlit(request, curve.subject) }
   }
 
   (base, pointer) = try tallest_on_any_side(request, marks)
@@ -195,6 +201,7 @@ pub fn Dial.shows(self, subject: Subject) -> Bool {
 
 fn date_curves(request: Request, pointer: Pointer) -> List<DateCurve> {
   claim every curve in result { is_true_curve(request, pointer, curve) }
+  claim every curve in result { is_sunlit(request, curve.subject) }
   claim every subject in request.date_subjects() {
     every step in 0..=steps {
       if shadow_on_plate(request, pointer, request.course(subject), step) is some(shadow) {
@@ -222,6 +229,7 @@ fn runs_on_plate(request: Request, pointer: Pointer, course: Course) -> List<Run
     }
   }
 
+  claim result.size == 0 or any step in 0..=steps { course.at_step(request.wall, step) is not none }
   claim keeps_gaps(request, pointer, course, result)
   claim if result.first()?.first() is some(first) and result.last()?.last() is some(last) {
     encloses(request, pointer, course, first, last)
@@ -234,6 +242,7 @@ fn runs_on_plate(request: Request, pointer: Pointer, course: Course) -> List<Run
 fn hour_lines(request: Request, pointer: Pointer) -> List<HourLine> {
   claim every line in result { result.count(other => other.hour == line.hour) == 1 }
   claim every line in result { is_true_line(request, pointer, line) }
+  claim every line in result { is_sunlit(request, :hour(line.hour)) }
   claim every subject: Subject {
     if subject is :hour(hour) and asks_for(request, subject) {
       misses_plate(request, pointer, request.course(subject))
@@ -244,6 +253,7 @@ fn hour_lines(request: Request, pointer: Pointer) -> List<HourLine> {
   var lines = List<HourLine>()
   for hour in 0..24 {
     invariant every line in lines { is_true_line(request, pointer, line) }
+    invariant every line in lines { is_sunlit(request, :hour(line.hour)) }
     invariant every earlier: Hour {
       if earlier < hour and asks_for(request, :hour(earlier)) {
         misses_plate(request, pointer, request.course(:hour(earlier)))
@@ -264,7 +274,7 @@ fn hour_lines(request: Request, pointer: Pointer) -> List<HourLine> {
 }
 
 fn hour_line(request: Request, pointer: Pointer, hour: Hour) -> HourLine? {
-  claim if result is some(line) { line.hour == hour }
+  claim if result is some(line) { line.hour == hour and is_sunlit(request, :hour(hour)) }
   claim if result is some(line) and request.has_hour(hour) { is_true_line(request, pointer, line) }
   claim if result is none { misses_plate(request, pointer, request.course(:hour(hour))) }
 

@@ -273,3 +273,11 @@ test "a refusal advises fewer --hours if she gave them, and only then" with scen
     expect pointer_height("{level} --hours 7-17 {greenwich}") == 42
   })
 }
+
+test "a season that's left off gets a remark" with scenarios {
+  with_tool(() => {
+    (sheet, said) = saved("--latitude 60 --facing 180 --tilt 90")
+    expect said == "{off_plate}: 3:00, 4:00, 5:00, 19:00, 20:00, 21:00, December solstice\n"
+    expect not sheet.contains("December solstice")
+  })
+}

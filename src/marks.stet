@@ -40,6 +40,12 @@ pub spec fn is_requested(request: Request, subject: Subject, shadow: Shadow) -> 
         and height >= 0.8 * own))
 }
 
+pub spec fn is_sunlit(request: Request, subject: Subject) -> Bool {
+  any step in 0..=steps {
+    request.course(subject).at_step(request.wall, step) is not none
+  }
+}
+
 // Returns none if the sun doesn't shine on the plate at any of the hours.
 pub fn requested(request: Request) -> Marks? {
   claim (result is none) == (best_of_hours(request) is none)
@@ -56,6 +62,12 @@ pub fn requested(request: Request) -> Marks? {
     every line in found.lines { has_just_its_marks(request, line) }
   }
 
+  claim if result is some(found) {
+    every subject: Subject {
+      found.unlit.has(subject) == (asks_for(request, subject) and not is_sunlit(request, subject))
+    }
+  }
+
   best = try best_of_hours(request)
 
   // The sine is never NaN, but the prover doesn't know that.
@@ -66,6 +78,9 @@ pub fn requested(request: Request) -> Marks? {
   for at, subject in subjects {
     invariant every line in marks.lines { has_just_its_marks(request, line) }
     invariant every done in subjects[..at] { has_line_if_lit(request, done, marks.lines) }
+    invariant every each: Subject {
+      marks.unlit.has(each) == (subjects[..at].has(each) and not is_sunlit(request, each))
+    }
 
     own_best = request.course(subject).best_height(request.wall) else {
       marks.unlit.push(subject)
@@ -128,8 +143,7 @@ spec fn has_just_its_marks(request: Request, line: Line) -> Bool {
 }
 
 spec fn has_line_if_lit(request: Request, subject: Subject, lines: [Line]) -> Bool {
-  (every step in 0..=steps { request.course(subject).at_step(request.wall, step) is none })
-    or any line in lines { line.subject == subject }
+  not is_sunlit(request, subject) or any line in lines { line.subject == subject }
 }
 
 // Returns the most that the sun rises over the plate at any of the hours.

@@ -2,7 +2,7 @@
 import ./dial { Dial }
 import ./marks { Marks }
 import ./numerals { Numeral }
-import ./request { Request, Subject }
+import ./request { Request, Subject, asks_for }
 import ./svg
 
 // The smallest font size that's easy to read, in millimetres.
@@ -28,6 +28,14 @@ pub fn on_marks(request: Request, marks: Marks) -> List<Text> {
 }
 
 pub fn on_dial(request: Request, marks: Marks, dial: Dial) -> List<Text> {
+  // It names just the hours and dates that were asked for, and have some sun, but aren't drawn.
+  claim any remark(_, named) returned said {
+    result == said and every subject: Subject {
+      named.has(subject)
+        == (asks_for(request, subject) and not marks.unlit.has(subject) and not dial.shows(subject))
+    }
+  }
+
   subjects = request.hour_subjects() + request.date_subjects()
   remark(
     "sunlit, but the shadow misses the plate unless --min-angle is lower",

@@ -300,6 +300,42 @@ def check_rules(site, sheet):
             assert hours_apart(face.seen(end)[1], int(text.text)) < 0.005, (site, text.text)
 
 
+def best_angles(site):
+    """Returns the sun's best angle off the plate for each hour that's asked for, and for each date."""
+    year = [SOLSTICE * step / 720 for step in range(-720, 721)]
+    first, last = site.hours or (0, 24)
+    day = [first + ((last - first) % 24 or 24) * step / 1440 for step in range(1441)]
+    hours = [hour for hour in range(24) if is_asked_for(site, hour)]
+    return (
+        {f"{hour}:00": max(sun_angle(site, hour, each) for each in year) for hour in hours},
+        {title: max(sun_angle(site, hour, each) for hour in day) for title, each in dates(site).items()},
+    )
+
+
+def check_remarks(site, sheet, said):
+    """What's said to be missing isn't drawn, and what's sunlit but isn't drawn is said to be missing."""
+
+    def named_in(reason):
+        return {title for line in said.splitlines() if reason in line for title in line.split(": ")[2].split(", ")}
+
+    hours, days = best_angles(site)
+    best = hours | days
+    named = {title for title in days if title.startswith("Day")} | set(hours if site.hours else [])
+    sunlit = {title for title, angle in best.items() if angle > 0}
+    drawn = {f"{hour}:00" for hour in words(groups(sheet, "numerals")[0])} | {title for title, _ in key(sheet)}
+    assert drawn <= sunlit, site
+    assert named_in("the sun isn't on the plate") == named - sunlit, site
+    assert named_in("the shadow misses the plate") == sunlit - drawn, site
+
+
+def check_dial(site, outcome):
+    assert outcome.returncode == 0, (site, outcome.stderr)
+    sheet = xml.fromstring(outcome.stdout)
+    check_rules(site, sheet)
+    check_remarks(site, sheet, outcome.stderr.decode())
+    return sheet
+
+
 def check_refusal(site, outcome):
     """A pointer of 5 mm fits a plate of 200 mm, unless the sun only grazes something that's named."""
     assert (outcome.returncode, outcome.stdout) == (1, b""), (site, outcome.stderr)
@@ -341,7 +377,7 @@ for _ in range(60):
     angles = [chance.uniform(-90, 90), chance.uniform(0, 360), chance.uniform(-45, 90)]
     site = Site(*angles, chance.randint(200, 900), chance.randint(200, 900))
     site = site._replace(longitude=zones.uniform(-180, 180), utc_offset=zones.randint(-48, 56) / 4)
-    check_rules(site, sheet_for(site))
+    check_dial(site, run(site))
 
 # A north wall is lit at dawn and at dusk, with nothing in between.
 north = Site(51.45, 0, 10, 400, 300)
@@ -352,12 +388,11 @@ assert len(groups(sheet_for(north), "date")[0]) == 2
 # last two are 1.04 and 1.11 degrees long, or 1.40 and 1.50 mm, where twice the width is 1.43 mm.
 for latitude, has_dot in [(49.0759030, True), (49.1, True), (50.5, True), (50.6, False)]:
     site = Site(latitude, 60, 0, 400, 300)
-    sheet = sheet_for(site)
-    check_rules(site, sheet)
+    sheet = check_dial(site, run(site))
     assert words(groups(sheet, "numerals")[0])[0] == "4" and is_dot(groups(sheet, "hour")[0][0]) == has_dot, site
 
 only_dot = Site(49.0759030, 60, 0, 400, 300, hours=(3, 4))
-check_rules(only_dot, sheet_for(only_dot))
+check_dial(only_dot, run(only_dot))
 
 # These have hours and anniversaries of their own, some of which have little sun or none.
 year = [(month, day + 1) for month in range(1, 13) for day in range(calendar.monthrange(2028, month)[1])]
@@ -375,7 +410,7 @@ for _ in range(150):
     )
     outcome = run(site)
     if outcome.returncode == 0:
-        check_rules(site, xml.fromstring(outcome.stdout))
+        check_dial(site, outcome)
     else:
         check_refusal(site, outcome)
 
