@@ -281,3 +281,11 @@ test "a season that's left off gets a remark" with scenarios {
     expect not sheet.contains("December solstice")
   })
 }
+
+test "an anniversary that's kept in a grazing sun gets a remark" with scenarios {
+  with_tool(() => {
+    (sheet, said) = saved("--latitude 57 --facing 180 --tilt 90 --mark 12-25=Christmas")
+    expect said == "{grazed}: Christmas (25 Dec)\n{off_plate}: 4:00, 5:00, 19:00, 20:00\n"
+    expect sheet.contains("Pointer, 31 mm tall") and sheet.contains("Christmas (25 Dec)")
+  })
+}

@@ -28,14 +28,17 @@ pub fn Marks.kept(self) -> List<Offset> {
 // whole, and for each subject that's named.
 const best_share = 0.8
 
+spec fn is_by_name(request: Request, subject: Subject) -> Bool {
+  subject is :anniversary(_) or (subject is :hour(_) and request.hours is not none)
+}
+
 // The rule in NOTES.md for which of a subject's shadows have to fit.
 pub spec fn is_requested(request: Request, subject: Subject, shadow: Shadow) -> Bool {
   height = shadow.above_plate
-  is_named = subject is :anniversary(_) or (subject is :hour(_) and request.hours is not none)
   asks_for(request, subject)
     and (height >= request.min_angle.to_radians().sin()
       or (best_of_hours(request) is some(best) and height >= 0.8 * best)
-      or (is_named
+      or (is_by_name(request, subject)
         and request.course(subject).best_height(request.wall) is some(own)
         and height >= 0.8 * own))
 }
@@ -44,6 +47,14 @@ pub spec fn is_sunlit(request: Request, subject: Subject) -> Bool {
   any step in 0..=steps {
     request.course(subject).at_step(request.wall, step) is not none
   }
+}
+
+// It has some sun, but would have no requested mark if it weren't named.
+spec fn is_grazed(request: Request, subject: Subject) -> Bool {
+  is_by_name(request, subject)
+    and request.course(subject).best_height(request.wall) is some(own)
+    and not (own >= request.min_angle.to_radians().sin()
+      or (best_of_hours(request) is some(best) and own >= 0.8 * best))
 }
 
 // Returns none if the sun doesn't shine on the plate at any of the hours.
@@ -62,9 +73,12 @@ pub fn requested(request: Request) -> Marks? {
     every line in found.lines { has_just_its_marks(request, line) }
   }
 
+  // The lists for the remarks leave out no hour or date, and have no others.
   claim if result is some(found) {
     every subject: Subject {
       found.unlit.has(subject) == (asks_for(request, subject) and not is_sunlit(request, subject))
+        and found.grazed.has(subject)
+          == (asks_for(request, subject) and is_grazed(request, subject))
     }
   }
 
@@ -80,6 +94,7 @@ pub fn requested(request: Request) -> Marks? {
     invariant every done in subjects[..at] { has_line_if_lit(request, done, marks.lines) }
     invariant every each: Subject {
       marks.unlit.has(each) == (subjects[..at].has(each) and not is_sunlit(request, each))
+        and marks.grazed.has(each) == (subjects[..at].has(each) and is_grazed(request, each))
     }
 
     own_best = request.course(subject).best_height(request.wall) else {

@@ -313,7 +313,7 @@ def best_angles(site):
 
 
 def check_remarks(site, sheet, said):
-    """What's said to be missing isn't drawn, and what's sunlit but isn't drawn is said to be missing."""
+    """The remarks name just what's missing from the SVG, and what's kept in a grazing sun."""
 
     def named_in(reason):
         return {title for line in said.splitlines() if reason in line for title in line.split(": ")[2].split(", ")}
@@ -326,6 +326,10 @@ def check_remarks(site, sheet, said):
     assert drawn <= sunlit, site
     assert named_in("the sun isn't on the plate") == named - sunlit, site
     assert named_in("the shadow misses the plate") == sunlit - drawn, site
+
+    lowest = min(sin(radians(site.min_angle or 15)), 0.8 * sin(radians(max(hours.values()))))
+    grazed = {title for title in named & sunlit if sin(radians(best[title])) < lowest}
+    assert named_in("the sun only grazes the plate") == grazed <= drawn, site
 
 
 def check_dial(site, outcome):
