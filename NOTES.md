@@ -5,6 +5,11 @@
   it would be hidden, against rules 3 and 7. We centre it on the end of the line that's in view,
   which moves it by less than its radius (latitude -33.62, facing 117, tilt 1, 400 by 300,
   `--max-pointer 12`). The base could change sides instead, perhaps with a shorter pointer.
+- **How much of an hour has to be in view?** Any part of a line that's out from under the base
+  counts, however little. So does an hour's dot that falls within the larger dot at the pointer's
+  foot, though the two look like one (latitude 68.1, facing 0, tilt 1, 400 by 300, at 0:00).
+- **Is a date curve that's too short to see "drawn"?** We take it to be, so it's in the key and gets
+  no remark. The June solstice at latitude 49.0759030, facing 60, with `--hours 3-4` is one.
 
 ## Rules that must always hold
 1. No mark is drawn for a moment when the sun is below the horizon or behind the wall.

@@ -27,6 +27,7 @@ is at least `--min-angle` (15) off the plate. An hour in `--hours` or a date in 
 if the sun is always lower than that. Marks in the best of the plate's sunlight always have to fit
 (see NOTES.md), so raising `--min-angle` past 54 changes nothing. The pointer's base has to fit too,
 clear of the marks if it can be. Standard error says what was left off, and why.
+It also warns if the numerals are under 3 mm. An hour line that's too short to see is shown as a dot.
 
 It exits with 1 if no dial is possible, 2 for a wrong option, and 3 if the SVG can't be written.
 A closed pipe ends it quietly with 141.
@@ -42,7 +43,7 @@ one of the 1,441 moments at which an hour line or a date curve is followed.
   the plate.
 - **The requested marks.** At each step, a shadow that NOTES.md calls requested falls inside the
   plate's border. If it's a date's, it's a point of that date's curve. If it's an hour's, that hour
-  has a line, which runs from its first shadow on the plate to its last, unless those are the same
+  has a line, which runs from its first shadow on the plate to its last, even if those are the same
   point. The base is inside the border too.
 - **True lines.** Each hour line and date curve was asked for, and is made of shadows of that hour or
   date that are inside the border.
@@ -54,8 +55,12 @@ one of the 1,441 moments at which an hour line or a date curve is followed.
   the base inside the border, wherever it stood, with its base on any side that those rules allow.
   A dial is refused for lack of room only if no such pointer would, and for lack of sun only if no
   requested hour has a shadow at any step.
-- **Numerals.** No hour has two lines, each hour line gets exactly one numeral, and there are no
-  other numerals.
+- **Numerals.** Every dial has an hour line. No hour has two lines, each hour line gets exactly one
+  numeral, and there are no other numerals.
+- **The lists behind the remarks.** Of the hours and dates that were asked for, those listed as unlit
+  are just the ones with no shadow at any step, and none of them has a line. Those listed as missing
+  the plate are just the rest that have no line. Those listed as grazed are just the named, sunlit
+  ones that would have no requested mark if they weren't named.
 
 ## What's checked at run time
 
@@ -77,8 +82,12 @@ one of the 1,441 moments at which an hour line or a date curve is followed.
   pointer, just a few examples check the choice.
 - That numerals and names are on the plate and beside their own lines, and that names are clear of
   other lettering.
-- The quarter-hour lines, the remarks, and that the other options reach the dial.
+- That a short hour line becomes a dot, and the dot's size, colour and place.
+- Wording and printing the remarks, which includes picking the named hours and dates from the unlit
+  ones. The same goes for the warning about small numerals, and the advice in a refusal.
+- The quarter-hour lines, and that the other options reach the dial.
 - Writing the SVG. test/read_back.py measures some 170 of the built program's drawings. It checks the
   true size, that each stroke is sunlit and true along its whole length, that no well-lit moment is
   missing, that the lines and numerals can be made out, the key's colours, every cell of the table,
-  and that the cutout fits the face. How the names are turned is checked on one wall.
+  that the cutout fits the face, and that the remarks agree with the drawing. How the names are
+  turned is checked on one wall.
