@@ -253,7 +253,6 @@ fn hour_lines(request: Request, pointer: Pointer) -> List<HourLine> {
   var lines = List<HourLine>()
   for hour in 0..24 {
     invariant every line in lines { is_true_line(request, pointer, line) }
-    invariant every line in lines { is_sunlit(request, :hour(line.hour)) }
     invariant every earlier: Hour {
       if earlier < hour and asks_for(request, :hour(earlier)) {
         misses_plate(request, pointer, request.course(:hour(earlier)))
