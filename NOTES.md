@@ -1,23 +1,19 @@
 # Notes
 
 ## Open questions about the spec
-- **Where does a dot go if the base covers its line's middle?** Its centre is its only mark, so there
-  it would be hidden, against rules 3 and 7. We centre it on the end of the line that's in view,
-  which moves it by less than its radius (latitude -33.62, facing 117, tilt 1, 400 by 300,
-  `--max-pointer 12`). The base could change sides instead, perhaps with a shorter pointer.
-- **How much of an hour has to be in view?** Any part of a line that's out from under the base
-  counts, however little. So does an hour's dot that falls within the larger dot at the pointer's
-  foot, though the two look like one (latitude 68.1, facing 0, tilt 1, 400 by 300, at 0:00).
-- **Is a date curve that's too short to see "drawn"?** We take it to be, so it's in the key and gets
-  no remark. The June solstice at latitude 49.0759030, facing 60, with `--hours 3-4` is one.
+- **May the base hide one whole piece of a line that shade has broken?** We take rule 3's "whole of
+  a line" to mean all of its pieces, so it may, when no side is clear. The numeral then goes by a
+  piece that's in view.
 
 ## Rules that must always hold
-1. No mark is drawn for a moment when the sun is below the horizon or behind the wall.
+1. No mark is drawn for a moment when the sun is below the horizon, behind the wall, or behind
+   something that I told it about.
 2. Every mark that I asked for is on the plate, and so is the pointer's base.
 3. The base covers a mark only if it would on all four sides of the foot, and the same goes for
    hiding the whole of a line or curve. The pointer is the tallest allowed size that keeps to that
-   and to rule 2, on whichever side, and I'm refused for lack of room only if no size does.
-4. Each hour line is numbered exactly once, where I can read it.
+   and to rule 2, on whichever side, and I'm refused for lack of room only if no size does. Only the
+   marks that the sun really reaches count.
+4. Each hour is numbered exactly once, where I can read it, however many pieces its line has.
 5. The dial tells the truth: the tip's shadow falls on the line of the hour and the curve of the
    date, and the table turns that hour into clock time.
 6. The pointer that I cut out is the one that the face was drawn for.
@@ -36,23 +32,39 @@
   by 300, gets 72 mm, where 77 mm would fit with its base over some lines. If every side covers
   something, the tallest pointer wins, though a shorter one might cover less.
 - The dial shows local sun time, on a 24-hour clock, with faint unnumbered lines at the quarters.
-- An hour line that's shorter than twice its own width, even one of no length, is a round dot. The
-  dot has the hour lines' colour, is twice their width across, and is centred on the line's middle.
-  Its centre is the mark, and it counts as that hour's line. Quarter lines and date curves get none.
+- An hour line, or a piece of one, that's shorter than twice its own width, even one of no length,
+  is a round dot. The dot has the hour lines' colour, is twice their width across, and is centred on
+  the piece's middle. Its centre is the mark, and it counts as that hour's line. Quarter lines and
+  date curves get none.
+- If the base covers that middle, the dot is centred on the end that's in view.
+- Any part of an hour's line that's out from under the base counts as in view, however little. So
+  does an hour's dot that falls within the larger dot at the pointer's foot.
+- A date curve that's too short to see counts as drawn, so it's in the key and gets no remark.
 - The table is for the 5th, 15th and 25th of each month. It allows for the longitude and gives
   standard time, so summer time is the reader's to add.
 - The sun is its centre, without refraction. One that's exactly on the horizon, or in the wall's
-  plane, counts as dark. Trees, eaves and hills aren't known.
+  plane, counts as dark.
+- A moment when the sun is behind a `--shade` patch or the `--eaves` counts as dark in every rule.
+  A sun that's exactly on an edge is shaded, and straight overhead is in any patch that reaches 90.
+- Hour lines, quarter lines and date curves stop at the shade and go on beyond it. Every sunlit
+  piece on the plate is drawn, and an hour's numeral is beside an end of one of its pieces.
 - Dates are averaged over the leap cycle from 2028 to 2031, and each uses the sun's declination at
   noon by the clock. So a curve also serves the matching date on the other side of the solstice.
-- The sun is followed in 1,440 steps along each hour line and date curve, so sunlight that lasts
-  less than a minute may be missed. Its best height over the plate is the best at a step.
+- The sun is followed in 1,440 steps along each hour line and date curve, so sunlight or shade
+  that falls between two steps may be missed. The sun's best height over the plate is the best at a
+  step.
 - Marks also have to fit while the sine of the sun's angle over the plate is at least four fifths of
   its best. That goes for the dial as a whole, and for each hour or date that's named.
 - An hour or a season that isn't named, and that only has a low sun, is drawn if it happens to fall
   on the plate. Otherwise it's left off, with a remark.
 - A named hour or date with no sun is left off, with a remark, and the dial is still made. If no
   requested whole hour has any sun, there's no dial.
+- An hour or a date that was asked for, named or not, and that would have sun but for the shade,
+  gets the remark "always in shade" and no other. That remark comes first. If the shade takes the
+  last requested whole hour, the refusal says so, and nothing else is said.
+- With `--shade` or `--eaves`, "Wall" lists each patch and the eaves. The table "Hours of sun" then
+  gives how long the plate is sunlit on the 15th of each month, whatever `--hours` says. It has one
+  decimal place, and is right to within 0.1.
 - `--hours` also cuts the date curves, and may run through midnight, as in `20-4`.
 - A refusal for lack of room advises fewer `--hours` if they were given, and only then.
 - The border is a fourteenth of the plate's shorter side. No size is over a kilometre.
