@@ -1,5 +1,6 @@
 // Where the tip of a pointer throws its shadow on a wall. Angles are in degrees.
 import vectors { Vec2, Vec3, vec2, vec3 }
+import ./shade { Shade, Sight }
 
 pub type Latitude = F64 where -90.0 <= it <= 90.0, "has to be from -90 to 90"
 pub type Bearing = F64 where 0.0 <= it <= 360.0, "has to be from 0 to 360"
@@ -9,6 +10,7 @@ pub data Wall {
   latitude: Latitude,
   facing: Bearing,  // clockwise from true north
   tilt: Tilt,       // 0 is upright, 90 has leaned back until it's level, and below 0 it overhangs
+  shade: Shade = Shade {},
 }
 
 // A place of the sun in the sky. It's due north or south at hour 12.
@@ -36,13 +38,14 @@ pub type Shadow {
 // this low counts as dark, which also keeps a shadow within a Reach.
 const lowest_sun = 2e-6
 
-// Returns none if the sun is below the horizon or behind the wall.
+// Returns none if the sun is below the horizon, behind the wall or in the shade.
 pub fn Wall.cast(self, sun: Sun) -> Shadow? {
   toward_sun = direction(sun, @latitude)
   (right, up, outward) = @axes()
   above_horizon = toward_sun.z
   above_plate = toward_sun.dot(outward)
   if not (above_horizon > lowest_sun and above_plate > lowest_sun) { return none }
+  if not @shade.is_empty() and @shade.hides(@sight(toward_sun)) { return none }
 
   offset = Offset {
     x: reach(-toward_sun.dot(right) / above_plate),
@@ -67,6 +70,16 @@ pub fn Wall.heading(self, hour: F64) -> Vec2<F64> {
   pole = if @sees_north_pole() { north_pole } else { -north_pole }
   along = pole.scale(equator.dot(outward)) - equator.scale(pole.dot(outward))
   vec2(along.dot(right), along.dot(up)).normalize() else panic("the hour has some sun")
+}
+
+fn Wall.sight(self, toward_sun: Vec3<F64>) -> Sight {
+  Vec3 { x: east, y: north, z: up } = toward_sun
+  facing = @facing.to_radians()
+  Sight {
+    bearing: east.atan2(north).to_degrees().floor_mod(360.0),
+    height: up.atan2(east.hypot(north)).to_degrees(),
+    ahead: up.atan2(east * facing.sin() + north * facing.cos()).to_degrees(),
+  }
 }
 
 fn reach(heights: F64) -> Reach {

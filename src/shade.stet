@@ -1,0 +1,39 @@
+// What stands between the plate and the sky, as seen from its middle. Angles are in degrees.
+import ./wall { Bearing }
+
+pub type Height = F64 where 0.0 <= it <= 90.0
+pub type Eaves = F64 where 0.0 < it < 90.0, "has to be above 0 and below 90"
+
+// It hides the sky from one bearing clockwise to the other, and between the two heights.
+pub data Patch { from: Bearing, to: Bearing, low: Height = 0.0, high: Height }
+  where from != to, not (from == 360.0 and to == 0.0), low < high
+
+pub data Shade { patches: List<Patch> = [], eaves: Eaves? = none }
+
+// Where the sun is seen. `ahead` is the height of a level edge that would just touch it, looking
+// the way that the wall faces. That's over 90 if the sun is behind you.
+pub data Sight { bearing: Bearing, height: F64, ahead: F64 }
+
+// A sun that's exactly on an edge can round to either side, so anything this close is shaded.
+const rounding = 1e-8
+
+pub fn Shade.is_empty(self) -> Bool { @patches.is_empty() and @eaves is none }
+
+pub fn Shade.hides(self, sun: Sight) -> Bool {
+  (@eaves is some(eaves) and sun.ahead >= eaves - rounding)
+    or @patches.any(patch => patch.hides(sun))
+}
+
+fn Patch.hides(self, sun: Sight) -> Bool {
+  is_overhead = sun.height >= 90.0 - rounding
+  @low - rounding <= sun.height <= @high + rounding and (is_overhead or @spans(sun.bearing))
+}
+
+fn Patch.spans(self, bearing: Bearing) -> Bool {
+  (is_past_start, is_before_end) = (bearing >= @from - rounding, bearing <= @to + rounding)
+  if @from > @to { return is_past_start or is_before_end }
+
+  // North is both 0 and 360.
+  is_north = bearing <= rounding or bearing >= 360.0 - rounding
+  (is_past_start and is_before_end) or (is_north and (@from == 0.0 or @to == 360.0))
+}
