@@ -30,11 +30,11 @@ fn dial_for(request: Request) -> Dial? { lay_out(request, try requested(request)
 // Returns places all along each date curve and hour line that's drawn.
 fn drawn_lines(dial: Dial) -> List<List<Place>> {
   dial.curves.map(curve => curve.runs.join([]).map(each => place(each.offset)))
-    + dial.hour_lines.map(line => {
-      (inner, outer) = (place(line.inner.offset), place(line.outer.offset))
+    + dial.hour_lines.map(line => line.pieces.flat_map(piece => {
+      (inner, outer) = (place(piece.inner.offset), place(piece.outer.offset))
       steps = 1 + ((outer - inner).length() / 0.001).to_int_clamped(0, 20_000)
       List.filled_by(steps + 1, step => inner.mix(outer, F64(step) / F64(steps)))
-    })
+    }))
 }
 
 fn drawn_places(dial: Dial) -> List<Place> { drawn_lines(dial).join([]) }

@@ -50,21 +50,27 @@ pub spec fn passes_through(runs: [Run], offset: Offset) -> Bool {
   }
 }
 
+// The run starts no later than that step, and ends no earlier.
+pub spec fn takes_in(course: Course, wall: Wall, run: [Shadow], step: Int) -> Bool {
+  run.first() is some(start)
+    and is_between(course, wall, start, 0, step)
+    and run.last() is some(end)
+    and is_between(course, wall, end, step, steps)
+}
+
 // Returns the stretches where there's a shadow and it's wanted. A day can have several, as on a
-// north wall that's lit at dawn and at dusk. One that falls between two steps is missed.
+// north wall that's lit at dawn and at dusk. A stretch or a gap that falls between two steps is
+// missed.
 pub fn Course.follow(self, wall: Wall, is_wanted: fn(Shadow) -> Bool) -> List<Run> {
   claim every run in result {
     run.size > 0 and every shadow in run { is_on(self, wall, shadow) and is_wanted(shadow) }
   }
 
-  // No wanted shadow at a step is left out, or comes before the first run or after the last.
+  // No wanted shadow at a step is left out, and each is between the ends of some run.
   claim every step in 0..=steps {
     if @at_step(wall, step) is some(shadow) and is_wanted(shadow) {
       passes_through(result, shadow.offset)
-        and result.first()?.first() is some(start)
-        and is_between(self, wall, start, 0, step)
-        and result.last()?.last() is some(end)
-        and is_between(self, wall, end, step, steps)
+        and any run in result { takes_in(self, wall, run, step) }
     }
   }
 
@@ -100,15 +106,8 @@ pub fn Course.follow(self, wall: Wall, is_wanted: fn(Shadow) -> Bool) -> List<Ru
 
     invariant every earlier in 0..step {
       if @at_step(wall, earlier) is some(shadow) and is_wanted(shadow) {
-        (runs.first()?.first() else run.first()) is some(start)
-          and is_between(self, wall, start, 0, earlier)
-      }
-    }
-
-    invariant every earlier in 0..step {
-      if @at_step(wall, earlier) is some(shadow) and is_wanted(shadow) {
-        (run.last() else runs.last()?.last()) is some(end)
-          and is_between(self, wall, end, earlier, steps)
+        (any done in runs { takes_in(self, wall, done, earlier) })
+          or takes_in(self, wall, run, earlier)
       }
     }
 

@@ -4,23 +4,30 @@ part dial_terms
 import time { Hour }
 import vectors { Vec2, vec2 }
 import ./base { Base, best_sides, is_out_of_the_way }
-import ./course { Course, Run, is_between, is_on, is_within, passes_through, steps, through_year }
+import ./course {
+  Course, Run, is_between, is_on, is_within, passes_through, steps, takes_in, through_year,
+}
 import ./marks { Marks, an_hour_is_requested, is_mark, is_requested, is_sunlit, requested }
 import ./plate { Plate, Point, Segment }
 import ./pointer { Pointer, lands_on, tallest, will_do }
 import ./request { Request, Subject, asks_for }
 import ./wall { Offset, Shadow }
 
-// An hour line is straight, and may have no length.
-pub data HourLine {
-  hour: Hour,
+// An unbroken stretch of the line for one time of day. It's straight, and may have no length.
+pub data Piece {
   inner: Shadow,
-  outer: Shadow,       // the end where it's farther from its neighbours
-  heading: Vec2<F64>,  // the way from `inner` to `outer`, even if they're the same point
+  outer: Shadow,  // the end where it's farther from its neighbours
 }
 
-// A faint line between two hour lines, which has no numeral.
-pub data QuarterLine { hour: Hour, minute: Int, inner: Shadow, outer: Shadow }
+// Only shade breaks a line into several pieces.
+pub data HourLine {
+  hour: Hour,
+  pieces: List<Piece>,  // from the innermost to the outermost
+  heading: Vec2<F64>,   // the way from inner to outer, even if the line has no length
+}
+
+// A piece of a faint line between two hour lines, which has no numeral.
+pub data QuarterLine { hour: Hour, minute: Int, piece: Piece }
 
 pub data DateCurve { subject: Subject, runs: List<Run> }
 
@@ -157,13 +164,19 @@ fn tallest_on(request: Request, marks: Marks, base: Base) -> Pointer? {
 pub fn Dial.point(self, offset: Offset) -> Point { @plate.point(@pointer, offset) }
 
 // It runs from the inner end to the outer one.
-pub fn Dial.segment(self, line: HourLine) -> Segment {
-  Segment { start: @point(line.inner.offset), end: @point(line.outer.offset) }
+pub fn Dial.segment(self, piece: Piece) -> Segment {
+  Segment { start: @point(piece.inner.offset), end: @point(piece.outer.offset) }
 }
 
-// Returns a unit vector on the page, which points on past the line's outer end.
-pub fn Dial.outward(self, line: HourLine) -> Vec2<F64> {
-  Segment { start, end } = @segment(line)
+// Returns how many millimetres a point is from the line's nearest piece.
+pub fn Dial.distance(self, line: HourLine, point: Point) -> F64 {
+  line.pieces.map(piece => @segment(piece).distance_to(point)).min()
+    else panic("a line has a piece")
+}
+
+// Returns a unit vector on the page, which points on past the outer end of a piece of the line.
+pub fn Dial.outward(self, line: HourLine, piece: Piece) -> Vec2<F64> {
+  Segment { start, end } = @segment(piece)
   (end - start).normalize() else vec2(line.heading.x, -line.heading.y)
 }
 
@@ -226,14 +239,12 @@ fn runs_on_plate(request: Request, pointer: Pointer, course: Course) -> List<Run
   claim every step in 0..=steps {
     if shadow_on_plate(request, pointer, course, step) is some(shadow) {
       passes_through(result, shadow.offset)
+        and any run in result { takes_in(course, request.wall, run, step) }
     }
   }
 
   claim result.size == 0 or any step in 0..=steps { course.at_step(request.wall, step) is not none }
   claim keeps_gaps(request, pointer, course, result)
-  claim if result.first()?.first() is some(first) and result.last()?.last() is some(last) {
-    encloses(request, pointer, course, first, last)
-  }
 
   field = request.plate.field()
   course.follow(request.wall, shadow => field.holds(pointer, shadow.offset))
@@ -277,8 +288,9 @@ fn hour_line(request: Request, pointer: Pointer, hour: Hour) -> HourLine? {
   claim if result is some(line) and request.has_hour(hour) { is_true_line(request, pointer, line) }
   claim if result is none { misses_plate(request, pointer, request.course(:hour(hour))) }
 
-  (inner, outer) = try ends(request, pointer, request.course(:hour(hour)))
-  HourLine { hour, inner, outer, heading: request.wall.heading(F64(hour)) }
+  pieces = pieces_on_plate(request, pointer, request.course(:hour(hour)))
+  if pieces.is_empty() { return none }
+  HourLine { hour, pieces, heading: request.wall.heading(F64(hour)) }
 }
 
 fn quarter_lines(request: Request, pointer: Pointer) -> List<QuarterLine> {
@@ -287,28 +299,29 @@ fn quarter_lines(request: Request, pointer: Pointer) -> List<QuarterLine> {
     if not request.has_hour_after(hour) { continue }
     for minute in [15, 30, 45] {
       course = through_year(F64(hour) + F64(minute) / 60.0)
-      (inner, outer) = ends(request, pointer, course) else continue
-      if inner.offset == outer.offset { continue }
-      lines.push(QuarterLine { hour, minute, inner, outer })
+      for piece in pieces_on_plate(request, pointer, course) {
+        if piece.inner.offset != piece.outer.offset {
+          lines.push(QuarterLine { hour, minute, piece })
+        }
+      }
     }
   }
 
   lines
 }
 
-// Returns the inner and outer ends of the line for one time of day, followed through the year.
-fn ends(request: Request, pointer: Pointer, course: Course) -> (Shadow, Shadow)? {
-  claim match result {
-    some((inner, outer)) => encloses(request, pointer, course, inner, outer)
-      or encloses(request, pointer, course, outer, inner)
-    none => misses_plate(request, pointer, course)
-  }
+// Returns the line for one time of day, followed through the year, from its inner end outward.
+fn pieces_on_plate(request: Request, pointer: Pointer, course: Course) -> List<Piece> {
+  claim every piece in result { is_true_piece(request, pointer, course, piece) }
+  claim misses_no_step(request, pointer, course, result)
+  claim result.size == 0 or any step in 0..=steps { course.at_step(request.wall, step) is not none }
 
-  // The sunlit part of the field is convex, so all that's between the two ends is in it too.
+  // The lines fan out from the shadow of the pole that's in front of the plate, and a course runs
+  // from south to north.
   runs = runs_on_plate(request, pointer, course)
-  southmost = try runs.first()?.first()
-  northmost = try runs.last()?.last()
-
-  // The lines fan out from the shadow of the pole that's in front of the plate.
-  if request.wall.sees_north_pole() { (northmost, southmost) } else { (southmost, northmost) }
+  if request.wall.sees_north_pole() {
+    runs.reversed().map(run => Piece { inner: run[run.size - 1], outer: run[0] })
+  } else {
+    runs.map(run => Piece { inner: run[0], outer: run[run.size - 1] })
+  }
 }

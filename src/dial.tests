@@ -1,7 +1,9 @@
 import ./marks { requested }
-import ./model { AnyWall, Sighting, garden, hours_apart, sight }
+import ./model { AnyShade, AnyWall, Sighting, garden, hours_apart, sight, spot }
 import ./pointer { Sizes }
 import ./request { Anniversary, Hours }
+import ./samples { AnyRequest }
+import ./shade { Patch, Shade }
 import ./sun { MonthDay, declination_on }
 import ./wall { Sun, Wall }
 
@@ -29,6 +31,11 @@ fn sighting(wall: Wall, shadow: Shadow) -> Sighting {
   sight(wall, F64(shadow.offset.x) / 1e6, F64(shadow.offset.y) / 1e6)
 }
 
+fn HourLine.unbroken(self) -> Piece {
+  [piece] = @pieces else panic("only shade breaks a line")
+  piece
+}
+
 test "a wall has only the hours when the sun can reach it" {
   expect hours_on(Wall { ..garden, facing: 90.0, tilt: 0.0 }) == [4, 5, 6, 7, 8, 9, 10, 11]
   expect hours_on(garden) == [12, 13, 14, 15, 16, 17, 18, 19, 20]
@@ -54,7 +61,9 @@ test "the pointer is as tall as the marks allow" {
 test "an hour line's outer end is where the lines have fanned out" {
   wall = Wall { latitude: each(51.5, -34.0), facing: 180.0, tilt: each(70.0, 90.0) }
   dial = dial_for(request_for(wall)) else panic("there's no dial")
-  [noon, one] = dial.hour_lines.filter(line => line.hour is 12 | 13).map(line => dial.segment(line))
+  [noon, one] = dial.hour_lines
+      .filter(line => line.hour is 12 | 13)
+      .map(line => dial.segment(line.unbroken()))
     else panic("both are sunlit")
   expect (noon.end - one.end).length() > (noon.start - one.start).length()
 }
@@ -62,8 +71,9 @@ test "an hour line's outer end is where the lines have fanned out" {
 test "an hour line's heading is from its inner end to its outer one" (any_wall: AnyWall) {
   dial = dial_for(request_for(any_wall.wall())) else return
   for line in dial.hour_lines {
-    Segment { start, end } = dial.segment(line)
-    way = dial.outward(HourLine { ..line, outer: line.inner })
+    piece = line.unbroken()
+    Segment { start, end } = dial.segment(piece)
+    way = dial.outward(line, Piece { ..piece, outer: piece.inner })
     miss = start + way.scale((end - start).length()) - end
     expect miss.length() < 1e-5 * F64(dial.pointer.height)
   }
@@ -164,7 +174,7 @@ test "every line is sunlit, true and on the plate" (any_wall: AnyWall, width: Si
   dial = dial_for(request_for(wall, width, height)) else return
   var shadows = List<Shadow>()
   for line in dial.hour_lines {
-    for end in [line.inner, line.outer] {
+    for end in [line.unbroken().inner, line.unbroken().outer] {
       expect hours_apart(sighting(wall, end).hour, F64(line.hour)) < 1e-4
       expect sighting(wall, end).declination.abs() < 23.44
       shadows.push(end)
@@ -172,7 +182,7 @@ test "every line is sunlit, true and on the plate" (any_wall: AnyWall, width: Si
   }
 
   for line in dial.quarter_lines {
-    for end in [line.inner, line.outer] {
+    for end in [line.piece.inner, line.piece.outer] {
       expect hours_apart(sighting(wall, end).hour, F64(line.hour) + F64(line.minute) / 60.0) < 1e-4
       shadows.push(end)
     }
@@ -207,8 +217,53 @@ test "no hour that the sun shines well on is left off" (
 
       dial = outcome else panic("a well-lit wall was refused")
       line = dial.hour_lines.first_where(line => line.hour == hour) else panic("no line at {hour}")
-      ends = [sighting(wall, line.inner).declination, sighting(wall, line.outer).declination]
+      Piece { inner, outer } = line.unbroken()
+      ends = [sighting(wall, inner).declination, sighting(wall, outer).declination]
       expect min(ends[0], ends[1]) - 1e-3 <= F64(declination) <= max(ends[0], ends[1]) + 1e-3
     }
+  }
+}
+
+// At noon here, the sun's height is 40 degrees more than its declination.
+test "a tree's crown breaks the lines that pass behind it" {
+  tree = Shade { patches: [Patch { from: 170.0, to: 190.0, low: 30.0, high: 45.0 }] }
+  (tilt, ends) = each((0.0, "-23.436 -10.000 5.000 23.436"), (90.0, "23.436 5.000 -10.000 -23.436"))
+  wall = Wall { latitude: 50.0, facing: 180.0, tilt, shade: tree }
+  dial = dial_for(Request { ..request_for(wall), min_angle: 15.0 }) else panic("there's no dial")
+  [noon] = dial.hour_lines.filter(line => line.pieces.size > 1) else panic("one hour is broken")
+  shadows = noon.pieces.flat_map(piece => [piece.inner, piece.outer])
+  expect shadows.map(end => sighting(wall, end).declination.to_fixed(3)).join(" ") == ends
+  expect dial.quarter_lines.filter(line => line.hour == 12).map(line => line.minute)
+    == [15, 15, 30, 30, 45]
+  expect dial.curves.map(curve => curve.runs.size) == [1, 2, 1]
+}
+
+// A piece is drawn across each of the steps that's sunlit and on the plate, and across no other.
+fn check_pieces(dial: Dial, wall: Wall, hour: F64, pieces: [Piece]) {
+  spans = pieces.map(piece => {
+    [piece.inner, piece.outer].map(end => sighting(wall, end).declination).sorted_by(each => each)
+  })
+
+  for step in 0..=1440 {
+    declination = 23.436 * F64(step - 720) / 720.0
+    if spot(wall, hour, declination) is some(lit) {
+      offset = Offset { x: millionths(lit.x), y: millionths(lit.y) }
+      expect not dial.plate.field().holds(dial.pointer, offset)
+        or spans.any(span => span[0] - 1e-3 <= declination <= span[1] + 1e-3)
+    } else {
+      expect not spans.any(span => span[0] + 1e-3 < declination < span[1] - 1e-3)
+    }
+  }
+}
+
+fn millionths(heights: F64) -> Int { (heights * 1e6).round().to_int() else panic("it's finite") }
+
+test "an hour line stops at the shade, and goes on beyond it" (drawn: AnyRequest, shade: AnyShade) {
+  request = drawn.under(shade)
+  dial = dial_for(request) else return
+  for hour in 0..24 {
+    if not request.has_hour(hour) { continue }
+    pieces = dial.hour_lines.filter(line => line.hour == hour).flat_map(line => line.pieces)
+    check_pieces(dial, request.wall, F64(hour), pieces)
   }
 }

@@ -24,34 +24,58 @@ spec fn shadow_on_plate(request: Request, pointer: Pointer, course: Course, step
   if lands_on(request.plate.field(), pointer, shadow.offset) { shadow } else { none }
 }
 
-// Of the course's shadows on the plate, none comes before `first` or after `last`.
-spec fn encloses(
+// Both of its ends are cast at moments from one step to another.
+spec fn lies_within(request: Request, course: Course, piece: Piece, first: Int, last: Int) -> Bool {
+  is_between(course, request.wall, piece.inner, first, last)
+    and is_between(course, request.wall, piece.outer, first, last)
+}
+
+// Its ends are the course's shadows on the plate, and it crosses no step whose shadow is missing or
+// off the plate.
+spec fn is_true_piece(request: Request, pointer: Pointer, course: Course, piece: Piece) -> Bool {
+  belongs(request, pointer, course, piece.inner)
+    and belongs(request, pointer, course, piece.outer)
+    and every step in 0..=steps {
+      if shadow_on_plate(request, pointer, course, step) is none {
+        lies_within(request, course, piece, 0, step)
+          or lies_within(request, course, piece, step, steps)
+      }
+    }
+}
+
+// One of its ends is cast no later than that step, and the other no earlier.
+spec fn crosses(request: Request, course: Course, piece: Piece, step: Int) -> Bool {
+  (is_between(course, request.wall, piece.inner, 0, step)
+      and is_between(course, request.wall, piece.outer, step, steps))
+    or (is_between(course, request.wall, piece.outer, 0, step)
+      and is_between(course, request.wall, piece.inner, step, steps))
+}
+
+// Each step that has a shadow on the plate is between the ends of some piece.
+spec fn misses_no_step(
   request: Request,
   pointer: Pointer,
   course: Course,
-  first: Shadow,
-  last: Shadow,
+  pieces: [Piece],
 ) -> Bool {
-  belongs(request, pointer, course, first)
-    and belongs(request, pointer, course, last)
-    and every step in 0..=steps {
-      if shadow_on_plate(request, pointer, course, step) is not none {
-        is_between(course, request.wall, first, 0, step)
-          and is_between(course, request.wall, last, step, steps)
-      }
+  every step in 0..=steps {
+    if shadow_on_plate(request, pointer, course, step) is not none {
+      any piece in pieces { crosses(request, course, piece, step) }
     }
+  }
 }
 
 spec fn misses_plate(request: Request, pointer: Pointer, course: Course) -> Bool {
   every step in 0..=steps { shadow_on_plate(request, pointer, course, step) is none }
 }
 
-// It was asked for, and runs from the hour's first shadow on the plate to its last.
+// It was asked for, and its pieces take in the hour's shadows on the plate and bridge no gap.
 spec fn is_true_line(request: Request, pointer: Pointer, line: HourLine) -> Bool {
   course = request.course(:hour(line.hour))
   asks_for(request, :hour(line.hour))
-    and (encloses(request, pointer, course, line.inner, line.outer)
-      or encloses(request, pointer, course, line.outer, line.inner))
+    and line.pieces.size > 0
+    and misses_no_step(request, pointer, course, line.pieces)
+    and every piece in line.pieces { is_true_piece(request, pointer, course, piece) }
 }
 
 // No run crosses a step whose shadow is missing or off the plate.
@@ -77,7 +101,7 @@ spec fn is_true_curve(request: Request, pointer: Pointer, curve: DateCurve) -> B
     }
 }
 
-// A date's curve has the shadow as a point. An hour has a line, whose ends `is_true_line` gives.
+// A date's curve has the shadow as a point. An hour has a line, whose pieces `is_true_line` gives.
 spec fn is_drawn(dial: Dial, subject: Subject, shadow: Shadow) -> Bool {
   if subject is :hour(hour) {
     any line in dial.hour_lines { line.hour == hour }

@@ -1,7 +1,7 @@
 // Draws the face of the dial.
 import markup
 import vectors { vec2 }
-import ./dial { DateCurve, Dial, HourLine, QuarterLine }
+import ./dial { DateCurve, Dial, HourLine, Piece, QuarterLine }
 import ./labels { Label }
 import ./numerals { Numeral }
 import ./plate { Point, Segment }
@@ -65,21 +65,23 @@ fn draw_base(dial: Dial) -> Html {
   svg.group("base", [triangle, svg.dot(corners[0], 1.5 * line_width(dial))])
 }
 
-// A line that's too short to see as a stroke is shown as a dot.
 fn draw_hour(dial: Dial, line: HourLine) -> Html {
-  Segment { start, end } = dial.segment(line)
+  svg.group("hour", line.pieces.map(piece => draw_piece(dial, piece)))
+}
+
+// A piece that's too short to see as a stroke is shown as a dot.
+fn draw_piece(dial: Dial, piece: Piece) -> Html {
+  Segment { start, end } = dial.segment(piece)
   width = line_width(dial)
-  shape = if (end - start).length() < 2.0 * width {
+  if (end - start).length() < 2.0 * width {
     svg.dot(dot_center(dial, start, end), width)
   } else {
     svg.line([start, end], Pen { color: ink, width })
   }
-
-  svg.group("hour", [shape])
 }
 
-// The centre is a dot's only mark. So if the base covers the line's middle, a dot there would be a
-// whole line hidden, and it goes on the end that's in view.
+// The centre is a dot's only mark. So if the base covers the piece's middle, a dot there would be
+// wholly hidden, and it goes on the end that's in view.
 fn dot_center(dial: Dial, start: Point, end: Point) -> Point {
   middle = start.mix(end, 0.5)
   [middle, end, start].first_where(spot => not dial.is_near_base(spot, 0.0)) else middle
@@ -87,8 +89,8 @@ fn dot_center(dial: Dial, start: Point, end: Point) -> Point {
 
 fn draw_quarter(dial: Dial, line: QuarterLine) -> Html {
   weight = if line.minute == 30 { 0.7 } else { 0.3 }
-  ends = [dial.point(line.inner.offset), dial.point(line.outer.offset)]
-  svg.line(ends, Pen { color: gold, width: weight * line_width(dial) })
+  Segment { start, end } = dial.segment(line.piece)
+  svg.line([start, end], Pen { color: gold, width: weight * line_width(dial) })
 }
 
 fn draw_numeral(numeral: Numeral) -> Html {

@@ -1,10 +1,12 @@
 import ./dial { lay_out }
 import ./drawings { attribute, groups, measure, points }
 import ./marks { requested }
+import ./model { AnyShade, AnyWall }
 import ./plate { Plate }
 import ./pointer { Sizes }
 import ./request { Request }
 import ./samples { AnyRequest, BriefHour }
+import ./shade { Patch, Shade }
 import ./wall { Wall }
 
 // The SVG's numbers are in thousandths of a millimetre.
@@ -14,30 +16,34 @@ fn dial_for(request: Request) -> Dial? { lay_out(request, try requested(request)
 
 fn check_hours(dial: Dial) {
   drawing = draw(dial).drawing.xml()
-  (shapes, lettering) = (groups(drawing, "hour"), groups(drawing, "numerals")[0])
-  expect shapes.size > 0
-  expect shapes.size == dial.hour_lines.size and lettering.count("<text ") == shapes.size
+  (lines, lettering) = (groups(drawing, "hour"), groups(drawing, "numerals")[0])
+  expect lines.size > 0
+  expect lines.size == dial.hour_lines.size and lettering.count("<text ") == lines.size
 
-  width = line_width(dial)
   for index, line in dial.hour_lines {
     expect lettering.count(">{line.hour}<") == 1
-    (inner, outer) = (dial.point(line.inner.offset), dial.point(line.outer.offset))
-    shape = shapes[index]
-    expect shape.count("<") == 1
-    if (outer - inner).length() < 2.0 * width {
-      expect shape.starts_with("<circle ") and attribute(shape, "fill") == ink
-      expect (measure(shape, "r") - width).abs() < rounding
-      center = vec2(measure(shape, "cx"), measure(shape, "cy"))
-      middle = (inner + outer).scale(0.5)
-      spots: List<Point> = if dial.is_near_base(middle, 0.0) { [inner, outer] } else { [middle] }
-      expect spots.any(spot => (center - spot).length() < rounding)
-      expect not dial.is_near_base(center, -rounding)
-    } else {
-      expect shape.starts_with("<polyline ") and attribute(shape, "stroke") == ink
-      expect (measure(shape, "stroke-width") - width).abs() < rounding
-      [start, end] = points(shape) else panic("an hour line is straight")
-      expect (start - inner).length() < rounding and (end - outer).length() < rounding
-    }
+    shapes = lines[index].split('<').list()
+    expect shapes.size == 1 + line.pieces.size
+    for at, piece in line.pieces { check_piece(dial, piece, "<{shapes[at + 1]}") }
+  }
+}
+
+fn check_piece(dial: Dial, piece: Piece, shape: Str) {
+  width = line_width(dial)
+  (inner, outer) = (dial.point(piece.inner.offset), dial.point(piece.outer.offset))
+  if (outer - inner).length() < 2.0 * width {
+    expect shape.starts_with("<circle ") and attribute(shape, "fill") == ink
+    expect (measure(shape, "r") - width).abs() < rounding
+    center = vec2(measure(shape, "cx"), measure(shape, "cy"))
+    middle = (inner + outer).scale(0.5)
+    spots: List<Point> = if dial.is_near_base(middle, 0.0) { [inner, outer] } else { [middle] }
+    expect spots.any(spot => (center - spot).length() < rounding)
+    expect not dial.is_near_base(center, -rounding)
+  } else {
+    expect shape.starts_with("<polyline ") and attribute(shape, "stroke") == ink
+    expect (measure(shape, "stroke-width") - width).abs() < rounding
+    [start, end] = points(shape) else panic("an hour line is straight")
+    expect (start - inner).length() < rounding and (end - outer).length() < rounding
   }
 }
 
@@ -63,8 +69,25 @@ test "a dot isn't centred under the base" {
   sizes = Sizes { shortest: 1, tallest }
   request = Request { wall, plate: Plate { width: 400, height: 300 }, sizes, min_angle: 15.0 }
   dial = dial_for(request) else panic("there's no dial")
-  Segment { start, end } = dial.segment(dial.hour_lines[0])
+  Segment { start, end } = dial.segment(dial.hour_lines[0].pieces[0])
   expect (end - start).length() < 2.0 * line_width(dial)
   expect dial.is_near_base(start.mix(end, 0.5), 0.0)
   check_hours(dial)
+}
+
+test "in shade, an hour has one numeral and each of its pieces is drawn" (
+  drawn: AnyRequest,
+  shade: AnyShade,
+) {
+  check_hours(dial_for(drawn.under(shade)) else return)
+}
+
+test "a chink of sun between two patches is a dot on its hour's line" {
+  patch = Patch { from: 175.0, to: 185.0, low: 25.0, high: 35.0 }
+  shade = Shade { patches: [patch, Patch { ..patch, low: 35.1, high: 45.0 }] }
+  open = AnyRequest { wall: AnyWall { latitude: 50, facing: 180, tilt: 0 } }.request()
+  dial = dial_for(Request { ..open, wall: Wall { ..open.wall, shade } }) else panic("it fits")
+  check_hours(dial)
+  dotted = groups(draw(dial).drawing.xml(), "hour").filter(line => line.contains("<circle "))
+  expect dotted.map(line => (line.count("<circle "), line.count("<polyline "))) == [(1, 2)]
 }

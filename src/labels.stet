@@ -91,9 +91,8 @@ fn Label.is_clear(self, dial: Dial, numerals: [Numeral], others: [Label]) -> Boo
 fn Label.awkwardness(self, dial: Dial, curve_points: [Point]) -> (Int, Int, F64) {
   room = half_height * @size
   beads = @beads()
-  hours_crossed = dial.hour_lines.count(line => {
-    beads.any(bead => dial.segment(line).distance_to(bead) < room)
-  })
+  hours_crossed =
+    dial.hour_lines.count(line => { beads.any(bead => dial.distance(line, bead) < room) })
 
   (
     curve_points.count(point => @line.distance_to(point) < room),

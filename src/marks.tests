@@ -2,7 +2,7 @@
 // only the dates' declinations and the sides that the base may take, which have their own tests.
 import ./base { Base, best_sides }
 import ./dial { lay_out }
-import ./model { AnyWall, Spot, spot }
+import ./model { AnyShade, AnyWall, Spot, spot }
 import ./request { Hours }
 import ./samples { AnyRequest }
 import ./sun { MonthDay, declination_on }
@@ -122,6 +122,10 @@ test "the pointer is as tall as the model's, and each subject with marks is draw
   drawn: AnyRequest,
 ) {
   compare_with_model(drawn.request())
+}
+
+test "so it is in shade" (drawn: AnyRequest, shade: AnyShade) {
+  compare_with_model(drawn.under(shade))
 }
 
 // Generated walls lean toward the ends of their ranges.

@@ -1,7 +1,7 @@
 // Numbers the hour lines.
 import time { Hour }
-import ./dial { Dial, HourLine }
-import ./plate { Point }
+import ./dial { Dial, HourLine, Piece }
+import ./plate { Point, Segment }
 
 // `size` is the font's, in millimetres.
 pub data Numeral { hour: Hour, center: Point, size: F64 }
@@ -41,8 +41,9 @@ fn number_at_size(dial: Dial, size: F64) -> List<Numeral> {
 
 // There's more room at a line's outer end, unless the pointer stands there.
 fn center(dial: Dial, line: HourLine, size: F64) -> Point {
-  (inner, outer) = (dial.point(line.inner.offset), dial.point(line.outer.offset))
-  onward = dial.outward(line).scale(distance_per_size * size)
+  whole = Piece { inner: line.pieces[0].inner, outer: line.pieces[line.pieces.size - 1].outer }
+  Segment { start: inner, end: outer } = dial.segment(whole)
+  onward = dial.outward(line, whole).scale(distance_per_size * size)
   spots = [outer + onward, inner - onward]
   clear = spots.first_where(spot => not dial.is_near_base(spot, radius_per_size * size))
   if clear is some(spot) { return spot }
@@ -78,6 +79,6 @@ fn Numeral.touches(self, other: Numeral) -> Bool {
 fn Numeral.is_crowded(self, dial: Dial, numerals: [Numeral]) -> Bool {
   touches = numerals.any(other => other.hour != @hour and @touches(other))
   touches or dial.hour_lines.any(line => {
-    line.hour != @hour and dial.segment(line).distance_to(@center) <= distance_per_size * @size
+    line.hour != @hour and dial.distance(line, @center) <= distance_per_size * @size
   })
 }

@@ -1,6 +1,6 @@
 import ./dial { lay_out }
 import ./marks { requested }
-import ./model { AnyWall }
+import ./model { AnyShade, AnyWall }
 import ./plate { Plate }
 import ./pointer { Sizes }
 import ./request { Request }
@@ -37,10 +37,8 @@ fn check_numerals(dial: Dial) {
     }
 
     nearest = dial.hour_lines.min_by(line => {
-      min(
-        (dial.point(line.inner.offset) - center).length(),
-        (dial.point(line.outer.offset) - center).length(),
-      )
+      ends = line.pieces.flat_map(piece => [piece.inner, piece.outer])
+      ends.map(end => (dial.point(end.offset) - center).length()).min() else panic("it has ends")
     })
 
     expect not dial.is_near_base(center, 0.64 * size)
@@ -60,6 +58,11 @@ test "so they are when she names hours and dates" (drawn: AnyRequest) {
   check_numerals(lay_out(drawn.request(), marks) else return)
 }
 
+test "so they are in shade" (drawn: AnyRequest, shade: AnyShade) {
+  marks = requested(drawn.under(shade)) else return
+  check_numerals(lay_out(drawn.under(shade), marks) else return)
+}
+
 test "so they are when a line has little or no length" (drawn: BriefHour) {
   marks = requested(drawn.request()) else panic("it's sunlit")
   check_numerals(lay_out(drawn.request(), marks) else panic("it fits"))
@@ -77,7 +80,7 @@ test "a numeral that's moved off the pointer can't be taken for another line's" 
   dial =
     AnyDial { wall, width: 44, height: 41, min_angle: 3, tallest: 1 }.dial() else panic("it fits")
   for numeral in number(dial) {
-    nearest = dial.hour_lines.min_by(line => dial.segment(line).distance_to(numeral.center))
+    nearest = dial.hour_lines.min_by(line => dial.distance(line, numeral.center))
     expect nearest?.hour == numeral.hour
   }
 }

@@ -1,6 +1,6 @@
 // Generated requests for the other tests, with every option that changes the face.
 import time { Hour }
-import ./model { AnyWall }
+import ./model { AnyShade, AnyWall }
 import ./plate { Plate }
 import ./pointer { Sizes, max_millimetres }
 import ./request { Anniversary, Hours, Request }
@@ -37,6 +37,10 @@ pub fn AnyRequest.request(self) -> Request {
     anniversaries: @dates.map(date => Anniversary { date, name: "" }),
     utc_offset: F64(@zone),
   }
+}
+
+pub fn AnyRequest.under(self, shade: AnyShade) -> Request {
+  Request { ..@request(), wall: shade.on(@wall.wall()) }
 }
 
 // The sun of a solstice is on the horizon at that hour, at some latitude. This wall is `beyond`
