@@ -9,6 +9,7 @@ import ./plate { Plate }
 import ./pointer { Millimetres, Sizes, max_millimetres }
 import ./remarks
 import ./request { Anniversary, Hours, MinAngle, Request }
+import ./shade { Eaves, Patch, Shade }
 import ./sheet
 import ./sun { Longitude, UtcOffset }
 import ./wall { Bearing, Latitude, Tilt, Wall }
@@ -20,6 +21,8 @@ data Options {
   utc_offset: UtcOffset,  // how far standard time is ahead of UTC, such as -5 or 5.5
   facing: Bearing,  // where the wall looks, from true north: 90 is east, 180 south, 270 west
   tilt: Tilt = 0.0,  // how far it leans back: 90 is level, and below 0 it overhangs
+  patches: List<Patch>,  // hide the sky between two bearings, as in 240-310=25 or 215-245=25-40
+  eaves: Eaves?,  // the height of a level edge overhead, looking along --facing
   width: Millimetres,  // of the plate
   height: Millimetres,  // of the plate
   anniversaries: List<Anniversary>,  // draw the curve of an anniversary, such as 06-12=Wedding
@@ -36,6 +39,8 @@ Options is cli.Cli {
   utc_offset as "--utc-offset HOURS",
   facing as "--facing DEGREES",
   tilt as "--tilt DEGREES",
+  patches as "--shade FROM-TO=[LOW-]HIGH",
+  eaves as "--eaves DEGREES",
   width as "--width MM",
   height as "--height MM",
   anniversaries as "--mark MM-DD=NAME",
@@ -47,8 +52,9 @@ Options is cli.Cli {
 }
 
 fn Options.request(self) -> Request {
+  shade = Shade { patches: @patches, eaves: @eaves }
   Request {
-    wall: Wall { latitude: @latitude, facing: @facing, tilt: @tilt },
+    wall: Wall { latitude: @latitude, facing: @facing, tilt: @tilt, shade },
     plate: Plate { width: @width, height: @height },
     sizes: Sizes { shortest: @min_pointer, tallest: @max_pointer else max_millimetres },
     min_angle: @min_angle,

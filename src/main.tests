@@ -289,3 +289,52 @@ test "an anniversary that's kept in a grazing sun gets a remark" with scenarios 
     expect sheet.contains("Pointer, 31 mm tall") and sheet.contains("Christmas (25 Dec)")
   })
 }
+
+const bristol = "--latitude 51.45 --longitude -2.59 --utc-offset 0 --width 400 --height 300"
+
+// Returns each numeral, with the number of pieces that its line has if that's more than one.
+fn pieces(sheet: Str) -> Text {
+  numerals = groups(sheet, "numerals")[0].split_text("</text>").list()
+  var found = List<Text>()
+  for index, line in groups(sheet, "hour") {
+    hour = numerals[index].cut_last('>').1 else panic("a line has no numeral")
+    found.push(if line.count("<") == 1 { "{hour}" } else { "{hour}×{line.count("<")}" })
+  }
+
+  expect numerals.size == found.size + 1
+  found.join(" ")
+}
+
+test "the house next door takes the evening hours, and breaks another" with scenarios {
+  with_tool(() => {
+    sheet = run_command("{bristol} --facing 255 --tilt 10 --shade 240-310=25").stdout
+    expect pieces(sheet) == "12 13 14 15 16×2 17"
+  })
+}
+
+test "a tree breaks two hours, and leaves the pointer as it was" with scenarios {
+  with_tool(() => {
+    outcome = run_command("{bristol} --facing 255 --tilt 10 --shade 215-245=25-40 --min-pointer 70")
+    expect outcome.exit_code == 0 and outcome.stderr == "{off_plate}: 11:00\n"
+    expect pieces(outcome.stdout) == "12 13 14×2 15×2 16 17 18 19 20"
+    expect outcome.stdout.contains("Pointer, 70 mm tall")
+  })
+}
+
+test "marks that a hedge hides cost no pointer height" with scenarios {
+  level = "{bristol} --facing 180 --tilt 90"
+  with_tool(() => {
+    expect pointer_height(level) == 48
+    expect pointer_height("{level} --shade 0-360=25") == 83
+  })
+}
+
+test "wrong shade is refused, and its option is named" with scenarios {
+  with_tool(() => {
+    expect complaint("{garden} --shade {each("215-245=40-25", "360-0=5", "9-9=5", "9", "-5-9=5")}")
+      .starts_with("--shade has to be FROM-TO=HIGH or FROM-TO=LOW-HIGH")
+    expect complaint("{garden} --eaves {each("0", "90", "-5")}")
+      == "--eaves: has to be above 0 and below 90"
+    expect complaint("{garden} --eaves nan").starts_with("--eaves")
+  })
+}

@@ -6,7 +6,47 @@ pub type Eaves = F64 where 0.0 < it < 90.0, "has to be above 0 and below 90"
 
 // It hides the sky from one bearing clockwise to the other, and between the two heights.
 pub data Patch { from: Bearing, to: Bearing, low: Height = 0.0, high: Height }
-  where from != to, not (from == 360.0 and to == 0.0), low < high
+  where is_arc(from, to), low < high
+
+fn is_arc(from: F64, to: F64) -> Bool { from != to and not (from == 360.0 and to == 0.0) }
+
+Patch is Shown {
+  fn text(self) -> Text {
+    "{written(@from)}-{written(@to)}={written(@low)}-{written(@high)}"
+  }
+}
+
+pub Patch is FromText {
+  misfit = "has to be FROM-TO=HIGH or FROM-TO=LOW-HIGH, such as 240-310=25, with different bearings from 0 to 360 and rising heights from 0 to 90"
+
+  fn read(text: Str) -> Patch? {
+    (bearings, heights) = text.cut('=')
+    [from, to] = try angles(bearings) else return none
+    (low, high) = match try angles(try heights) {
+      [top] => (0.0, top)
+      [bottom, top] => (bottom, top)
+      else => return none
+    }
+
+    if not is_arc(from, to) or low >= high { return none }
+    Patch {
+      from: try Bearing.of(from),
+      to: try Bearing.of(to),
+      low: try Height.of(low),
+      high: try Height.of(high),
+    }
+  }
+}
+
+// A minus sign, on a zero or in an exponent, would read as a dash.
+fn written(angle: F64) -> Text { angle.abs().without_exponent() }
+
+// Reads numbers with a dash between them.
+fn angles(text: Str) -> List<F64>? {
+  var found = List<F64>()
+  for number in text.split('-') { found.push(try number.to_float()) }
+  found
+}
 
 pub data Shade { patches: List<Patch> = [], eaves: Eaves? = none }
 

@@ -11,6 +11,19 @@ fn is_lit(wall: Wall, hour: F64, declination: F64) -> Bool {
   wall.cast(Sun { hour, declination }) is not none
 }
 
+test "a patch is read from text" {
+  expect Patch.read("350-20=50") == Patch { from: 350.0, to: 20.0, high: 50.0 }
+  expect Patch.read("0-360=0-90") == Patch { from: 0.0, to: 360.0, high: 90.0 }
+  expect Patch.read("360-0.5=45.5-85") == Patch { from: 360.0, to: 0.5, low: 45.5, high: 85.0 }
+}
+
+test "a wrong form or range isn't a patch" {
+  expect Patch.read(each("", "10-20", "10-20=", "10=30", "10-=30", "1-2-3=30", "1-2=3=4")) is none
+  expect Patch.read(each("1-2=3-4-5", "1-2=3-", "a-b=c", "nan-20=30", "1-2=inf", "1 -2=3")) is none
+  expect Patch.read(each("-10-20=30", "10-361=30", "361-10=30", "1-2=-5-30", "1-2=90.1")) is none
+  expect Patch.read(each("10-10.0=30", "360-0=30", "1-2=0", "1-2=25-25", "1-2=40-25")) is none
+}
+
 // At the north pole, the sun's bearing is 15 degrees for each hour, and its height its declination.
 fn shaded_hours(patch: Patch) -> List<Int> {
   List.filled_by(24, hour => hour).filter(hour => not is_lit(behind(90.0, patch), F64(hour), 20.0))
