@@ -84,7 +84,7 @@ fn main() -> u8 {
 
   options = cli.read<Options>("sundial") catch e { return cli.report(e) }
   request = options.request()
-  marks = requested(request) else return give_up(1, remarks.no_sun)
+  marks = requested(request) else return give_up(1, remarks.no_sun(request))
   for remark in remarks.on_marks(request, marks) { say(remark) }
   dial = lay_out(request, marks) else return give_up(1, remarks.no_room(request))
   for remark in remarks.on_dial(request, marks, dial) { say(remark) }

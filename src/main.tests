@@ -167,6 +167,7 @@ test "a refusal doesn't blame the marks alone when it's the base that has no roo
 }
 
 const greenwich = "--longitude 0 --utc-offset 0 --width 400 --height 300"
+const shaded = "sundial: left off, since it's always in shade"
 const unlit = "sundial: left off, since the sun isn't on the plate then"
 const grazed = "sundial: kept, but the sun only grazes the plate then, which takes a short pointer"
 const off_plate = "sundial: sunlit, but the shadow misses the plate unless --min-angle is lower"
@@ -307,8 +308,9 @@ fn pieces(sheet: Str) -> Text {
 
 test "the house next door takes the evening hours, and breaks another" with scenarios {
   with_tool(() => {
-    sheet = run_command("{bristol} --facing 255 --tilt 10 --shade 240-310=25").stdout
-    expect pieces(sheet) == "12 13 14 15 16×2 17"
+    outcome = run_command("{bristol} --facing 255 --tilt 10 --shade 240-310=25")
+    expect pieces(outcome.stdout) == "12 13 14 15 16×2 17"
+    expect outcome.stderr == "{shaded}: 18:00, 19:00, 20:00\n{off_plate}: 11:00\n"
   })
 }
 
@@ -326,6 +328,8 @@ test "marks that a hedge hides cost no pointer height" with scenarios {
   with_tool(() => {
     expect pointer_height(level) == 48
     expect pointer_height("{level} --shade 0-360=25") == 83
+    expect run_command("{level} --shade 0-360=25 --min-pointer 83").stderr
+      == "{shaded}: 4:00, 5:00, 6:00, 18:00, 19:00, 20:00, December solstice\n"
   })
 }
 
@@ -336,5 +340,43 @@ test "wrong shade is refused, and its option is named" with scenarios {
     expect complaint("{garden} --eaves {each("0", "90", "-5")}")
       == "--eaves: has to be above 0 and below 90"
     expect complaint("{garden} --eaves nan").starts_with("--eaves")
+  })
+}
+
+const under_eaves = "{bristol} --facing 180 --eaves 55 --mark 06-12=Wedding --hours 5-14"
+
+test "what the shade takes is named first, and in no other remark" with scenarios {
+  with_tool(() => {
+    outcome = run_command(under_eaves)
+    expect outcome.exit_code == 0 and not outcome.stdout.contains("Wedding")
+    expect outcome.stderr.lines()
+      == ["{shaded}: June solstice, Wedding (12 Jun)", "{unlit}: 5:00, 6:00"]
+  })
+}
+
+test "noon is shaded by a patch that starts due south, or that runs through north" with scenarios {
+  sydney = "--latitude -33.87 --longitude 151.21 --utc-offset 10 --width 400 --height 300"
+  arguments: Text = each(
+    "{bristol} --facing 180 --shade 180-200=90",
+    "{sydney} --facing 0 --shade 350-20=50 --shade 350-20=45.5-85",
+    "{sydney} --facing 0 --shade 350-20=45.5-85 --shade 350-20=50",
+  )
+
+  with_tool(() => {
+    outcome = run_command(arguments)
+    expect outcome.exit_code == 0 and outcome.stderr.lines()[0] == "{shaded}: 12:00"
+    expect pieces(outcome.stdout).contains("11 13")
+  })
+}
+
+test "a refusal blames the shade just when it takes the last hour" with scenarios {
+  south = "{bristol} --facing 180 --out dial.svg"
+  in_shade = refused(1, "the plate is in shade at every whole hour that was asked for")
+  with_tool(() => {
+    expect run_command("{south} --shade 0-360=40 --eaves 35") == in_shade
+    expect run_command("{south} --shade 0-150=90 --hours 3-9 --mark 06-12=Wedding") == in_shade
+    expect run_command("{south} --shade 0-360=90 --hours 22-2")
+      == refused(1, "the sun never shines on this plate at a whole hour that was asked for")
+    expect read_file("dial.svg") is none
   })
 }

@@ -11,6 +11,7 @@ pub data Marks {
   lines: List<Line> = [],
   scene: List<Offset> = [],    // the way that the lines run on, where spare room is best spent
   unlit: List<Subject> = [],   // the sun never shines on the plate then
+  shaded: List<Subject> = [],  // the unlit ones that would have sun but for the shade
   grazed: List<Subject> = [],  // named, and so kept, although the sun is always low over the plate
 }
 
@@ -49,6 +50,23 @@ pub spec fn is_sunlit(request: Request, subject: Subject) -> Bool {
   }
 }
 
+// It has no sun, but would have some without the shade.
+spec fn is_shaded(request: Request, subject: Subject) -> Bool {
+  not is_sunlit(request, subject) and is_sunlit_in_the_open(request, subject)
+}
+
+pub spec fn is_sunlit_in_the_open(request: Request, subject: Subject) -> Bool {
+  any step in 0..=steps {
+    request.course(subject).at_step(request.wall.without_shade(), step) is not none
+  }
+}
+
+pub fn has_sun_in_the_open(request: Request, subject: Subject) -> Bool {
+  claim result == is_sunlit_in_the_open(request, subject)
+
+  request.course(subject).best_height(request.wall.without_shade()) is not none
+}
+
 // It has some sun, but would have no requested mark if it weren't named.
 spec fn is_grazed(request: Request, subject: Subject) -> Bool {
   is_by_name(request, subject)
@@ -77,6 +95,8 @@ pub fn requested(request: Request) -> Marks? {
   claim if result is some(found) {
     every subject: Subject {
       found.unlit.has(subject) == (asks_for(request, subject) and not is_sunlit(request, subject))
+        and found.shaded.has(subject)
+          == (asks_for(request, subject) and is_shaded(request, subject))
         and found.grazed.has(subject)
           == (asks_for(request, subject) and is_grazed(request, subject))
     }
@@ -94,11 +114,13 @@ pub fn requested(request: Request) -> Marks? {
     invariant every done in subjects[..at] { has_line_if_lit(request, done, marks.lines) }
     invariant every each: Subject {
       marks.unlit.has(each) == (subjects[..at].has(each) and not is_sunlit(request, each))
+        and marks.shaded.has(each) == (subjects[..at].has(each) and is_shaded(request, each))
         and marks.grazed.has(each) == (subjects[..at].has(each) and is_grazed(request, each))
     }
 
     own_best = request.course(subject).best_height(request.wall) else {
       marks.unlit.push(subject)
+      if has_sun_in_the_open(request, subject) { marks.shaded.push(subject) }
       continue
     }
 

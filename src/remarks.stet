@@ -1,6 +1,6 @@
 // Words what the gardener should know about her dial, or why there's none.
 import ./dial { Dial }
-import ./marks { Marks }
+import ./marks { Marks, has_sun_in_the_open }
 import ./numerals { Numeral }
 import ./request { Request, Subject, asks_for }
 import ./svg
@@ -8,7 +8,14 @@ import ./svg
 // The smallest font size that's easy to read, in millimetres.
 const readable_size = 3.0
 
-pub const no_sun = "the sun never shines on this plate at a whole hour that was asked for"
+// Says why none of the hours has any sun.
+pub fn no_sun(request: Request) -> Text {
+  if request.hour_subjects().any(hour => has_sun_in_the_open(request, hour)) {
+    "the plate is in shade at every whole hour that was asked for"
+  } else {
+    "the sun never shines on this plate at a whole hour that was asked for"
+  }
+}
 
 pub fn no_room(request: Request) -> Text {
   hours = if request.hours is none { "" } else { "fewer --hours, " }
@@ -17,10 +24,11 @@ pub fn no_room(request: Request) -> Text {
 }
 
 pub fn on_marks(request: Request, marks: Marks) -> List<Text> {
-  remark(
-    "left off, since the sun isn't on the plate then",
-    marks.unlit.filter(each => request.names(each)),
-  )
+  remark("left off, since it's always in shade", marks.shaded)
+    + remark(
+      "left off, since the sun isn't on the plate then",
+      marks.unlit.filter(each => request.names(each) and not marks.shaded.has(each)),
+    )
     + remark(
       "kept, but the sun only grazes the plate then, which takes a short pointer",
       marks.grazed,

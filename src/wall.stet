@@ -55,6 +55,8 @@ pub fn Wall.cast(self, sun: Sun) -> Shadow? {
   Shadow { offset, above_horizon, above_plate }
 }
 
+pub fn Wall.without_shade(self) -> Wall { Wall { ..self, shade: Shade {} } }
+
 // Whether the plate is turned toward the north celestial pole, and not the south one.
 pub fn Wall.sees_north_pole(self) -> Bool {
   (_, _, outward) = @axes()
