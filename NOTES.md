@@ -4,6 +4,9 @@
 - **May the base hide one whole piece of a line that shade has broken?** We take rule 3's "whole of
   a line" to mean all of its pieces, so it may, when no side is clear. The numeral then goes by a
   piece that's in view.
+- **What if the base would hide a whole line on every side?** Deep shade can do that, as at the
+  bottom of a well. Rule 3 alone would then take the tallest pointer, even over a numbered hour,
+  against rule 7. We keep rule 7: the base hides a date's curve, even if the pointer is shorter.
 
 ## Rules that must always hold
 1. No mark is drawn for a moment when the sun is below the horizon, behind the wall, or behind
@@ -11,8 +14,8 @@
 2. Every mark that I asked for is on the plate, and so is the pointer's base.
 3. The base covers a mark only if it would on all four sides of the foot, and the same goes for
    hiding the whole of a line or curve. The pointer is the tallest allowed size that keeps to that
-   and to rule 2, on whichever side, and I'm refused for lack of room only if no size does. Only the
-   marks that the sun really reaches count.
+   and to rules 2 and 7, on whichever side, and I'm refused for lack of room only if no size does.
+   Only the marks that the sun really reaches count.
 4. Each hour is numbered exactly once, where I can read it, however many pieces its line has.
 5. The dial tells the truth: the tip's shadow falls on the line of the hour and the curve of the
    date, and the table turns that hour into clock time.

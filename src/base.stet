@@ -41,25 +41,38 @@ spec fn hides_a_line(base: Base, lines: [Line]) -> Bool {
   }
 }
 
+spec fn hides_an_hour(base: Base, lines: [Line]) -> Bool {
+  any line in lines {
+    line.subject is :hour(_)
+      and line.marks.size > 0
+      and every mark in line.marks { is_under(base, mark) }
+  }
+}
+
 // It's on one of the four sides. It covers a mark only if it would on every side, and the same goes
-// for hiding a whole line.
+// for hiding a whole line, and for hiding a whole hour's.
 pub spec fn is_out_of_the_way(base: Base, lines: [Line]) -> Bool {
   choices.has(base)
     and (not covers_a_mark(base, lines) or every side in choices { covers_a_mark(side, lines) })
     and (not hides_a_line(base, lines) or every side in choices { hides_a_line(side, lines) })
+    and (not hides_an_hour(base, lines) or every side in choices { hides_an_hour(side, lines) })
 }
 
 // Returns the sides where the base covers no mark, or else those where it hides no whole line, or
-// else all four. Those with the fewest marks near the foot come first.
+// else those where it hides no whole hour's, or else all four. Those with the fewest marks near the
+// foot come first.
 pub fn best_sides(lines: [Line]) -> List<Base> {
   claim every base: Base { result.has(base) == is_out_of_the_way(base, lines) }
 
   clear = choices.filter(base => not base.covers_any(lines))
   partly_clear = choices.filter(base => not base.hides_any(lines))
+  hours_clear = choices.filter(base => not base.hides_any_hour(lines))
   sides = if not clear.is_empty() {
     clear
   } else if not partly_clear.is_empty() {
     partly_clear
+  } else if not hours_clear.is_empty() {
+    hours_clear
   } else {
     choices
   }
@@ -88,7 +101,17 @@ fn Base.covers_any(self, lines: [Line]) -> Bool {
 fn Base.hides_any(self, lines: [Line]) -> Bool {
   claim if choices.has(self) { result == hides_a_line(self, lines) }
 
-  lines.any(line => not line.marks.is_empty() and line.marks.all(mark => @covers(mark)))
+  lines.any(line => @hides(line))
+}
+
+fn Base.hides_any_hour(self, lines: [Line]) -> Bool {
+  claim if choices.has(self) { result == hides_an_hour(self, lines) }
+
+  lines.any(line => line.subject is :hour(_) and @hides(line))
+}
+
+fn Base.hides(self, line: Line) -> Bool {
+  not line.marks.is_empty() and line.marks.all(mark => @covers(mark))
 }
 
 fn Base.covers(self, mark: Offset) -> Bool {

@@ -1,11 +1,12 @@
 import vectors { Vec2, vec2 }
 import ./dial { Dial, lay_out }
 import ./marks { requested }
-import ./model { AnyWall }
+import ./model { AnyShade, AnyWall }
 import ./plate { Plate }
 import ./pointer { Millimetres, Sizes, tallest }
 import ./request { Anniversary, Hours, Request }
 import ./samples { AnyRequest, facing_sunrise }
+import ./shade { Patch, Shade }
 import ./sun { MonthDay }
 import ./wall { Wall }
 
@@ -60,12 +61,19 @@ fn check_side(dial: Dial) {
   lines = drawn_lines(dial)
   expect not would_hide(dial.base.side(), lines, 1e-5)
     or sides.all(side => would_hide(side, lines, -1e-5))
+
+  // No four hours are close enough together for each side to hide one.
+  expect not would_hide(dial.base.side(), lines[dial.curves.size..], 1e-5)
 }
 
 test "the base covers a drawn line, or hides one, only if it would on every side" (
   drawn: AnyRequest,
 ) {
   check_side(dial_for(drawn.request()) else return)
+}
+
+test "so it is in shade" (drawn: AnyRequest, shade: AnyShade) {
+  check_side(dial_for(drawn.under(shade)) else return)
 }
 
 // The sun comes close to facing these squarely, so their lines pass close to the foot.
@@ -156,4 +164,28 @@ test "no short line by the foot is hidden if another side would leave some of ea
 ) {
   request = request_for(drawn.wall(), if is_small { 20 } else { 1000 })
   check_side(dial_for(request) else panic("there's no dial"))
+}
+
+// Two hours and two dates make a small square round the foot, so each side would hide one of them.
+test "at the bottom of a well, the base hides a date and not a numbered hour" {
+  patches: List<Patch> = [
+    Patch { from: 0.0, to: 360.0, high: 74.0 },
+    Patch { from: 359.0, to: 1.0, high: 83.0 },
+    Patch { from: 179.0, to: 181.0, high: 83.0 },
+  ]
+  wall = Wall { latitude: 0.0, facing: 90.0, tilt: 82.5, shade: Shade { patches } }
+  request = Request {
+    ..request_for(wall, 1000),
+    plate: Plate { width: each(200, 400), height: 300 },
+    hours: Hours { first: 11, last: 12 },
+    anniversaries: [4, 10].map(month => Anniversary {
+      date: MonthDay { month, day: 17 },
+      name: "",
+    }),
+  }
+
+  dial = dial_for(request) else panic("there's no dial")
+  expect dial.hour_lines.size == 2
+  expect choices.all(base => would_hide(base.side(), drawn_lines(dial), 1e-5))
+  check_side(dial)
 }
