@@ -3,7 +3,8 @@
 ## Open questions about the spec
 - **May the base hide one whole piece of a line that shade has broken?** We take rule 3's "whole of
   a line" to mean all of its pieces, so it may, when no side is clear. The numeral then goes by a
-  piece that's in view.
+  piece that's in view (latitude 43, facing 179, tilt 44, 400 by 300, with `--shade 175-185=41-56
+  --shade 175-185=57-90`, at 12:00).
 - **What if the base would hide a whole line on every side?** Deep shade can do that, as at the
   bottom of a well. Rule 3 alone would then take the tallest pointer, even over a numbered hour,
   against rule 7. We keep rule 7: the base hides a date's curve, even if the pointer is shorter.

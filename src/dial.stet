@@ -207,6 +207,11 @@ pub fn Dial.is_near_base(self, point: Point, distance: F64) -> Bool {
   })
 }
 
+// Whether all of the piece is under the pointer's base.
+pub fn Dial.hides(self, piece: Piece) -> Bool {
+  [piece.inner, piece.outer].all(end => @is_near_base(@point(end.offset), 0.0))
+}
+
 pub fn Dial.shows(self, subject: Subject) -> Bool {
   if subject is :hour(hour) { return @hour_lines.any(line => line.hour == hour) }
   @curves.any(curve => curve.subject == subject)

@@ -22,6 +22,7 @@ fn check_hours(dial: Dial) {
 
   for index, line in dial.hour_lines {
     expect lettering.count(">{line.hour}<") == 1
+    expect line.pieces.any(piece => not dial.hides(piece))
     shapes = lines[index].split('<').list()
     expect shapes.size == 1 + line.pieces.size
     for at, piece in line.pieces { check_piece(dial, piece, "<{shapes[at + 1]}") }
@@ -36,9 +37,10 @@ fn check_piece(dial: Dial, piece: Piece, shape: Str) {
     expect (measure(shape, "r") - width).abs() < rounding
     center = vec2(measure(shape, "cx"), measure(shape, "cy"))
     middle = (inner + outer).scale(0.5)
-    spots: List<Point> = if dial.is_near_base(middle, 0.0) { [inner, outer] } else { [middle] }
+    is_moved = dial.is_near_base(middle, 0.0) and not dial.hides(piece)
+    spots: List<Point> = if is_moved { [inner, outer] } else { [middle] }
     expect spots.any(spot => (center - spot).length() < rounding)
-    expect not dial.is_near_base(center, -rounding)
+    expect dial.hides(piece) or not dial.is_near_base(center, -rounding)
   } else {
     expect shape.starts_with("<polyline ") and attribute(shape, "stroke") == ink
     expect (measure(shape, "stroke-width") - width).abs() < rounding
@@ -90,4 +92,13 @@ test "a chink of sun between two patches is a dot on its hour's line" {
   check_hours(dial)
   dotted = groups(draw(dial).drawing.xml(), "hour").filter(line => line.contains("<circle "))
   expect dotted.map(line => (line.count("<circle "), line.count("<polyline "))) == [(1, 2)]
+}
+
+test "a piece that the base hides is drawn too" {
+  crown = Patch { from: 175.0, to: 185.0, low: 41.0, high: 56.0 }
+  shade = Shade { patches: [crown, Patch { ..crown, low: 56.2, high: 90.0 }] }
+  open = AnyRequest { wall: AnyWall { latitude: 43, facing: 179, tilt: 44 } }.request()
+  dial = dial_for(Request { ..open, wall: Wall { ..open.wall, shade } }) else panic("it fits")
+  expect dial.hour_lines.any(line => line.pieces.any(piece => dial.hides(piece)))
+  check_hours(dial)
 }

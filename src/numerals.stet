@@ -41,9 +41,9 @@ fn number_at_size(dial: Dial, size: F64) -> List<Numeral> {
 
 // There's more room at a line's outer end, unless the pointer stands there.
 fn center(dial: Dial, line: HourLine, size: F64) -> Point {
-  whole = Piece { inner: line.pieces[0].inner, outer: line.pieces[line.pieces.size - 1].outer }
-  Segment { start: inner, end: outer } = dial.segment(whole)
-  onward = dial.outward(line, whole).scale(distance_per_size * size)
+  span = span_in_view(dial, line)
+  Segment { start: inner, end: outer } = dial.segment(span)
+  onward = dial.outward(line, span).scale(distance_per_size * size)
   spots = [outer + onward, inner - onward]
   clear = spots.first_where(spot => not dial.is_near_base(spot, radius_per_size * size))
   if clear is some(spot) { return spot }
@@ -51,6 +51,13 @@ fn center(dial: Dial, line: HourLine, size: F64) -> Point {
   // Shrinking is tried first, but it may never free a short line that's right by the base.
   is_small = size <= F64(dial.pointer.height) / 12.0
   if is_small { beside_base(dial, [inner, outer], size) } else { spots[1] }
+}
+
+// Returns the line from end to end, without any piece at either end that the base hides.
+fn span_in_view(dial: Dial, line: HourLine) -> Piece {
+  in_view = line.pieces.filter(piece => not dial.hides(piece))
+  pieces = if in_view.is_empty() { line.pieces } else { in_view }
+  Piece { inner: pieces[0].inner, outer: pieces[pieces.size - 1].outer }
 }
 
 // Steps straight out from an edge of the base, starting at the end that's farthest outside one.

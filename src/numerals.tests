@@ -5,6 +5,7 @@ import ./plate { Plate }
 import ./pointer { Sizes }
 import ./request { Request }
 import ./samples { AnyRequest, BriefHour }
+import ./shade { Patch, Shade }
 import ./wall { Wall }
 
 type Side = Int where 30 <= it <= 1000
@@ -36,13 +37,15 @@ fn check_numerals(dial: Dial) {
       expect apart.x >= 1.28 * size or apart.y >= 0.76 * size
     }
 
-    nearest = dial.hour_lines.min_by(line => {
-      ends = line.pieces.flat_map(piece => [piece.inner, piece.outer])
-      ends.map(end => (dial.point(end.offset) - center).length()).min() else panic("it has ends")
-    })
+    pieces =
+      dial.hour_lines.flat_map(line => line.pieces.map(piece => (line.hour, dial.segment(piece))))
+    (nearest_hour, nearest) = pieces.min_by(((_, piece)) => {
+      min((piece.start - center).length(), (piece.end - center).length())
+    }) else panic("there's an hour")
 
     expect not dial.is_near_base(center, 0.64 * size)
-    expect nearest?.hour == hour
+    expect nearest_hour == hour
+    expect not dial.is_near_base(nearest.start, 0.0) or not dial.is_near_base(nearest.end, 0.0)
     expect size >= min(F64(min(width, height)) / 26.0, F64(dial.pointer.height) / 16.0)
   }
 }
@@ -97,6 +100,17 @@ test "a short line by the foot has its numeral clear of the base" {
   )
 
   sizes = Sizes { shortest: 1, tallest: each(1, 1000) }
+  request = Request { wall, plate: Plate { width: 400, height: 300 }, sizes, min_angle: 15.0 }
+  marks = requested(request) else panic("it's sunlit")
+  check_numerals(lay_out(request, marks) else panic("it fits"))
+}
+
+// The summer's noon sun is only seen through a chink, whose shadow is right by the foot.
+test "a numeral isn't put by a piece that the base hides" {
+  crown = Patch { from: 175.0, to: 185.0, low: 41.0, high: 56.0 }
+  shade = Shade { patches: [crown, Patch { ..crown, low: 57.0, high: 90.0 }] }
+  wall = Wall { latitude: 43.0, facing: 179.0, tilt: 44.0, shade }
+  sizes = Sizes { shortest: 1, tallest: 1000 }
   request = Request { wall, plate: Plate { width: 400, height: 300 }, sizes, min_angle: 15.0 }
   marks = requested(request) else panic("it's sunlit")
   check_numerals(lay_out(request, marks) else panic("it fits"))
