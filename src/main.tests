@@ -380,3 +380,16 @@ test "a refusal blames the shade just when it takes the last hour" with scenario
     expect read_file("dial.svg") is none
   })
 }
+
+test "the sheet lists each patch and the eaves under Wall" with scenarios {
+  with_tool(() => {
+    sheet = run_command("{garden} --shade 350-20=50 --eaves 62.5 --shade 215.25-245=25-40").stdout
+    after_heading = sheet.cut_text(">Wall</text>").1 else panic("there's no heading")
+    texts = after_heading.split_text("</text>").filter_map(each => each.cut_last('>').1)
+    expect texts[1..4] == [
+      "Shade from bearing 350° to 20°, from the horizon up to 50°",
+      "Shade from bearing 215.25° to 245°, from 25° up to 40°",
+      "Eaves overhead, with their edge 62.5° high",
+    ]
+  })
+}

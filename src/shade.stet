@@ -59,6 +59,21 @@ const rounding = 1e-8
 
 pub fn Shade.is_empty(self) -> Bool { @patches.is_empty() and @eaves is none }
 
+// Returns a sentence for each patch, and one for the eaves.
+pub fn Shade.descriptions(self) -> List<Text> {
+  var lines = @patches.map(patch => patch.description())
+  if @eaves is some(eaves) {
+    lines.push("Eaves overhead, with their edge {written(eaves)}° high")
+  }
+
+  lines
+}
+
+fn Patch.description(self) -> Text {
+  bottom: Text = if @low == 0.0 { "the horizon" } else { "{written(@low)}°" }
+  "Shade from bearing {written(@from)}° to {written(@to)}°, from {bottom} up to {written(@high)}°"
+}
+
 pub fn Shade.hides(self, sun: Sight) -> Bool {
   (@eaves is some(eaves) and sun.ahead >= eaves - rounding)
     or @patches.any(patch => patch.hides(sun))

@@ -54,7 +54,9 @@ fn site(request: Request, unit: F64) -> Block {
   wall = request.wall
   place = "{degrees(wall.latitude, "N", "S")}, {degrees(request.longitude, "E", "W")}"
   aspect = "facing {svg.number(wall.facing)}° from true north, leaning {degrees(wall.tilt, "back", "forward")}"
-  section("Wall", [sentence("{place}, {aspect}", unit)], unit)
+  var lines: List<Text> = ["{place}, {aspect}"]
+  lines.append(wall.shade.descriptions())
+  section("Wall", lines.map(line => sentence(line, unit)), unit)
 }
 
 fn degrees(angle: F64, if_positive: Str, if_negative: Str) -> Text {
