@@ -393,3 +393,22 @@ test "the sheet lists each patch and the eaves under Wall" with scenarios {
     ]
   })
 }
+
+test "with shade, the sheet has the hours of sun, whatever --hours says" with scenarios {
+  arguments: Text = each("{under_eaves}", "{bristol} --facing 180 --eaves 55")
+  with_tool(() => {
+    sheet = run_command(arguments).stdout
+    expect sheet.count(">Hours of sun<") == 1
+    cells =
+      groups(sheet, "sunshine")[0].split_text("</text>").filter_map(each => each.cut_last('>').1)
+    expect [2, 6, 10].map(month => "{cells[month]} {cells[13 + month]}")
+      == ["Feb 9.8", "Jun 0.0", "Oct 10.5"]
+  })
+}
+
+test "either option brings that table, even if it shades nothing" with scenarios {
+  with_tool(() => {
+    expect run_command("{garden} --shade 0-1=1").stdout.contains("Hours of sun")
+    expect not run_command(garden).stdout.contains("Hours of sun")
+  })
+}

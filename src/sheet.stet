@@ -5,6 +5,7 @@ import ./cutout
 import ./dial { Dial }
 import ./face
 import ./request { Request }
+import ./sunshine
 import ./svg { Block, Font, Pen }
 
 // Lettering and gaps are in units, which are millimetres unless the plate is wider than this many.
@@ -16,7 +17,10 @@ pub fn draw(request: Request, dial: Dial) -> Text {
   gap = 7.0 * unit
   notes = svg.column([instructions(dial, unit), key(dial, unit), site(request, unit)], 0.6 * gap)
   pointer = svg.row([cutout.draw(dial), notes], gap)
-  svg.page(svg.column([face.draw(dial), clock_table(request, unit), pointer], gap), gap)
+  var blocks: List<Block> = [face.draw(dial), clock_table(request, unit)]
+  if not request.wall.shade.is_empty() { blocks.push(sun_table(request, unit)) }
+  blocks.push(pointer)
+  svg.page(svg.column(blocks, gap), gap)
 }
 
 fn clock_table(request: Request, unit: F64) -> Block {
@@ -26,6 +30,12 @@ fn clock_table(request: Request, unit: F64) -> Block {
     "This gives standard time, {zone}. While the clocks are forward for summer, add that too."
   heading = section("Minutes to add to the dial for clock time", [sentence(advice, unit)], unit)
   svg.column([heading, corrections.draw(request.longitude, request.utc_offset, unit)], 2.0 * unit)
+}
+
+fn sun_table(request: Request, unit: F64) -> Block {
+  meaning = "How long the plate is sunlit on the 15th of each month, if the sky is clear."
+  heading = section("Hours of sun", [sentence(meaning, unit)], unit)
+  svg.column([heading, sunshine.draw(request.wall, request.utc_offset, unit)], 2.0 * unit)
 }
 
 fn instructions(dial: Dial, unit: F64) -> Block {

@@ -57,6 +57,41 @@ pub fn Wall.cast(self, sun: Sun) -> Shadow? {
 
 pub fn Wall.without_shade(self) -> Wall { Wall { ..self, shade: Shade {} } }
 
+// A circle in the sky, of the directions that reach just `level` along a unit vector.
+pub type Rim { axis: Vec3<F64>, level: F64 }
+
+// Returns circles that take in every edge between sunlight and dark.
+pub fn Wall.rims(self) -> List<Rim> {
+  (_, _, outward) = @axes()
+  var rims: List<Rim> = [ring(0.0), Rim { axis: outward, level: 0.0 }]
+  for patch in @shade.patches {
+    rims.extend([ring(patch.low), ring(patch.high), upright(patch.from), upright(patch.to)])
+  }
+
+  // The eaves' edge is in the plane of a wall that overhangs as far as they do.
+  if @shade.eaves is some(eaves) {
+    (_, _, axis) = Wall { latitude: @latitude, facing: @facing, tilt: eaves - 90.0 }.axes()
+    rims.push(Rim { axis, level: 0.0 })
+  }
+
+  rims
+}
+
+// It goes all round at one height.
+fn ring(height: F64) -> Rim {
+  Rim { axis: vec3(0.0, 0.0, 1.0), level: height.to_radians().sin() }
+}
+
+// It rises from the horizon at one bearing, and passes overhead.
+fn upright(bearing: Bearing) -> Rim {
+  Rim { axis: vec3(bearing.to_radians().cos(), -bearing.to_radians().sin(), 0.0), level: 0.0 }
+}
+
+// It's 0 on the rim, and changes sign as the sun crosses it.
+pub fn Wall.depth_inside(self, rim: Rim, sun: Sun) -> F64 {
+  direction(sun, @latitude).dot(rim.axis) - rim.level
+}
+
 // Whether the plate is turned toward the north celestial pole, and not the south one.
 pub fn Wall.sees_north_pole(self) -> Bool {
   (_, _, outward) = @axes()
