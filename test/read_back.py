@@ -11,13 +11,14 @@ from collections import namedtuple
 from itertools import combinations
 from math import atan2, cos, degrees, dist, floor, radians, sin
 
-from sky import SOLSTICE, almanac, hours_apart, sight, sun_angle
+from sky import SOLSTICE, almanac, hours_apart, is_shaded, sight, sun_angle, sun_place
 
-# `hours` is the first and the last, and each of the `marks` is a month and a day.
+# `hours` is the first and the last, and each of the `marks` is a month and a day. Each of the
+# `patches` is two bearings and two heights.
 Site = namedtuple(
     "Site",
-    "latitude facing tilt width height longitude utc_offset min_angle hours marks",
-    defaults=[0, 0, None, None, []],
+    "latitude facing tilt width height longitude utc_offset min_angle hours marks patches eaves",
+    defaults=[0, 0, None, None, [], [], None],
 )
 SVG = "{http://www.w3.org/2000/svg}"
 GARDEN = Site(51.5, 255, 10, 400, 300)
@@ -25,9 +26,10 @@ MONTHS = "Jan Feb Mar Apr May Jun Jul Aug Sep Oct Nov Dec".split()
 
 
 def run(site, *options):
-    values = site._replace(hours=site.hours and "{}-{}".format(*site.hours), marks=None)._asdict()
+    values = site._replace(hours=site.hours and "{}-{}".format(*site.hours), marks=None, patches=None)._asdict()
     arguments = [f"--{name.replace('_', '-')}={value}" for name, value in values.items() if value is not None]
     arguments += [f"--mark={month}-{day}=Day" for month, day in site.marks]
+    arguments += ["--shade={}-{}={}-{}".format(*patch) for patch in site.patches]
     command = [os.environ["PROGRAM"], *arguments, *options]
     return subprocess.run(command, capture_output=True, timeout=50)
 
@@ -76,6 +78,10 @@ def pointer_height(sheet):
     return dist(tip, foot)
 
 
+def has_shade(site):
+    return bool(site.patches or site.eaves)
+
+
 def check_page(site, sheet):
     """The sheet prints at its true size, and no part is off the page or on top of another."""
     left, top, width, height = sheet.get("viewBox").split()
@@ -87,7 +93,7 @@ def check_page(site, sheet):
         if transform := shape.get("transform"):
             right, down = re.fullmatch(r"translate\((\S+) (\S+)\)", transform).groups()
             x, y = x + float(right), y + float(down)
-        if shape.get("class") in ["face", "corrections", "cutout"]:
+        if shape.get("class") in ["face", "corrections", "sunshine", "cutout"]:
             corners[shape.get("class")] = [(x + right, y + down) for right, down in points(shape[0])]
         # Only a curve's name is turned, and nothing is ever scaled.
         if shape.get("class") != "labels":
@@ -98,7 +104,8 @@ def check_page(site, sheet):
     outline = points(groups(sheet, "face")[0][0])
     assert outline == [(0, 0), (site.width, 0), (site.width, site.height), (0, site.height)], site
     bottom = 0
-    for name in ["face", "corrections", "cutout"]:
+    assert list(corners) == ["face", "corrections", *["sunshine"] * has_shade(site), "cutout"], site
+    for name in corners:
         assert all(0 < x < float(width) and bottom < y < float(height) for x, y in corners[name]), (site, name)
         bottom = max(y for _, y in corners[name])
 
@@ -121,6 +128,16 @@ def check_table(site, sheet):
             assert 60 * hours_apart(12 + minutes / 60, on_clock) < 0.55, (site, month, day)
             read.add((month, day))
     assert read == {(month, day) for month in range(1, 13) for day in [5, 15, 25]}
+
+
+def check_sunshine(site, sheet):
+    """Each month's hours of sun are within 0.1 of a count of its half minutes."""
+    cells = words(groups(sheet, "sunshine")[0])
+    assert cells[1:13] == MONTHS
+    for month, text in zip(range(1, 13), cells[14:], strict=True):
+        declination, _ = almanac(month, 15, site.utc_offset)
+        hours = sum(sun_angle(site, (look + 0.5) / 120, declination) > 0 for look in range(24 * 120)) / 120
+        assert re.fullmatch(r"\d+\.\d", text) and abs(float(text) - hours) <= 0.1, (site, month)
 
 
 def is_asked_for(site, hour):
@@ -199,20 +216,20 @@ def is_well_lit(site, hour, declination):
 def check_hour_lines(site, sheet):
     """Each line keeps to one quarter of an hour, and each whole hour's has all of its marks."""
     face, spans = Face(site, sheet), {}
-    whole = [group[0] for group in groups(sheet, "hour")]
+    whole = [piece for group in groups(sheet, "hour") for piece in group]
     for line in whole + list(groups(sheet, "quarters")[0]):
         _, hours, declinations = zip(*face.along(line))
         hour = round(4 * hours[0]) / 4 % 24
         assert all(hours_apart(each, hour) < 0.005 for each in hours), (site, hour)
-        assert hour not in spans and hour.is_integer() == (line in whole), (site, hour)
+        assert (has_shade(site) or hour not in spans) and hour.is_integer() == (line in whole), (site, hour)
         if is_dot(line):
             _, _, declinations = zip(*face.around(line))
-        spans[hour] = (min(declinations), max(declinations))
+        spans.setdefault(hour, []).append((min(declinations), max(declinations)))
 
     for hour in range(24):
         for declination in range(-23, 24):
             if is_asked_for(site, hour) and is_well_lit(site, hour, declination):
-                assert hour in spans and spans[hour][0] <= declination <= spans[hour][1], (site, hour)
+                assert any(low <= declination <= high for low, high in spans.get(hour, [])), (site, hour)
 
     # A quarter's line is on the plate at least where it crosses the equinox's marks.
     for hour in [quarter / 4 for quarter in range(96)]:
@@ -246,7 +263,7 @@ def check_legible(site, sheet):
         color, width = ("fill", "r") if is_dot(line) else ("stroke", "stroke-width")
         assert brightness(line.get(color)) < darkest, site
         assert scale / 60 < float(line.get(width)) < scale / 10, site
-    for (line,) in groups(sheet, "hour"):
+    for line in [piece for group in groups(sheet, "hour") for piece in group]:
         assert is_dot(line) or dist(*points(line)) > 2 * float(line.get("stroke-width")) - 0.003, site
     assert all(brightness(text.get("fill")) < darkest for text in face.iter(f"{SVG}text")), site
 
@@ -276,22 +293,26 @@ def check_names(sheet):
 def check_rules(site, sheet):
     check_page(site, sheet)
     check_table(site, sheet)
+    if has_shade(site):
+        check_sunshine(site, sheet)
     check_curves(site, sheet)
     check_hour_lines(site, sheet)
     check_legible(site, sheet)
     face = Face(site, sheet)
     base = points(groups(sheet, "base")[0][0])
 
-    # Any point on the plate is a shadow from in front of it, so only the horizon needs checking.
+    # Any point on the plate is a shadow from in front of it, so only the horizon and the shade need
+    # checking. The margins are for the SVG's rounding, and for a curve's straight strokes.
     lines = list(groups(sheet, "face")[0].iter(f"{SVG}polyline"))
-    lines += [line for (line,) in groups(sheet, "hour") if is_dot(line)]
+    lines += [piece for group in groups(sheet, "hour") for piece in group if is_dot(piece)]
     for altitude, hour, declination in [sun for line in lines for sun in face.along(line)]:
         assert altitude > -0.02 and abs(declination) < SOLSTICE + 0.02 and is_asked_for(site, hour), (site, hour)
+        assert not has_shade(site) or not is_shaded(site, *sun_place(site, hour, declination), 0.02), (site, hour)
     for x, y in base + [point for line in lines for point in points(line)]:
         assert 0 < x < site.width and 0 < y < site.height, site
 
     numerals = [int(text.text) for text in groups(sheet, "numerals")[0]]
-    hour_lines = [points(group[0]) for group in groups(sheet, "hour")]
+    hour_lines = [[end for piece in group for end in points(piece)] for group in groups(sheet, "hour")]
     assert len(set(numerals)) == len(numerals) == len(hour_lines) > 0, site
     for text in groups(sheet, "numerals")[0]:
         center = center_of(text)
@@ -312,6 +333,10 @@ def best_angles(site):
     )
 
 
+def sunlit_in_the_open(site):
+    return {title for best in best_angles(site._replace(patches=[], eaves=None)) for title in best if best[title] > 0}
+
+
 def check_remarks(site, sheet, said):
     """The remarks name just what's missing from the SVG, and what's kept in a grazing sun."""
 
@@ -324,7 +349,10 @@ def check_remarks(site, sheet, said):
     sunlit = {title for title, angle in best.items() if angle > 0}
     drawn = {f"{hour}:00" for hour in words(groups(sheet, "numerals")[0])} | {title for title, _ in key(sheet)}
     assert drawn <= sunlit, site
-    assert named_in("the sun isn't on the plate") == named - sunlit, site
+    shaded = sunlit_in_the_open(site) - sunlit if has_shade(site) else set()
+    assert named_in("always in shade") == shaded, site
+    assert not shaded or "always in shade" in said.splitlines()[0], site
+    assert named_in("the sun isn't on the plate") == named - sunlit - shaded, site
     assert named_in("the shadow misses the plate") == sunlit - drawn, site
 
     lowest = min(sin(radians(site.min_angle or 15)), 0.8 * sin(radians(max(hours.values()))))
@@ -345,7 +373,9 @@ def check_refusal(site, outcome):
     assert (outcome.returncode, outcome.stdout) == (1, b""), (site, outcome.stderr)
     hours = [hour for hour in range(24) if is_asked_for(site, hour)]
     best = [max(sun_angle(site, hour, SOLSTICE * step / 720) for step in range(-720, 721)) for hour in hours]
-    assert (b"never shines" in outcome.stderr) == (max(best) == 0), site
+    is_in_shade = max(best) == 0 and any(title.endswith(":00") for title in sunlit_in_the_open(site))
+    assert (b"in shade at every whole hour" in outcome.stderr) == is_in_shade, site
+    assert (b"never shines" in outcome.stderr) == (max(best) == 0 and not is_in_shade), site
     if max(best) > 0:
         minutes = [minute / 60 for minute in range(1440) if is_asked_for(site, minute / 60)]
         for month, day in site.marks:
@@ -417,6 +447,44 @@ for _ in range(150):
         check_dial(site, outcome)
     else:
         check_refusal(site, outcome)
+
+# A house, a tree and a hedge.
+for site in [
+    GARDEN._replace(patches=[(240, 310, 0, 25)]),
+    GARDEN._replace(patches=[(215, 245, 25, 40)]),
+    Site(51.45, 180, 90, 400, 300, patches=[(0, 360, 0, 25)]),
+]:
+    check_tallest(site, check_dial(site, run(site)))
+
+
+def any_patch():
+    start, low = chance.uniform(0, 360), chance.choice([0, chance.uniform(0, 60)])
+    return start, (start + chance.uniform(2, 120)) % 360, low, min(low + chance.uniform(2, 50), 90)
+
+
+for _ in range(50):
+    latitude = chance.uniform(-70, 70)
+    site = Site(
+        latitude,
+        facing=(chance.uniform(-120, 120) + 180 * (latitude > 0)) % 360,
+        tilt=chance.uniform(-10, 90),
+        width=chance.randint(200, 900),
+        height=chance.randint(200, 900),
+        utc_offset=chance.randint(-12, 14),
+        hours=chance.choice([None, chance.sample(range(24), 2)]),
+        marks=chance.sample(year, chance.randint(0, 2)),
+        patches=[any_patch() for _ in range(chance.randint(1, 6))],
+        eaves=chance.choice([None, chance.uniform(10, 85)]),
+    )
+    outcome = run(site)
+    if outcome.returncode == 0:
+        check_dial(site, outcome)
+    else:
+        check_refusal(site, outcome)
+
+# A skyline that's given degree by degree.
+skyline = GARDEN._replace(patches=[(start, start + 1, 0, chance.uniform(5, 30)) for start in range(360)])
+check_rules(skyline, sheet_for(skyline))
 
 check_names(sheet_for(GARDEN._replace(marks=[(5, 2), (10, 20)])))
 

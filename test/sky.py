@@ -1,7 +1,7 @@
 """A model of the sun for read_back.py. It uses other formulas than the program does."""
 import calendar
 from datetime import datetime, timedelta
-from math import asin, atan2, cos, degrees, hypot, radians, sin
+from math import asin, atan, atan2, cos, degrees, hypot, radians, sin, tan
 from statistics import mean
 
 SOLSTICE = 23.436
@@ -42,13 +42,31 @@ def sight(site, x, y):
     return degrees(altitude), hour, degrees(asin(polar))
 
 
-def sun_angle(site, hour, declination):
-    """Returns the sun's angle off the plate, or 0 if it's below the horizon or behind the wall."""
-    latitude, tilt, north = radians(site.latitude), radians(site.tilt), radians(declination)
-    turn = radians(15 * (hour - 12))
+def sun_place(site, hour, declination):
+    """Returns the sun's altitude and azimuth, in radians."""
+    latitude, north, turn = radians(site.latitude), radians(declination), radians(15 * (hour - 12))
     rise = sin(latitude) * sin(north) + cos(latitude) * cos(north) * cos(turn)
     south = sin(latitude) * cos(north) * cos(turn) - cos(latitude) * sin(north)
     west = cos(north) * sin(turn)
-    aside = atan2(-west, -south) - radians(site.facing)
-    off_plate = rise * sin(tilt) + hypot(south, west) * cos(tilt) * cos(aside)
-    return degrees(asin(min(off_plate, 1))) if min(rise, off_plate) > 2e-6 else 0
+    return atan2(rise, hypot(south, west)), atan2(-west, -south)
+
+
+def is_shaded(site, altitude, azimuth, margin=0):
+    """Whether a sun at those angles, in radians, is at least `margin` degrees inside the shade."""
+    height = degrees(altitude)
+    if site.eaves and height >= degrees(atan(tan(radians(site.eaves + margin)) * cos(azimuth - radians(site.facing)))) + margin:
+        return True
+    aside = margin / cos(altitude)
+    return any(
+        low + margin <= height <= high - margin and aside <= (degrees(azimuth) - start) % 360 <= ((end - start) % 360 or 360) - aside
+        for start, end, low, high in site.patches
+    )
+
+
+def sun_angle(site, hour, declination):
+    """Returns the sun's angle off the plate, or 0 if it's below the horizon, behind the wall or shaded."""
+    altitude, azimuth = sun_place(site, hour, declination)
+    tilt = radians(site.tilt)
+    off_plate = sin(altitude) * sin(tilt) + cos(altitude) * cos(tilt) * cos(azimuth - radians(site.facing))
+    is_lit = min(sin(altitude), off_plate) > 2e-6 and not is_shaded(site, altitude, azimuth)
+    return degrees(asin(min(off_plate, 1))) if is_lit else 0
