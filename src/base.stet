@@ -58,29 +58,37 @@ pub spec fn is_out_of_the_way(base: Base, lines: [Line]) -> Bool {
     and (not hides_an_hour(base, lines) or every side in choices { hides_an_hour(side, lines) })
 }
 
-// Returns the sides where the base covers no mark, or else those where it hides no whole line, or
-// else those where it hides no whole hour's, or else all four. Those with the fewest marks near the
-// foot come first.
+// Returns the sides where the base is out of the way. Those with the fewest marks near the foot
+// come first.
 pub fn best_sides(lines: [Line]) -> List<Base> {
   claim every base: Base { result.has(base) == is_out_of_the_way(base, lines) }
 
-  clear = choices.filter(base => not base.covers_any(lines))
-  partly_clear = choices.filter(base => not base.hides_any(lines))
-  hours_clear = choices.filter(base => not base.hides_any_hour(lines))
-  sides = if not clear.is_empty() {
-    clear
-  } else if not partly_clear.is_empty() {
-    partly_clear
-  } else if not hours_clear.is_empty() {
-    hours_clear
-  } else {
-    choices
-  }
-
+  sides = sides_out_of_the_way(lines)
   near = lines
     .flat_map(line => line.marks)
     .filter(mark => max(mark.x.abs(), mark.y.abs()) <= parts_per_height)
   sides.sorted_by(base => near.count(mark => base.opens_toward(mark)))
+}
+
+// Returns the sides where the base covers no mark, or else those where it hides no whole line, or
+// else those where it hides no whole hour's, or else all four.
+fn sides_out_of_the_way(lines: [Line]) -> List<Base> {
+  claim every base: Base { result.has(base) == is_out_of_the_way(base, lines) }
+
+  prove every base: Base {
+    if hides_an_hour(base, lines) { hides_a_line(base, lines) }
+  }
+
+  prove every base: Base {
+    if hides_a_line(base, lines) { covers_a_mark(base, lines) }
+  }
+
+  clear = choices.filter(base => not base.covers_any(lines))
+  if not clear.is_empty() { return clear }
+  partly_clear = choices.filter(base => not base.hides_any(lines))
+  if not partly_clear.is_empty() { return partly_clear }
+  hours_clear = choices.filter(base => not base.hides_any_hour(lines))
+  if hours_clear.is_empty() { choices } else { hours_clear }
 }
 
 pub fn Base.corners(self) -> List<Offset> { [Offset { x: 0, y: 0 }, @left, @right] }

@@ -92,6 +92,11 @@ pub fn lay_out(request: Request, marks: Marks) -> Dial? {
       and every curve in dial.curves { is_true_curve(request, dial.pointer, curve) }
   }
 
+  // Nor does a quarter line cross the shade, or any other gap.
+  claim if result is some(dial) {
+    every line in dial.quarter_lines { is_true_quarter(request, dial.pointer, line) }
+  }
+
   // Nothing is drawn for an hour or a date that has no sun.
   claim if result is some(dial) {
     every line in dial.hour_lines { is_sunlit(request, :hour(line.hour)) }
@@ -299,12 +304,20 @@ fn hour_line(request: Request, pointer: Pointer, hour: Hour) -> HourLine? {
 }
 
 fn quarter_lines(request: Request, pointer: Pointer) -> List<QuarterLine> {
+  claim every line in result { is_true_quarter(request, pointer, line) }
+
   var lines = List<QuarterLine>()
   for hour in 0..24 {
+    invariant every line in lines { is_true_quarter(request, pointer, line) }
+
     if not request.has_hour_after(hour) { continue }
     for minute in [15, 30, 45] {
+      invariant every line in lines { is_true_quarter(request, pointer, line) }
+
       course = through_year(F64(hour) + F64(minute) / 60.0)
       for piece in pieces_on_plate(request, pointer, course) {
+        invariant every line in lines { is_true_quarter(request, pointer, line) }
+
         if piece.inner.offset != piece.outer.offset {
           lines.push(QuarterLine { hour, minute, piece })
         }
@@ -321,12 +334,25 @@ fn pieces_on_plate(request: Request, pointer: Pointer, course: Course) -> List<P
   claim misses_no_step(request, pointer, course, result)
   claim result.size == 0 or any step in 0..=steps { course.at_step(request.wall, step) is not none }
 
-  // The lines fan out from the shadow of the pole that's in front of the plate, and a course runs
-  // from south to north.
   runs = runs_on_plate(request, pointer, course)
-  if request.wall.sees_north_pole() {
-    runs.reversed().map(run => Piece { inner: run[run.size - 1], outer: run[0] })
-  } else {
-    runs.map(run => Piece { inner: run[0], outer: run[run.size - 1] })
+  var pieces = List<Piece>()
+  for at, run in runs {
+    invariant pieces.size == at
+    invariant every piece in pieces { is_true_piece(request, pointer, course, piece) }
+    invariant every step in 0..=steps {
+      if any done in runs[..at] { takes_in(course, request.wall, done, step) } {
+        any piece in pieces { crosses(request, course, piece, step) }
+      }
+    }
+
+    // The lines fan out from the shadow of the pole that's in front of the plate.
+    (southmost, northmost) = (run[0], run[run.size - 1])
+    if request.wall.sees_north_pole() {
+      pieces.insert(0, Piece { inner: northmost, outer: southmost })
+    } else {
+      pieces.push(Piece { inner: southmost, outer: northmost })
+    }
   }
+
+  pieces
 }

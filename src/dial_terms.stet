@@ -78,6 +78,11 @@ spec fn is_true_line(request: Request, pointer: Pointer, line: HourLine) -> Bool
     and every piece in line.pieces { is_true_piece(request, pointer, course, piece) }
 }
 
+spec fn is_true_quarter(request: Request, pointer: Pointer, line: QuarterLine) -> Bool {
+  course = through_year(F64(line.hour) + F64(line.minute) / 60.0)
+  is_true_piece(request, pointer, course, line.piece)
+}
+
 // No run crosses a step whose shadow is missing or off the plate.
 spec fn keeps_gaps(request: Request, pointer: Pointer, course: Course, runs: [Run]) -> Bool {
   every step in 0..=steps {

@@ -82,6 +82,13 @@ fn main() -> u8 {
     }
   }
 
+  // It's laid out for the shade that she gave.
+  claim before lay_out(asked, _) {
+    any cli.read<Options>(_, _, _, _, _) returned given {
+      identical(asked.wall.shade, Shade { patches: given.patches, eaves: given.eaves })
+    }
+  }
+
   options = cli.read<Options>("sundial") catch e { return cli.report(e) }
   request = options.request()
   marks = requested(request) else return give_up(1, remarks.no_sun(request))

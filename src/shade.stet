@@ -74,12 +74,40 @@ fn Patch.description(self) -> Text {
   "Shade from bearing {written(@from)}° to {written(@to)}°, from {bottom} up to {written(@high)}°"
 }
 
+// The sun is behind something, or within `margin` of its edge.
+pub spec fn is_behind(shade: Shade, sun: Sight, margin: F64) -> Bool {
+  (shade.eaves is some(eaves) and sun.ahead >= eaves - margin)
+    or any patch in shade.patches { is_in(patch, sun, margin) }
+}
+
+spec fn is_in(patch: Patch, sun: Sight, margin: F64) -> Bool {
+  patch.low - margin <= sun.height <= patch.high + margin
+    and (sun.height >= 90.0 - margin
+      or is_on_arc(patch, sun.bearing, margin)
+      or (sun.bearing <= margin and is_on_arc(patch, 360.0, 0.0))
+      or (sun.bearing >= 360.0 - margin and is_on_arc(patch, 0.0, 0.0)))
+}
+
+spec fn is_on_arc(patch: Patch, bearing: F64, margin: F64) -> Bool {
+  if patch.from < patch.to {
+    patch.from - margin <= bearing <= patch.to + margin
+  } else {
+    not (patch.to + margin < bearing < patch.from - margin)
+  }
+}
+
 pub fn Shade.hides(self, sun: Sight) -> Bool {
+  claim if is_behind(self, sun, 0.0) { result }
+  claim if result { is_behind(self, sun, 1e-6) }
+
   (@eaves is some(eaves) and sun.ahead >= eaves - rounding)
     or @patches.any(patch => patch.hides(sun))
 }
 
 fn Patch.hides(self, sun: Sight) -> Bool {
+  claim if is_in(self, sun, 0.0) { result }
+  claim if result { is_in(self, sun, 1e-6) }
+
   is_overhead = sun.height >= 90.0 - rounding
   @low - rounding <= sun.height <= @high + rounding and (is_overhead or @spans(sun.bearing))
 }

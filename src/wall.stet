@@ -1,6 +1,6 @@
 // Where the tip of a pointer throws its shadow on a wall. Angles are in degrees.
 import vectors { Vec2, Vec3, vec2, vec3 }
-import ./shade { Shade, Sight }
+import ./shade { Shade, Sight, is_behind }
 
 pub type Latitude = F64 where -90.0 <= it <= 90.0, "has to be from -90 to 90"
 pub type Bearing = F64 where 0.0 <= it <= 360.0, "has to be from 0 to 360"
@@ -38,8 +38,19 @@ pub type Shadow {
 // this low counts as dark, which also keeps a shadow within a Reach.
 const lowest_sun = 2e-6
 
+spec fn is_dark(wall: Wall, sun: Sun) -> Bool {
+  toward_sun = direction(sun, wall.latitude)
+  not (toward_sun.z > 2e-6 and toward_sun.dot(wall.axes().2) > 2e-6)
+}
+
 // Returns none if the sun is below the horizon, behind the wall or in the shade.
 pub fn Wall.cast(self, sun: Sun) -> Shadow? {
+  spec seen = @sight(direction(sun, @latitude))
+  claim if is_behind(@shade, seen, 0.0) { result is none }
+
+  // No other sun is lost to the shade.
+  claim if not is_behind(@shade, seen, 1e-6) { (result is none) == is_dark(self, sun) }
+
   toward_sun = direction(sun, @latitude)
   (right, up, outward) = @axes()
   above_horizon = toward_sun.z
