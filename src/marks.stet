@@ -52,19 +52,17 @@ pub spec fn is_sunlit(request: Request, subject: Subject) -> Bool {
 
 // It has no sun, but would have some without the shade.
 spec fn is_shaded(request: Request, subject: Subject) -> Bool {
-  not is_sunlit(request, subject) and is_sunlit_in_the_open(request, subject)
-}
-
-pub spec fn is_sunlit_in_the_open(request: Request, subject: Subject) -> Bool {
-  any step in 0..=steps {
+  not is_sunlit(request, subject) and any step in 0..=steps {
     request.course(subject).at_step(request.wall.without_shade(), step) is not none
   }
 }
 
-pub fn has_sun_in_the_open(request: Request, subject: Subject) -> Bool {
-  claim result == is_sunlit_in_the_open(request, subject)
+// Whether a subject that has no sun would have some without the shade.
+pub fn is_lost_to_shade(request: Request, unlit: Subject) -> Bool {
+  claim if not is_sunlit(request, unlit) { result == is_shaded(request, unlit) }
 
-  request.course(subject).best_height(request.wall.without_shade()) is not none
+  not request.wall.shade.is_empty()
+    and request.course(unlit).best_height(request.wall.without_shade()) is not none
 }
 
 // It has some sun, but would have no requested mark if it weren't named.
@@ -120,7 +118,7 @@ pub fn requested(request: Request) -> Marks? {
 
     own_best = request.course(subject).best_height(request.wall) else {
       marks.unlit.push(subject)
-      if has_sun_in_the_open(request, subject) { marks.shaded.push(subject) }
+      if is_lost_to_shade(request, subject) { marks.shaded.push(subject) }
       continue
     }
 

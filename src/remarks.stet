@@ -1,6 +1,6 @@
 // Words what the gardener should know about her dial, or why there's none.
 import ./dial { Dial }
-import ./marks { Marks, has_sun_in_the_open }
+import ./marks { Marks, is_lost_to_shade }
 import ./numerals { Numeral }
 import ./request { Request, Subject, asks_for }
 import ./svg
@@ -10,7 +10,7 @@ const readable_size = 3.0
 
 // Says why none of the hours has any sun.
 pub fn no_sun(request: Request) -> Text {
-  if request.hour_subjects().any(hour => has_sun_in_the_open(request, hour)) {
+  if request.hour_subjects().any(hour => is_lost_to_shade(request, hour)) {
     "the plate is in shade at every whole hour that was asked for"
   } else {
     "the sun never shines on this plate at a whole hour that was asked for"
