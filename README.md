@@ -2,7 +2,8 @@
 
 Lays out a sundial on a surface facing any direction, drawing only the hours when sunlight can
 reach it. It writes one SVG, at true size, with the face, a pointer to cut out and fold, and a
-monthly table of corrections to clock time.
+monthly table of corrections to clock time. It can allow for the houses, trees and eaves that shade
+the wall.
 
 ## Running it
 
@@ -32,24 +33,61 @@ It also warns if the numerals are under 3 mm. An hour line that's too short to s
 It exits with 1 if no dial is possible, 2 for a wrong option, and 3 if the SVG can't be written.
 A closed pipe ends it quietly with 141.
 
+## Shade
+
+This is the wall in Bristol, with a house to its west, a tree's crown and eaves:
+
+    tmp/main --latitude 51.45 --longitude -2.59 --utc-offset 0 --facing 255 --tilt 10 \
+      --width 400 --height 300 --shade 270-310=12.5 --shade 215-245=25-40 --eaves 70 --out dial.svg
+
+- `--shade FROM-TO=HIGH` hides the sky from bearing FROM clockwise to TO, from the horizon up to
+  HIGH. Bearings are true, from 0 to 360. `350-20` runs through north, and `0-360` is all round.
+- `--shade FROM-TO=LOW-HIGH` hides only from LOW up to HIGH. Heights are from 0 to 90. Either form
+  can be repeated, and patches may overlap.
+- `--eaves ANGLE` is the height of a level edge overhead, above 0 and below 90. The edge runs on
+  without end to left and right, and hides all the sky above and behind it.
+
+Lines and curves stop at the shade and go on beyond it, and the pointer is sized for what's left.
+The sheet lists the shade, and gains a table of the hours of sun on the 15th of each month.
+
+**The angles are seen from the plate's middle, and are taken to hold for the whole plate.** That's
+nearly true of a house across the garden. Something close, such as low eaves over a tall plate,
+really shades one part of the plate before another, and the dial doesn't show that.
+
+To measure them, put your eye where the plate's middle will be.
+
+- **Bearings.** Sight the left side of the house or tree with a compass, for FROM, and its right
+  side, for TO. Correct both to true north: add the local magnetic declination if it's east, and
+  subtract it if it's west.
+- **Heights.** Sight its top with a clinometer, or along a protractor with a plumb line, for HIGH.
+  For LOW, sight the underside of the crown. Measure up from level, even if the wall leans. Give a
+  sloping roof as several patches side by side.
+- **Eaves.** Look straight out along `--facing`, and sight their outer edge. With a tape, the angle
+  is atan(rise / reach), where the edge is `rise` above the plate's middle and `reach` out from it,
+  measured level. A rise of 1000 mm and a reach of 700 mm give 55 degrees.
+
 ## What's proved
 
 The proofs run from the request to the laid-out dial, and stop before the SVG. They take the sun's
-position and its shadow as the program works them out, and are about calls that return. A *step* is
-one of the 1,441 moments at which an hour line or a date curve is followed.
+position, bearing, height and shadow as the program works them out, and are about calls that return.
+A *step* is one of the 1,441 moments at which an hour line or a date curve is followed.
 
 - **Sunlight.** A shadow exists only if the sun is above both the horizon and the plate. A dial's
-  lines hold nothing but shadows, and no stretch of a date curve bridges a step that's dark or off
-  the plate.
+  lines hold nothing but shadows, and no piece of an hour line, a quarter line or a date curve
+  bridges a step that's dark, shaded or off the plate.
+- **Shade.** The dial is laid out for the patches and eaves that were read from the options. There's
+  no shadow when the sun is behind one of them, or on its edge. They take away no other shadow,
+  unless the sun is within a millionth of a degree of an edge.
 - **The requested marks.** At each step, a shadow that NOTES.md calls requested falls inside the
   plate's border. If it's a date's, it's a point of that date's curve. If it's an hour's, that hour
-  has a line, which runs from its first shadow on the plate to its last, even if those are the same
-  point. The base is inside the border too.
+  has a line. Each step whose shadow is on the plate is between the ends of one of that line's
+  pieces, even if those are the same point. The base is inside the border too.
 - **True lines.** Each hour line and date curve was asked for, and is made of shadows of that hour or
   date that are inside the border.
 - **The base.** It covers a step's requested mark only if it would cover a requested mark on all
   four sides of the foot. It covers all of an hour's or a date's requested marks only if, on each
-  side, it would cover some hour's or date's at every step. What's left in view may be very little.
+  side, it would cover some hour's or date's at every step. It covers all of an hour's only if, on
+  each side, it would cover all of some hour's. What's left in view may be very little.
 - **The pointer.** The dial that's drawn is for `--width` and `--height`, and its pointer is from
   `--min-pointer` to `--max-pointer`. No taller allowed pointer would keep the requested marks and
   the base inside the border, wherever it stood, with its base on any side that those rules allow.
@@ -58,9 +96,10 @@ one of the 1,441 moments at which an hour line or a date curve is followed.
 - **Numerals.** Every dial has an hour line. No hour has two lines, each hour line gets exactly one
   numeral, and there are no other numerals.
 - **The lists behind the remarks.** Of the hours and dates that were asked for, those listed as unlit
-  are just the ones with no shadow at any step, and none of them has a line. Those listed as missing
-  the plate are just the rest that have no line. Those listed as grazed are just the named, sunlit
-  ones that would have no requested mark if they weren't named.
+  are just the ones with no shadow at any step, and none of them has a line. Those listed as shaded
+  are just the unlit ones that would have a shadow at some step without the shade. Those listed as
+  missing the plate are just the sunlit ones that have no line. Those listed as grazed are just the
+  named, sunlit ones that would have no requested mark if they weren't named.
 
 ## What's checked at run time
 
@@ -73,21 +112,25 @@ one of the 1,441 moments at which an hour line or a date curve is followed.
 
 - The sun's position and the corrections, against published values and a second set of formulas.
 - The trigonometry, and which moments belong to an hour or a date, against a model that works back
-  from each shadow to the sun.
-- What lies between two steps, and between the two ends of an hour line. A model that knows only the
-  rules sizes the pointer for generated walls, hours, anniversaries and sizes, and has to agree to
-  within 0.02 mm before rounding down.
+  from each shadow to the sun. That includes the sun's bearing and height, and its angle under the
+  eaves.
+- Reading `--shade`, and listing the shade on the sheet.
+- The hours of sun, against a model that looks every five seconds.
+- What lies between two steps, and between the two ends of a piece of an hour line. A model that
+  knows only the rules sizes the pointer for generated walls, shade, hours, anniversaries and sizes,
+  and has to agree to within 0.02 mm before rounding down.
 - The border's width, and turning a shadow's place into millimetres on the page.
 - The side that the base takes, against the lines that are drawn. Where several sides allow the same
-  pointer, just a few examples check the choice.
+  pointer, just a few examples check the choice. That some side always leaves every hour in view.
 - That numerals and names are on the plate and beside their own lines, and that names are clear of
-  other lettering.
-- That a short hour line becomes a dot, and the dot's size, colour and place.
+  other lettering. That a numeral is by a piece that's in view.
+- That a short hour line or piece becomes a dot, and the dot's size, colour and place.
 - Wording and printing the remarks, which includes picking the named hours and dates from the unlit
-  ones. The same goes for the warning about small numerals, and the advice in a refusal.
-- The quarter-hour lines, and that the other options reach the dial.
-- Writing the SVG. test/read_back.py measures some 170 of the built program's drawings. It checks the
+  ones, and keeping the shaded ones out of that remark. The same goes for the warning about small
+  numerals, the advice in a refusal, and whether a refusal blames the shade.
+- That no quarter-hour line is left out, and that the other options reach the dial.
+- Writing the SVG. test/read_back.py measures some 220 of the built program's drawings. It checks the
   true size, that each stroke is sunlit and true along its whole length, that no well-lit moment is
-  missing, that the lines and numerals can be made out, the key's colours, every cell of the table,
+  missing, that the lines and numerals can be made out, the key's colours, every cell of the tables,
   that the cutout fits the face, and that the remarks agree with the drawing. How the names are
   turned is checked on one wall.
