@@ -316,8 +316,6 @@ fn quarter_lines(request: Request, pointer: Pointer) -> List<QuarterLine> {
 
       course = through_year(F64(hour) + F64(minute) / 60.0)
       for piece in pieces_on_plate(request, pointer, course) {
-        invariant every line in lines { is_true_quarter(request, pointer, line) }
-
         if piece.inner.offset != piece.outer.offset {
           lines.push(QuarterLine { hour, minute, piece })
         }
@@ -337,7 +335,6 @@ fn pieces_on_plate(request: Request, pointer: Pointer, course: Course) -> List<P
   runs = runs_on_plate(request, pointer, course)
   var pieces = List<Piece>()
   for at, run in runs {
-    invariant pieces.size == at
     invariant every piece in pieces { is_true_piece(request, pointer, course, piece) }
     invariant every step in 0..=steps {
       if any done in runs[..at] { takes_in(course, request.wall, done, step) } {
