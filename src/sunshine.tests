@@ -36,9 +36,17 @@ test "a sun that just touches the shade at noon loses no time" {
 }
 
 // The model looks every five seconds, so it's out by half of that at each of 30 edges at most.
-test "the hours of sun are the model's" (any_wall: AnyWall, shade: AnyShade, tenths: Tenths) {
-  (wall, declination) = (shade.on(any_wall.wall()), F64(tenths) / 10.0)
+fn compare_with_model(wall: Wall, declination: F64) {
   looks = List.filled_by(24 * 720, look => (F64(look) + 0.5) / 720.0)
   lit = looks.count(hour => spot(wall, hour, declination) is not none)
   expect (sunlit_hours(wall, declination) - F64(lit) / 720.0).abs() < 0.021
+}
+
+test "the hours of sun are the model's" (any_wall: AnyWall, shade: AnyShade, tenths: Tenths) {
+  compare_with_model(shade.on(any_wall.wall()), F64(tenths) / 10.0)
+}
+
+test "so they are when the sun lingers on the horizon, or in the wall's plane" {
+  (latitude, tilt) = each((89.0, 0.0), (45.0, 44.0))
+  compare_with_model(Wall { latitude, facing: 0.0, tilt }, 1.0)
 }

@@ -74,7 +74,10 @@ pub type Rim { axis: Vec3<F64>, level: F64 }
 // Returns circles that take in every edge between sunlight and dark.
 pub fn Wall.rims(self) -> List<Rim> {
   (_, _, outward) = @axes()
-  var rims: List<Rim> = [ring(0.0), Rim { axis: outward, level: 0.0 }]
+  var rims: List<Rim> = [
+    Rim { axis: vec3(0.0, 0.0, 1.0), level: lowest_sun },
+    Rim { axis: outward, level: lowest_sun },
+  ]
   for patch in @shade.patches {
     rims.extend([ring(patch.low), ring(patch.high), upright(patch.from), upright(patch.to)])
   }
