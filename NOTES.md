@@ -1,13 +1,7 @@
 # Notes
 
 ## Open questions about the spec
-- **May the base hide one whole piece of a line that shade has broken?** We take rule 3's "whole of
-  a line" to mean all of its pieces, so it may, when no side is clear. The numeral then goes by a
-  piece that's in view (latitude 43, facing 179, tilt 44, 400 by 300, with `--shade 175-185=41-56
-  --shade 175-185=57-90`, at 12:00).
-- **What if the base would hide a whole line on every side?** Deep shade can do that, as at the
-  bottom of a well. Rule 3 alone would then take the tallest pointer, even over a numbered hour,
-  against rule 7. We keep rule 7: the base hides a date's curve, even if the pointer is shorter.
+None.
 
 ## Rules that must always hold
 1. No mark is drawn for a moment when the sun is below the horizon, behind the wall, or behind
@@ -25,6 +19,8 @@
    that I can see.
 8. An hour or a date that a remark says is missing is never drawn. Each one that I asked for, and
    that's sunlit but isn't drawn, is named in a remark.
+9. With `--summer-time`, each numeral is one hour ahead of the sun time on its line. Without it,
+   each numeral is that sun time.
 
 ## Other rules
 - The requested marks are the hour lines and date curves while the sun is at least `--min-angle` off
@@ -35,7 +31,13 @@
 - A shorter pointer is taken to keep the marks clear of its base. A west wall at latitude 51.45, 400
   by 300, gets 72 mm, where 77 mm would fit with its base over some lines. If every side covers
   something, the tallest pointer wins, though a shorter one might cover less.
-- The dial shows local sun time, on a 24-hour clock, with faint unnumbered lines at the quarters.
+- The base hides the whole of a line only if it hides all of its pieces. So when no side is clear,
+  it may hide one whole piece, and the numeral then goes by a piece that's in view.
+- If the base would hide a whole line on every side, it hides a date's curve and not an hour, even
+  if the pointer is then shorter.
+- The lines are for local sun time, on a 24-hour clock, with faint unnumbered ones at the quarters.
+- With `--summer-time`, each hour line has the next hour's number, all year round, and 23 becomes 0.
+  `--hours` and the remarks go by those numbers. A remark lists its hours upward from 0:00.
 - An hour line, or a piece of one, that's shorter than twice its own width, even one of no length,
   is a round dot. The dot has the hour lines' colour, is twice their width across, and is centred on
   the piece's middle. Its centre is the mark, and it counts as that hour's line. Quarter lines and
@@ -45,7 +47,8 @@
   does an hour's dot that falls within the larger dot at the pointer's foot.
 - A date curve that's too short to see counts as drawn, so it's in the key and gets no remark.
 - The table is for the 5th, 15th and 25th of each month. It allows for the longitude and gives
-  standard time, so summer time is the reader's to add.
+  standard time, so summer time is the reader's to add. With `--summer-time` the same figures give
+  summer time, and the sentence over them has `--utc-offset` plus one.
 - The sun is its centre, without refraction. One that's exactly on the horizon, or in the wall's
   plane, counts as dark.
 - A moment when the sun is behind a `--shade` patch or the `--eaves` counts as dark in every rule.
@@ -53,7 +56,7 @@
 - Hour lines, quarter lines and date curves stop at the shade and go on beyond it. Every sunlit
   piece on the plate is drawn, and an hour's numeral is beside an end of one of its pieces.
 - Dates are averaged over the leap cycle from 2028 to 2031, and each uses the sun's declination at
-  noon by the clock. So a curve also serves the matching date on the other side of the solstice.
+  noon, standard time. So a curve also serves the matching date on the other side of the solstice.
 - The sun is followed in 1,440 steps along each hour line and date curve, so sunlight or shade
   that falls between two steps may be missed. The sun's best height over the plate is the best at a
   step.
