@@ -8,6 +8,7 @@ import ./course {
   Course, Run, is_between, is_on, is_within, passes_through, steps, takes_in, through_year,
 }
 import ./marks { Marks, an_hour_is_requested, is_mark, is_requested, is_sunlit, requested }
+import ./numbering { Numbering }
 import ./plate { Plate, Point, Segment }
 import ./pointer { Pointer, lands_on, tallest, will_do }
 import ./request { Request, Subject, asks_for }
@@ -35,6 +36,7 @@ pub type Dial {
   pub readonly plate: Plate,
   pub readonly pointer: Pointer,
   pub readonly base: Base,
+  pub readonly numbering: Numbering,
   pub readonly hour_lines: List<HourLine>,
   pub readonly quarter_lines: List<QuarterLine>,
   pub readonly curves: List<DateCurve>,
@@ -123,6 +125,7 @@ pub fn lay_out(request: Request, marks: Marks) -> Dial? {
     plate: request.plate,
     pointer,
     base,
+    numbering: request.numbering,
     hour_lines: hour_lines(request, pointer),
     quarter_lines: quarter_lines(request, pointer),
     curves: date_curves(request, pointer),

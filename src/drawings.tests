@@ -7,6 +7,11 @@ pub fn groups(drawing: Str, class: Str) -> List<Text> {
   pieces[1..].map(piece => "{piece.cut_text("</g>").0.trim()}")
 }
 
+// Returns each text element of a group, with what it says.
+pub fn texts(group: Str) -> List<(Text, Text)> {
+  group.split_text("</text>").filter_map(shape => ("{shape}", "{try shape.cut_last('>').1}"))
+}
+
 pub fn attribute(shape: Str, name: Str) -> Text {
   rest = shape.cut_text(" {name}=\"").1 else panic("the shape has no such attribute")
   rest.cut('"').0

@@ -94,7 +94,7 @@ fn draw_quarter(dial: Dial, line: QuarterLine) -> Html {
 }
 
 fn draw_numeral(numeral: Numeral) -> Html {
-  svg.text("{numeral.hour}", numeral.center, Font { size: numeral.size, anchor: :middle })
+  svg.text("{numeral.number}", numeral.center, Font { size: numeral.size, anchor: :middle })
 }
 
 fn draw_curve(dial: Dial, curve: DateCurve, color: Str) -> Html {

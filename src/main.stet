@@ -19,6 +19,7 @@ data Options {
   latitude: Latitude,  // north is positive
   longitude: Longitude,  // east is positive
   utc_offset: UtcOffset,  // how far standard time is ahead of UTC, such as -5 or 5.5
+  summer_time: Bool,  // number each hour line one hour ahead, all year round
   facing: Bearing,  // where the wall looks, from true north: 90 is east, 180 south, 270 west
   tilt: Tilt = 0.0,  // how far it leans back: 90 is level, and below 0 it overhangs
   patches: List<Patch>,  // hide the sky between two bearings, as in 240-310=25 or 215-245=25-40
@@ -37,6 +38,7 @@ Options is cli.Cli {
   latitude as "--latitude DEGREES",
   longitude as "--longitude DEGREES",
   utc_offset as "--utc-offset HOURS",
+  summer_time as "--summer-time",
   facing as "--facing DEGREES",
   tilt as "--tilt DEGREES",
   patches as "--shade FROM-TO=[LOW-]HIGH",
@@ -58,6 +60,7 @@ fn Options.request(self) -> Request {
     plate: Plate { width: @width, height: @height },
     sizes: Sizes { shortest: @min_pointer, tallest: @max_pointer else max_millimetres },
     min_angle: @min_angle,
+    numbering: if @summer_time { :summer_time } else { :sun_time },
     hours: @hours,
     anniversaries: @anniversaries,
     longitude: @longitude,

@@ -1,6 +1,6 @@
 // These tests run the real main on a simulated machine.
 import server/scenarios { CommandResult, read_file, run_command }
-import ./drawings { groups, measure }
+import ./drawings { groups, measure, points, texts }
 import ./samples { AnyRequest }
 
 const london = "--latitude 51.5 --longitude -0.13 --utc-offset 0"
@@ -410,5 +410,54 @@ test "either option brings that table, even if it shades nothing" with scenarios
   with_tool(() => {
     expect run_command("{garden} --shade 0-1=1").stdout.contains("Hours of sun")
     expect not run_command(garden).stdout.contains("Hours of sun")
+  })
+}
+
+// Returns what the numeral that's straight below the pointer's foot says.
+fn numeral_below_pointer(sheet: Str) -> Text? {
+  foot = points(groups(sheet, "base")[0])[0]
+  texts(groups(sheet, "numerals")[0])
+    .first_where(((shape, _)) => measure(shape, "x") == foot.x and measure(shape, "y") > foot.y)
+    .map(((_, words)) => words)
+}
+
+test "in summer time, the noon line is 13 and July's correction stays" with scenarios {
+  with_tool(() => {
+    outcome = run_command("{bristol} --facing 180 --min-pointer 48 --summer-time --out dial.svg")
+    expect outcome.exit_code == 0 and outcome.stdout == ""
+    sheet = read_file("dial.svg") else panic("nothing was saved")
+    expect pieces(sheet) == "8 9 10 11 12 13 14 15 16 17 18"
+    expect numeral_below_pointer(sheet) == "13"
+    expect sheet.contains("Pointer, 48 mm tall") and sheet.contains("summer time, UTC+1.")
+
+    cells = texts(groups(sheet, "corrections")[0]).map(((_, words)) => words)
+    expect (cells[2 * 13], cells[7], cells[2 * 13 + 7]) == ("15th", "Jul", "+16")
+  })
+}
+
+test "the sentence over the corrections says which time they give" with scenarios {
+  (offset, standard, summer) = each(
+    ("-5", "−5", "−4"),
+    ("-1", "−1", "+0"),
+    ("-0.5", "−0.5", "+0.5"),
+    ("5.75", "+5.75", "+6.75"),
+    ("14", "+14", "+15"),
+  )
+
+  wall = "--latitude 40.71 --longitude -74.01 --facing 180 --width 400 --height 300"
+  with_tool(() => {
+    expect run_command("{wall} --utc-offset {offset}").stdout.contains(
+      ">This gives standard time, UTC{standard}. While the clocks are forward for summer, add that too.<"
+    )
+    expect run_command("{wall} --utc-offset {offset} --summer-time").stdout.contains(
+      ">This gives summer time, UTC{summer}. While the clocks are back for winter, take off an hour.<"
+    )
+  })
+}
+
+test "--summer-time takes no value" with scenarios {
+  with_tool(() => {
+    expect complaint("{garden} --summer-time=2") == "--summer-time doesn't take a value"
+    expect complaint("{garden} --summer-time 2") == "it doesn't take any operands"
   })
 }

@@ -3,8 +3,12 @@ import time { Hour }
 import ./dial { Dial, HourLine, Piece }
 import ./plate { Point, Segment }
 
-// `size` is the font's, in millimetres.
-pub data Numeral { hour: Hour, center: Point, size: F64 }
+pub data Numeral {
+  hour: Hour,    // the sun time on its line
+  number: Hour,  // what it says
+  center: Point,
+  size: F64,  // the font's, in millimetres
+}
 
 // In font sizes: a circle that holds two digits, and how far its center is from the line's end.
 const radius_per_size = 0.75
@@ -36,7 +40,12 @@ pub fn number(dial: Dial) -> List<Numeral> {
 }
 
 fn number_at_size(dial: Dial, size: F64) -> List<Numeral> {
-  dial.hour_lines.map(line => Numeral { hour: line.hour, center: center(dial, line, size), size })
+  dial.hour_lines.map(line => Numeral {
+    hour: line.hour,
+    number: dial.numbering.number(line.hour),
+    center: center(dial, line, size),
+    size,
+  })
 }
 
 // There's more room at a line's outer end, unless the pointer stands there.

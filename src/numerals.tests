@@ -29,7 +29,7 @@ fn AnyDial.dial(self) -> Dial? {
 fn check_numerals(dial: Dial) {
   Plate { width, height } = dial.plate
   numerals = number(dial)
-  for index, Numeral { hour, center, size } in numerals {
+  for index, Numeral { hour, center, size, .. } in numerals {
     expect 0.64 * size <= center.x <= F64(width) - 0.64 * size
     expect 0.38 * size <= center.y <= F64(height) - 0.38 * size
     for other in numerals[..index] {

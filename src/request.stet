@@ -2,6 +2,7 @@
 import time { Hour }
 import unicode
 import ./course { Course, through_day, through_year }
+import ./numbering { Numbering }
 import ./plate { Plate }
 import ./pointer { Sizes }
 import ./sun { Longitude, MonthDay, UtcOffset, declination_on, obliquity }
@@ -13,7 +14,8 @@ pub data Request {
   wall: Wall,
   plate: Plate,
   sizes: Sizes,
-  min_angle: MinAngle,   // marks have to fit while the sun is this many degrees off the plate
+  min_angle: MinAngle,  // marks have to fit while the sun is this many degrees off the plate
+  numbering: Numbering = :sun_time,
   hours: Hours? = none,  // none is the whole day
   anniversaries: List<Anniversary> = [],
   longitude: Longitude = 0.0,

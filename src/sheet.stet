@@ -24,12 +24,23 @@ pub fn draw(request: Request, dial: Dial) -> Text {
 }
 
 fn clock_table(request: Request, unit: F64) -> Block {
-  sign = if request.utc_offset < 0.0 { "−" } else { "+" }
-  zone = "UTC{sign}{svg.number(request.utc_offset.abs())}"
-  advice =
-    "This gives standard time, {zone}. While the clocks are forward for summer, add that too."
+  advice = clock_advice(request)
   heading = section("Minutes to add to the dial for clock time", [sentence(advice, unit)], unit)
   svg.column([heading, corrections.draw(request.longitude, request.utc_offset, unit)], 2.0 * unit)
+}
+
+fn clock_advice(request: Request) -> Text {
+  match request.numbering {
+    :sun_time => "This gives standard time, {zone(request.utc_offset)}. "
+      + "While the clocks are forward for summer, add that too."
+    :summer_time => "This gives summer time, {zone(request.utc_offset + 1.0)}. "
+      + "While the clocks are back for winter, take off an hour."
+  }
+}
+
+fn zone(offset: F64) -> Text {
+  sign = if offset < 0.0 { "−" } else { "+" }
+  "UTC{sign}{svg.number(offset.abs())}"
 }
 
 fn sun_table(request: Request, unit: F64) -> Block {
