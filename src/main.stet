@@ -4,6 +4,7 @@ import io
 import system
 import ./dial { lay_out }
 import ./marks { requested }
+import ./numbering { Numbering }
 import ./numerals
 import ./plate { Plate }
 import ./pointer { Millimetres, Sizes, max_millimetres }
@@ -55,13 +56,14 @@ Options is cli.Cli {
 
 fn Options.request(self) -> Request {
   shade = Shade { patches: @patches, eaves: @eaves }
+  numbering: Numbering = if @summer_time { :summer_time } else { :sun_time }
   Request {
     wall: Wall { latitude: @latitude, facing: @facing, tilt: @tilt, shade },
     plate: Plate { width: @width, height: @height },
     sizes: Sizes { shortest: @min_pointer, tallest: @max_pointer else max_millimetres },
     min_angle: @min_angle,
-    numbering: if @summer_time { :summer_time } else { :sun_time },
-    hours: @hours,
+    numbering,
+    hours: @hours?.in_sun_time(numbering),
     anniversaries: @anniversaries,
     longitude: @longitude,
     utc_offset: @utc_offset,

@@ -461,3 +461,36 @@ test "--summer-time takes no value" with scenarios {
     expect complaint("{garden} --summer-time 2") == "it doesn't take any operands"
   })
 }
+
+test "in summer time, --hours goes by the new numbers" with scenarios {
+  west = "{bristol} --facing 255 --tilt 10 --hours 13-18 --summer-time"
+  with_tool(() => {
+    outcome = run_command("{west} --min-pointer 78")
+    expect outcome.exit_code == 0 and pieces(outcome.stdout) == "13 14 15 16 17 18"
+    expect outcome.stdout.contains("Pointer, 78 mm tall")
+
+    too_tall = run_command("{west} --min-pointer 79")
+    expect too_tall.exit_code == 1 and too_tall.stderr.contains("even a pointer of 79 mm")
+    expect run_command("{bristol} --facing 270 --hours 12-13 --summer-time")
+      == refused(1, "the sun never shines on this plate at a whole hour that was asked for")
+  })
+}
+
+test "in summer time, the midnight sun's line is 1, and the one before it is 0" with scenarios {
+  tromso = "--latitude 69.65 --longitude 18.96 --utc-offset 1 --width 400 --height 300"
+  with_tool(() => {
+    outcome = run_command("{tromso} --facing 0 --hours 23-3 --min-pointer 329 --summer-time")
+    expect outcome.exit_code == 0 and pieces(outcome.stdout) == "1 2 3 23 0"
+    expect numeral_below_pointer(outcome.stdout) == "1"
+  })
+}
+
+test "summer time in the south, in a zone with a half hour" with scenarios {
+  adelaide = "--latitude -34.93 --longitude 138.6 --utc-offset 9.5 --width 400 --height 300"
+  with_tool(() => {
+    outcome = run_command("{adelaide} --facing 0 --hours 10-16 --summer-time")
+    expect outcome.exit_code == 0 and outcome.stderr == "{off_plate}: December solstice\n"
+    expect pieces(outcome.stdout) == "10 11 12 13 14 15 16"
+    expect outcome.stdout.contains("Pointer, 66 mm tall") and outcome.stdout.contains("UTC+10.5.")
+  })
+}

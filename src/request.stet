@@ -16,7 +16,7 @@ pub data Request {
   sizes: Sizes,
   min_angle: MinAngle,  // marks have to fit while the sun is this many degrees off the plate
   numbering: Numbering = :sun_time,
-  hours: Hours? = none,  // none is the whole day
+  hours: Hours? = none,  // in sun time, and none is the whole day
   anniversaries: List<Anniversary> = [],
   longitude: Longitude = 0.0,
   utc_offset: UtcOffset = 0.0,
@@ -38,6 +38,11 @@ pub Hours is FromText {
     last = try Hour.of(try (try to).parse_digits(10))
     if first == last { none } else { Hours { first, last } }
   }
+}
+
+// Turns the numbers that she gave into the hours that they stand for.
+pub fn Hours.in_sun_time(self, numbering: Numbering) -> Hours {
+  Hours { first: numbering.hour(@first), last: numbering.hour(@last) }
 }
 
 fn Hours.length(self) -> Int { (@last - @first).floor_mod(24) }
