@@ -28,7 +28,7 @@ pub fn place(dial: Dial, numerals: [Numeral]) -> List<Label> {
 
   var labels = List<Label>()
   for curve in order {
-    for words in wordings(dial.curves[curve].subject) {
+    for words in wordings(dial, dial.curves[curve].subject) {
       best = tracks[curve]
         .flat_map(track => lines_beside(track, svg.text_width(words, size), size))
         .map(line => Label { curve, words, line, size })
@@ -44,9 +44,10 @@ pub fn place(dial: Dial, numerals: [Numeral]) -> List<Label> {
   labels
 }
 
-fn wordings(subject: Subject) -> List<Text> {
-  if subject is :anniversary(anniversary) { return [subject.title(), anniversary.date.title()] }
-  [subject.title()]
+fn wordings(dial: Dial, subject: Subject) -> List<Text> {
+  title = subject.title(dial.numbering)
+  if subject is :anniversary(anniversary) { return [title, anniversary.date.title()] }
+  [title]
 }
 
 // Returns lines of the given length that lie along the track, on either side of it.

@@ -61,7 +61,7 @@ test "a label runs beside the curve that it names" (drawn: AnyRequest) {
   dial = lay_out(drawn.request(), marks) else return
   for label in place(dial, numerals.number(dial)) {
     curve = dial.curves[label.curve]
-    expect label.words == curve.subject.title()
+    expect label.words == curve.subject.title(dial.numbering)
     points = curve.runs.join([]).map(shadow => dial.point(shadow.offset))
     expect points.any(point => label.line.distance_to(point) <= label.size)
   }

@@ -1,6 +1,8 @@
 // These tests run the real main on a simulated machine.
 import server/scenarios { CommandResult, read_file, run_command }
 import ./drawings { groups, measure, points, texts }
+import ./model { AnyShade }
+import ./request { Hours }
 import ./samples { AnyRequest }
 
 const london = "--latitude 51.5 --longitude -0.13 --utc-offset 0"
@@ -243,6 +245,11 @@ fn command_line(request: Request) -> Text {
     line += " --mark {date.month}-{date.day}={name}"
   }
 
+  for patch in wall.shade.patches {
+    line += " --shade {patch.from}-{patch.to}={patch.low}-{patch.high}"
+  }
+
+  if wall.shade.eaves is some(eaves) { line += " --eaves {eaves}" }
   line
 }
 
@@ -492,5 +499,66 @@ test "summer time in the south, in a zone with a half hour" with scenarios {
     expect outcome.exit_code == 0 and outcome.stderr == "{off_plate}: December solstice\n"
     expect pieces(outcome.stdout) == "10 11 12 13 14 15 16"
     expect outcome.stdout.contains("Pointer, 66 mm tall") and outcome.stdout.contains("UTC+10.5.")
+  })
+}
+
+test "in summer time, each remark goes by the new numbers" with scenarios {
+  north = "{london} --facing 0 --width 400 --height 300 --summer-time"
+  with_tool(() => {
+    expect run_command(north).stderr == "{off_plate}: 7:00, 8:00, 18:00, 19:00\n"
+    expect run_command("{north} --hours 6-10").stderr.lines()
+      == ["{unlit}: 9:00, 10:00", "{grazed}: 7:00, 8:00"]
+    expect run_command("{north} --hours 20-2").stderr == "{unlit}: 0:00, 1:00, 2:00, 22:00, 23:00\n"
+    expect run_command("{bristol} --facing 180 --shade 180-200=90 --summer-time").stderr.lines()[0]
+      == "{shaded}: 13:00"
+  })
+}
+
+fn next_hour(hour: Int) -> Int {
+  if hour == 23 { 0 } else { hour + 1 }
+}
+
+// Rewrites a sheet in sun time as one in summer time.
+fn sheet_moved_on(sheet: Str, utc_offset: Int) -> Text {
+  if sheet.is_empty() { return "" }
+
+  numerals = groups(sheet, "numerals")[0]
+  renumbered = texts(numerals).map(((shape, words)) => {
+    hour = words.to_int() else panic("a numeral is a number")
+    "{shape.trim_suffix(words)}{next_hour(hour)}</text>"
+  })
+
+  from_zone = sheet.cut_text(">This gives standard time, ").1 else panic("there's no sentence")
+  zone = if utc_offset < -1 { "UTC−{-utc_offset - 1}" } else { "UTC+{utc_offset + 1}" }
+  sheet
+    .replace(numerals, renumbered.join(""))
+    .replace(
+      "standard time, {from_zone.cut('<').0}",
+      "summer time, {zone}. While the clocks are back for winter, take off an hour.",
+    )
+}
+
+// Does the same for a remark.
+fn remark_moved_on(said: Str) -> Text {
+  [tool, words, list] = said.split_text(": ").list() else return said
+  titles = list.split_text(", ").list()
+  hours = titles.filter_map(title => next_hour(try (try title.strip_suffix(":00")).to_int()))
+  dates = titles.filter(title => not title.ends_with(":00")).map(title => "{title}")
+  "{tool}: {words}: {(hours.sorted().map(hour => "{hour}:00") + dates).join(", ")}"
+}
+
+test "summer time changes the numbers and the sentence, and nothing else" (
+  drawn: AnyRequest,
+  shade: AnyShade?,
+) with scenarios {
+  request = if shade is some(given) { drawn.under(given) } else { drawn.request() }
+  hours =
+    request.hours.map(each => Hours { first: next_hour(each.first), last: next_hour(each.last) })
+  with_tool(() => {
+    standard = run_command(command_line(request))
+    summer = run_command("{command_line(Request { ..request, hours })} --summer-time")
+    expect standard.exit_code <= 1 and summer.exit_code == standard.exit_code
+    expect summer.stdout == sheet_moved_on(standard.stdout, drawn.zone)
+    expect summer.stderr == standard.stderr.split('\n').map(remark_moved_on).join("\n")
   })
 }

@@ -1,6 +1,7 @@
 // Words what the gardener should know about her dial, or why there's none.
 import ./dial { Dial }
 import ./marks { Marks, is_lost_to_shade }
+import ./numbering { Numbering }
 import ./numerals { Numeral }
 import ./request { Request, Subject, asks_for }
 import ./svg
@@ -24,20 +25,22 @@ pub fn no_room(request: Request) -> Text {
 }
 
 pub fn on_marks(request: Request, marks: Marks) -> List<Text> {
-  remark("left off, since it's always in shade", marks.shaded)
+  remark("left off, since it's always in shade", marks.shaded, request.numbering)
     + remark(
       "left off, since the sun isn't on the plate then",
       marks.unlit.filter(each => request.names(each) and not marks.shaded.has(each)),
+      request.numbering,
     )
     + remark(
       "kept, but the sun only grazes the plate then, which takes a short pointer",
       marks.grazed,
+      request.numbering,
     )
 }
 
 pub fn on_dial(request: Request, marks: Marks, dial: Dial) -> List<Text> {
   // It names just the hours and dates that were asked for, and have some sun, but aren't drawn.
-  claim any remark(_, named) returned said {
+  claim any remark(_, named, _) returned said {
     result == said and every subject: Subject {
       named.has(subject)
         == (asks_for(request, subject) and not marks.unlit.has(subject) and not dial.shows(subject))
@@ -48,6 +51,7 @@ pub fn on_dial(request: Request, marks: Marks, dial: Dial) -> List<Text> {
   remark(
     "sunlit, but the shadow misses the plate unless --min-angle is lower",
     subjects.filter(each => not dial.shows(each) and not marks.unlit.has(each)),
+    request.numbering,
   )
 }
 
@@ -56,8 +60,12 @@ pub fn on_numerals(numerals: [Numeral]) -> List<Text> {
   ["the numerals are under {readable_size} mm, and will be hard to read"]
 }
 
-fn remark(words: Str, subjects: [Subject]) -> List<Text> {
+fn remark(words: Str, subjects: [Subject], numbering: Numbering) -> List<Text> {
   if subjects.is_empty() { return [] }
-  titles = subjects.map(subject => subject.title()).join(", ")
+
+  // The hours go by their numbers, and the dates keep their order after them.
+  in_order =
+    subjects.sorted_by(each => if each is :hour(hour) { numbering.number(hour) } else { 24 })
+  titles = in_order.map(subject => subject.title(numbering)).join(", ")
   ["{words}: {titles}"]
 }

@@ -72,9 +72,9 @@ pub table Season | title: Str          | declination: F64 {
 // What an hour line or a date curve stands for.
 pub type Subject = hour(Hour) | season(Season) | anniversary(Anniversary)
 
-pub fn Subject.title(self) -> Text {
+pub fn Subject.title(self, numbering: Numbering) -> Text {
   match self {
-    :hour(hour) => "{hour}:00"
+    :hour(hour) => "{numbering.number(hour)}:00"
     :season(season) => season.title
     :anniversary(Anniversary { date, name }) => {
       if name.is_empty() { date.title() } else { "{name} ({date.title()})" }

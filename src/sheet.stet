@@ -65,7 +65,8 @@ fn key(dial: Dial, unit: F64) -> Block {
     pen = Pen { color: face.curve_color(dial, index), width: 0.5 * unit }
     stroke = svg.line([vec2(0.0, 1.5 * unit), vec2(8.0 * unit, 1.5 * unit)], pen)
     swatch = Block { width: 8.0 * unit, height: 3.0 * unit, drawing: stroke }
-    entries.push(svg.row([swatch, sentence(curve.subject.title(), unit)], 2.0 * unit))
+    title = sentence(curve.subject.title(dial.numbering), unit)
+    entries.push(svg.row([swatch, title], 2.0 * unit))
   }
 
   section("Dates", entries, unit)
