@@ -53,6 +53,7 @@ pub fn lay_out(request: Request, marks: Marks) -> Dial? {
 
   claim if result is some(dial) {
     dial.plate == request.plate
+      and dial.numbering == request.numbering
       and is_out_of_the_way(dial.base, marks.lines)
       and stands(request, dial.pointer, dial.base)
       and keeps_marks(request, dial.pointer, marks)

@@ -2,6 +2,7 @@
 import cli
 import io
 import system
+import time { Hour }
 import ./dial { lay_out }
 import ./marks { requested }
 import ./numbering { Numbering }
@@ -9,7 +10,7 @@ import ./numerals
 import ./plate { Plate }
 import ./pointer { Millimetres, Sizes, max_millimetres }
 import ./remarks
-import ./request { Anniversary, Hours, MinAngle, Request }
+import ./request { Anniversary, Hours, MinAngle, Request, asks_for, spans }
 import ./shade { Eaves, Patch, Shade }
 import ./sheet
 import ./sun { Longitude, UtcOffset }
@@ -91,6 +92,23 @@ fn main() -> u8 {
   claim before lay_out(asked, _) {
     any cli.read<Options>(_, _, _, _, _) returned given {
       identical(asked.wall.shade, Shade { patches: given.patches, eaves: given.eaves })
+    }
+  }
+
+  // It's numbered for summer time just if she said so.
+  claim before sheet.draw(_, drawn) {
+    any cli.read<Options>(_, _, _, _, _) returned given {
+      (drawn.numbering is :summer_time) == given.summer_time
+    }
+  }
+
+  // It's laid out for just the hours whose numbers are in her --hours.
+  claim before lay_out(asked, _) {
+    any cli.read<Options>(_, _, _, _, _) returned given {
+      every hour: Hour {
+        asks_for(asked, :hour(hour))
+          == spans(given.hours, (hour + if given.summer_time { 1 } else { 0 }) % 24)
+      }
     }
   }
 

@@ -25,6 +25,19 @@ pub fn number(dial: Dial) -> List<Numeral> {
   claim every line in dial.hour_lines { result.count(numeral => numeral.hour == line.hour) == 1 }
   claim result.size == dial.hour_lines.size
 
+  // In summer time each is an hour ahead of the sun time on its line, and otherwise it's that time.
+  claim every numeral in result {
+    (numeral.number - numeral.hour).floor_mod(24)
+      == if dial.numbering is :summer_time { 1 } else { 0 }
+  }
+
+  // She never finds the same number on two lines.
+  claim every numeral in result {
+    every other in result {
+      if other.hour != numeral.hour { other.number != numeral.number }
+    }
+  }
+
   // No numeral is hidden by the pointer or by another numeral.
   claim every numeral in result { not dial.is_near_base(numeral.center, numeral.radius()) }
   claim every numeral in result {

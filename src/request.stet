@@ -82,14 +82,18 @@ pub fn Subject.title(self, numbering: Numbering) -> Text {
   }
 }
 
+pub spec fn spans(hours: Hours?, hour: Int) -> Bool {
+  match hours {
+    none => true
+    some(Hours { first, last }) => {
+      if first < last { first <= hour <= last } else { hour >= first or hour <= last }
+    }
+  }
+}
+
 pub spec fn asks_for(request: Request, subject: Subject) -> Bool {
   match subject {
-    :hour(hour) => match request.hours {
-      none => true
-      some(Hours { first, last }) => {
-        if first < last { first <= hour <= last } else { hour >= first or hour <= last }
-      }
-    }
+    :hour(hour) => spans(request.hours, hour)
     :season(_) => true
     :anniversary(anniversary) => request.anniversaries.has(anniversary)
   }

@@ -13,23 +13,30 @@ from math import atan2, cos, degrees, dist, floor, radians, sin
 
 from sky import SOLSTICE, almanac, hours_apart, is_shaded, sight, sun_angle, sun_place
 
-# `hours` is the first and the last, and each of the `marks` is a month and a day. Each of the
-# `patches` is two bearings and two heights.
+# `hours` is the first and the last in sun time, and each of the `marks` is a month and a day. Each
+# of the `patches` is two bearings and two heights.
 Site = namedtuple(
     "Site",
-    "latitude facing tilt width height longitude utc_offset min_angle hours marks patches eaves",
-    defaults=[0, 0, None, None, [], [], None],
+    "latitude facing tilt width height longitude utc_offset min_angle hours marks patches eaves summer_time",
+    defaults=[0, 0, None, None, [], [], None, False],
 )
 SVG = "{http://www.w3.org/2000/svg}"
 GARDEN = Site(51.5, 255, 10, 400, 300)
 MONTHS = "Jan Feb Mar Apr May Jun Jul Aug Sep Oct Nov Dec".split()
 
 
+def number(site, hour):
+    """Returns what the dial should call an hour of sun time."""
+    return (hour + site.summer_time) % 24
+
+
 def run(site, *options):
-    values = site._replace(hours=site.hours and "{}-{}".format(*site.hours), marks=None, patches=None)._asdict()
+    hours = site.hours and "-".join(str(number(site, hour)) for hour in site.hours)
+    values = site._replace(hours=hours, marks=None, patches=None, summer_time=None)._asdict()
     arguments = [f"--{name.replace('_', '-')}={value}" for name, value in values.items() if value is not None]
     arguments += [f"--mark={month}-{day}=Day" for month, day in site.marks]
     arguments += ["--shade={}-{}={}-{}".format(*patch) for patch in site.patches]
+    arguments += ["--summer-time"] * site.summer_time
     command = [os.environ["PROGRAM"], *arguments, *options]
     return subprocess.run(command, capture_output=True, timeout=50)
 
@@ -115,6 +122,10 @@ def check_page(site, sheet):
 
 def check_table(site, sheet):
     """Each cell, added to the dial's noon, gives the time on the clock to the nearest minute."""
+    (season, zone), = re.findall(r"This gives (\w+) time, UTC(\S+)\. ", " ".join(words(sheet)))
+    offset = float(zone.replace("−", "-"))
+    assert (season, offset) == ("summer" if site.summer_time else "standard", site.utc_offset + site.summer_time), site
+
     table = groups(sheet, "corrections")[0]
     cells = {(text.get("x"), text.get("y")): text.text for text in table.iter(f"{SVG}text")}
     (left, top), = [place for place, text in cells.items() if text == "Day"]
@@ -123,9 +134,9 @@ def check_table(site, sheet):
         if x != left and y != top:
             month, day = MONTHS.index(cells[x, top]) + 1, int(cells[left, y].removesuffix("th"))
             _, minutes_fast = almanac(month, day, site.utc_offset)
-            on_clock = 12 - minutes_fast / 60 - site.longitude / 15 + site.utc_offset
+            on_clock = 12 - minutes_fast / 60 - site.longitude / 15 + offset
             minutes = int(text.replace("−", "-"))
-            assert 60 * hours_apart(12 + minutes / 60, on_clock) < 0.55, (site, month, day)
+            assert 60 * hours_apart(number(site, 12) + minutes / 60, on_clock) < 0.55, (site, month, day)
             read.add((month, day))
     assert read == {(month, day) for month in range(1, 13) for day in [5, 15, 25]}
 
@@ -318,7 +329,7 @@ def check_rules(site, sheet):
         center = center_of(text)
         nearest = min(hour_lines, key=lambda ends: min(dist(center, end) for end in ends))
         for end in nearest:
-            assert hours_apart(face.seen(end)[1], int(text.text)) < 0.005, (site, text.text)
+            assert hours_apart(number(site, face.seen(end)[1]), int(text.text)) < 0.005, (site, text.text)
 
 
 def best_angles(site):
@@ -328,7 +339,7 @@ def best_angles(site):
     day = [first + ((last - first) % 24 or 24) * step / 1440 for step in range(1441)]
     hours = [hour for hour in range(24) if is_asked_for(site, hour)]
     return (
-        {f"{hour}:00": max(sun_angle(site, hour, each) for each in year) for hour in hours},
+        {f"{number(site, hour)}:00": max(sun_angle(site, hour, each) for each in year) for hour in hours},
         {title: max(sun_angle(site, hour, each) for hour in day) for title, each in dates(site).items()},
     )
 
@@ -481,6 +492,22 @@ for _ in range(50):
         check_dial(site, outcome)
     else:
         check_refusal(site, outcome)
+
+# In summer time: all round the clock, through midnight, in shade, and where hours have little sun.
+for site in [
+    GARDEN,
+    Site(80, 180, 90, 400, 400, longitude=15, utc_offset=1),
+    Site(69.65, 0, 0, 400, 300, longitude=18.96, utc_offset=1, hours=(22, 2)),
+    Site(-34.93, 0, 0, 400, 300, longitude=138.6, utc_offset=9.5, hours=(9, 15), marks=[(3, 1)]),
+    Site(40.71, 0, 0, 400, 300, longitude=-74.01, utc_offset=-5, hours=(23, 7)),
+    GARDEN._replace(patches=[(240, 310, 0, 25)], eaves=70, utc_offset=14),
+]:
+    site = site._replace(summer_time=True)
+    check_dial(site, run(site))
+
+# The sun barely touches that north wall at 8:00, so naming it leaves no room, as in standard time.
+grazed = Site(40.71, 0, 0, 400, 300, hours=(23, 9), summer_time=True)
+check_refusal(grazed, run(grazed))
 
 # A skyline that's given degree by degree.
 skyline = GARDEN._replace(patches=[(start, start + 1, 0, chance.uniform(5, 30)) for start in range(360)])
