@@ -33,6 +33,17 @@ It also warns if the numerals are under 3 mm. An hour line that's too short to s
 It exits with 1 if no dial is possible, 2 for a wrong option, and 3 if the SVG can't be written.
 A closed pipe ends it quietly with 141.
 
+## Summer time
+
+`--summer-time` gives each hour line the next hour's number, so the noon line is 13, and the line
+that was 23 is 0. **It's always one whole hour, all year round,** whenever and by however much your
+clocks change. While they're back for winter, take off an hour.
+
+- `--hours` and the remarks go by the new numbers. So `--hours 10-16 --summer-time` has the lines,
+  curves and pointer of a plain `--hours 9-15`.
+- `--utc-offset` is still standard time, and both tables keep their figures. The corrections then
+  give summer time, and the sentence over them says so: UTC−4 for New York's `--utc-offset -5`.
+
 ## Shade
 
 This is the wall in Bristol, with a house to its west, a tree's crown and eaves:
@@ -94,7 +105,10 @@ A *step* is one of the 1,441 moments at which an hour line or a date curve is fo
   A dial is refused for lack of room only if no such pointer would, and for lack of sun only if no
   requested hour has a shadow at any step.
 - **Numerals.** Every dial has an hour line. No hour has two lines, each hour line gets exactly one
-  numeral, and there are no other numerals.
+  numeral, and there are no other numerals. No two have the same number.
+- **Summer time.** With `--summer-time`, each numeral's number is one hour ahead of the sun time on
+  its line, and without it, it's that sun time. The hours that count as asked for are just those
+  whose numbers are in `--hours`, or all of them if it isn't given.
 - **The lists behind the remarks.** Of the hours and dates that were asked for, those listed as unlit
   are just the ones with no shadow at any step, and none of them has a line. Those listed as shaded
   are just the unlit ones that would have a shadow at some step without the shade. Those listed as
@@ -128,6 +142,8 @@ A *step* is one of the 1,441 moments at which an hour line or a date curve is fo
 - Wording and printing the remarks, which includes picking the named hours and dates from the unlit
   ones, and keeping the shaded ones out of that remark. The same goes for the warning about small
   numerals, the advice in a refusal, and whether a refusal blames the shade.
+- That `--summer-time` moves the hours in the remarks and the offset in the sentence, and changes
+  nothing else but the numerals. Generated requests are run with and without it, and compared.
 - That no quarter-hour line is left out, and that the other options reach the dial.
 - Writing the SVG. test/read_back.py measures some 220 of the built program's drawings. It checks the
   true size, that each stroke is sunlit and true along its whole length, that no well-lit moment is
