@@ -79,41 +79,47 @@ To measure them, put your eye where the plate's middle will be.
 
 ## What's proved
 
-The proofs run from the request to the laid-out dial, and stop before the SVG. They take the sun's
-position, bearing, height and shadow as the program works them out, and are about calls that return.
-A *step* is one of the 1,441 moments at which an hour line or a date curve is followed.
+The proofs are about how the dial is laid out, whenever the program runs to its end. Three things
+limit all of them:
 
-- **Sunlight.** A shadow exists only if the sun is above both the horizon and the plate. A dial's
-  lines hold nothing but shadows, and no piece of an hour line, a quarter line or a date curve
-  bridges a step that's dark, shaded or off the plate.
-- **Shade.** The dial is laid out for the patches and eaves that were read from the options. There's
-  no shadow when the sun is behind one of them, or on its edge. They take away no other shadow,
-  unless the sun is within a millionth of a degree of an edge.
-- **The requested marks.** At each step, a shadow that NOTES.md calls requested falls inside the
-  plate's border. If it's a date's, it's a point of that date's curve. If it's an hour's, that hour
-  has a line. Each step whose shadow is on the plate is between the ends of one of that line's
-  pieces, even if those are the same point. The base is inside the border too.
-- **True lines.** Each hour line and date curve was asked for, and is made of shadows of that hour or
-  date that are inside the border.
-- **The base.** It covers a step's requested mark only if it would cover a requested mark on all
-  four sides of the foot. It covers all of an hour's or a date's requested marks only if, on each
-  side, it would cover some hour's or date's at every step. It covers all of an hour's only if, on
-  each side, it would cover all of some hour's. What's left in view may be very little.
-- **The pointer.** The dial that's drawn is for `--width` and `--height`, and its pointer is from
-  `--min-pointer` to `--max-pointer`. No taller allowed pointer would keep the requested marks and
-  the base inside the border, wherever it stood, with its base on any side that those rules allow.
-  A dial is refused for lack of room only if no such pointer would, and for lack of sun only if no
+- They stop before the SVG and the printed remarks.
+- They take the sun's position and the shadow's place as the program works them out.
+- Of the options, only the plate's size, the shade, `--summer-time` and the whole hours in `--hours`
+  are proved to reach the layout as they were read. For the rest, such as the latitude, `--mark` and
+  the pointer's limits, that's only tested.
+
+Each hour line and date curve is followed at 1,441 moments, called *steps*. On a date's curve they're
+at most a minute apart. A *requested mark* is a shadow that has to fit, as "Running it" describes.
+
+- **Sunlight.** Lines and curves are made only of shadows from a sun that's above the horizon and in
+  front of the plate. None runs across a step that's dark, shaded or off the plate.
+- **Shade.** There's no shadow when the sun is behind a patch or the eaves, or on an edge. They take
+  away no other shadow, unless the sun is within a millionth of a degree of an edge.
+- **The requested marks.** At every step, a requested mark is inside the plate's border, and its line
+  or curve reaches it. The pointer's base is inside the border too.
+- **True lines.** Each hour line and date curve was asked for, and is made of that hour's or date's
+  own shadows, inside the border.
+- **The base.** It can lie on any of four sides of the pointer's foot. Judged at the steps, it covers
+  a requested mark only if every side would cover one. It hides all the requested marks of a line or
+  curve only if every side would hide one like that, and an hour's only if every side would hide an
+  hour. What's left in view may be very little.
+- **The pointer.** It's from `--min-pointer` to `--max-pointer`. No taller allowed one would keep the
+  requested marks and the base inside the border, wherever it stood, with its base as above. The
+  layout fails for lack of room only if no allowed pointer would, and for lack of sun only if no
   requested hour has a shadow at any step.
-- **Numerals.** Every dial has an hour line. No hour has two lines, each hour line gets exactly one
-  numeral, and there are no other numerals. No two have the same number.
-- **Summer time.** With `--summer-time`, each numeral's number is one hour ahead of the sun time on
-  its line, and without it, it's that sun time. The hours that count as asked for are just those
-  whose numbers are in `--hours`, or all of them if it isn't given.
-- **The lists behind the remarks.** Of the hours and dates that were asked for, those listed as unlit
-  are just the ones with no shadow at any step, and none of them has a line. Those listed as shaded
-  are just the unlit ones that would have a shadow at some step without the shade. Those listed as
-  missing the plate are just the sunlit ones that have no line. Those listed as grazed are just the
-  named, sunlit ones that would have no requested mark if they weren't named.
+- **Numerals.** Every dial has an hour line, and no hour has two. There's one numeral for each line
+  and no others, and no two have the same number. That each stands beside its own line is only tested.
+- **Summer time.** With `--summer-time`, the numeral for each line is one hour ahead of that line's
+  sun time. Without it, it's that sun time.
+- **Hours.** `--hours` picks just the hour lines whose numbers it spans, with or without
+  `--summer-time`. That it cuts the date curves and quarter lines to match is only tested.
+- **The remarks.** Each is made from a list that has just the right hours and dates, of those that
+  were asked for:
+  - *No sun:* those with no shadow at any step. None of them is drawn.
+  - *Always in shade:* those with no sun that would have some without the shade.
+  - *Only grazed:* the named, sunlit ones that have to fit only because they're named.
+  - *Misses the plate:* the sunlit ones that aren't found on the dial. Looking for them there is
+    only tested.
 
 ## What's checked at run time
 
@@ -128,7 +134,7 @@ A *step* is one of the 1,441 moments at which an hour line or a date curve is fo
 - The trigonometry, and which moments belong to an hour or a date, against a model that works back
   from each shadow to the sun. That includes the sun's bearing and height, and its angle under the
   eaves.
-- Reading `--shade`, and listing the shade on the sheet.
+- Reading `--shade`, `--hours` and `--mark`, and listing the shade on the sheet.
 - The hours of sun, against a model that looks every five seconds.
 - What lies between two steps, and between the two ends of a piece of an hour line. A model that
   knows only the rules sizes the pointer for generated walls, shade, hours, anniversaries and sizes,
@@ -144,7 +150,7 @@ A *step* is one of the 1,441 moments at which an hour line or a date curve is fo
   numerals, the advice in a refusal, and whether a refusal blames the shade.
 - That `--summer-time` moves the hours in the remarks and the offset in the sentence, and changes
   nothing else but the numerals. Generated requests are run with and without it, and compared.
-- That no quarter-hour line is left out, and that the other options reach the dial.
+- That no quarter-hour line is left out.
 - Writing the SVG. test/read_back.py measures some 220 of the built program's drawings. It checks the
   true size, that each stroke is sunlit and true along its whole length, that no well-lit moment is
   missing, that the lines and numerals can be made out, the key's colours, every cell of the tables,
