@@ -562,3 +562,46 @@ test "summer time changes the numbers and the sentence, and nothing else" (
     expect summer.stderr == standard.stderr.split('\n').map(remark_moved_on).join("\n")
   })
 }
+
+test "the base doesn't hide the noon line, or all but a sliver of it" with scenarios {
+  (wall, pointer) = each(
+    ("--latitude 51.45 --facing 180 --tilt 50 --shade 170-190=50 --min-pointer 47", 47),
+    ("--latitude 51.45 --facing 180 --tilt 50 --shade 170-190=49.9", 47),
+    ("--latitude 12 --facing 0 --tilt 90 --shade 150-210=90", 47),
+  )
+
+  with_tool(() => {
+    (sheet, _) = saved(wall)
+    expect sheet.contains("Pointer, {pointer} mm tall")
+
+    at = texts(groups(sheet, "numerals")[0]).find_where(((_, words)) => words == "12")
+    noon = points(groups(sheet, "hour")[at else panic("there's no noon")])
+    [foot, left, right] = points(groups(sheet, "base")[0]) else panic("it's a triangle")
+    toward_base = (left.mix(right, 0.5) - foot).normalize() else panic("it has some size")
+    expect (noon[0].mix(noon[1], 0.5) - foot).dot(toward_base) < 0.01
+  })
+}
+
+// The taller pointers, of 87 and 603 mm, hide nearly all of 16:00 and all of 28 February.
+test "the pointer is shorter if that keeps more than a sliver of each line in view" with scenarios {
+  (wall, marks, pointer) = each(
+    (
+      "--latitude 25 --facing 240 --tilt 10 --eaves 80 --shade 250-330=0-45",
+      ["01-14", "03-30"],
+      85,
+    ),
+    (
+      "--latitude 1 --facing 335 --tilt 90 --shade 200-240=85 --shade 0-360=79",
+      ["02-28", "09-09"],
+      583,
+    ),
+  )
+
+  arguments = "{wall} --mark {marks[0]} --mark {marks[1]} {greenwich}"
+  with_tool(() => {
+    expect pointer_height(arguments) == pointer
+    too_tall = run_command("{arguments} --min-pointer {pointer + 1} --out dial.svg")
+    expect too_tall.exit_code == 1 and too_tall.stdout == ""
+    expect too_tall.stderr.contains("even a pointer of {pointer + 1} mm")
+  })
+}
