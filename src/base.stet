@@ -1,6 +1,8 @@
 // The pointer is folded into two wings that meet at a right angle over its foot. The base is the
 // triangle between them, which is glued to the plate.
+import vectors { vec2 }
 import ./marks { Line }
+import ./plate { Point, Segment }
 import ./wall { Offset, parts_per_height }
 
 // The ends of the two wings. The third corner is the foot.
@@ -8,6 +10,10 @@ pub data Base { left: Offset, right: Offset }
 
 // How far the base reaches back from the foot, and to each side.
 const depth = 250_000
+
+// A mark this close touches the base. It's just over half the gap between an hour's marks at the
+// foot, so that a line can't slip through the foot between two of them.
+const touching = 300.0
 
 // The base can lie above the foot, below it or to either side. A tie goes to the first.
 const choices: List<Base> = [
@@ -35,18 +41,18 @@ spec fn covers_a_mark(base: Base, lines: [Line]) -> Bool {
   }
 }
 
+// The base covers or touches the line, and none of it is over a fortieth of the height away.
+spec fn is_hidden(base: Base, line: Line) -> Bool {
+  (any mark in line.marks { is_under(base, mark) or base.distance_to(mark) <= touching })
+    and every mark in line.marks { is_under(base, mark) or base.distance_to(mark) <= 25_000.0 }
+}
+
 spec fn hides_a_line(base: Base, lines: [Line]) -> Bool {
-  any line in lines {
-    line.marks.size > 0 and every mark in line.marks { is_under(base, mark) }
-  }
+  any line in lines { is_hidden(base, line) }
 }
 
 spec fn hides_an_hour(base: Base, lines: [Line]) -> Bool {
-  any line in lines {
-    line.subject is :hour(_)
-      and line.marks.size > 0
-      and every mark in line.marks { is_under(base, mark) }
-  }
+  any line in lines { line.subject is :hour(_) and is_hidden(base, line) }
 }
 
 // It's on one of the four sides. It covers a mark only if it would on every side, and the same goes
@@ -121,6 +127,17 @@ fn Base.hides_any_hour(self, lines: [Line]) -> Bool {
 fn Base.hides(self, line: Line) -> Bool {
   not line.marks.is_empty() and line.marks.all(mark => @covers(mark))
 }
+
+// Returns how far a mark is from the nearest of the base's edges.
+fn Base.distance_to(self, mark: Offset) -> F64 {
+  (foot, left, right) = (point(Offset { x: 0, y: 0 }), point(@left), point(@right))
+  [(foot, left), (left, right), (right, foot)]
+      .map(((start, end)) => Segment { start, end }.distance_to(point(mark)))
+      .min()
+    else panic("a base has edges")
+}
+
+fn point(offset: Offset) -> Point { vec2(F64(offset.x), F64(offset.y)) }
 
 fn Base.covers(self, mark: Offset) -> Bool {
   claim if choices.has(self) { result == is_under(self, mark) }

@@ -1,11 +1,11 @@
 import vectors { Vec2, vec2 }
 import ./dial { Dial, lay_out }
 import ./marks { requested }
-import ./model { AnyShade, AnyWall }
+import ./model { AnyShade, AnyWall, Turn }
 import ./plate { Plate }
 import ./pointer { Millimetres, Sizes, tallest }
 import ./request { Anniversary, Hours, Request }
-import ./samples { AnyRequest, facing_sunrise }
+import ./samples { AnyRequest, Dates, facing_sunrise }
 import ./shade { Patch, Shade }
 import ./sun { MonthDay }
 import ./wall { Wall }
@@ -45,9 +45,20 @@ fn would_cover(side: Place, places: [Place], inset: F64) -> Bool {
   places.any(each => each.cross(side).abs() + inset < each.dot(side) < 0.25 - inset)
 }
 
-// Whether it would have the whole of one of the lines that far inside it.
+// Returns how far a place is outside it.
+fn gap(side: Place, spot: Place) -> F64 {
+  (ahead, aside) = (spot.dot(side), spot.cross(side).abs())
+  if aside <= ahead <= 0.25 { return 0.0 }
+  on_wing = ((ahead + aside) / 2.0).clamp(0.0, 0.25)
+  min((ahead - on_wing).hypot(aside - on_wing), (ahead - 0.25).hypot(max(aside - 0.25, 0.0)))
+}
+
+// Whether it would cover one of the lines by `inset`, and leave none of that line over a fortieth
+// of the height away, less `inset`.
 fn would_hide(side: Place, lines: [List<Place>], inset: F64) -> Bool {
-  lines.any(line => line.all(each => would_cover(side, [each], inset)))
+  lines.any(line => {
+    would_cover(side, line, inset) and line.all(each => gap(side, each) <= 0.025 - inset)
+  })
 }
 
 // A line can clip the base by 0.005 between two of its marks.
@@ -60,7 +71,7 @@ fn check_side(dial: Dial) {
 
   lines = drawn_lines(dial)
   expect not would_hide(dial.base.side(), lines, 1e-5)
-    or sides.all(side => would_hide(side, lines, -1e-5))
+    or sides.all(side => would_hide(side, lines, -0.001))
 
   // No four hours are close enough together for each side to hide one.
   expect not would_hide(dial.base.side(), lines[dial.curves.size..], 1e-5)
@@ -164,6 +175,49 @@ test "no short line by the foot is hidden if another side would leave some of ea
 ) {
   request = request_for(drawn.wall(), if is_small { 20 } else { 1000 })
   check_side(dial_for(request) else panic("there's no dial"))
+}
+
+type Temperate = Int where 30 <= it <= 60
+type NearSolstice = Int where 8 <= it <= 22
+type Tenths = Int where -20 <= it <= 20
+type Askew = Int where -2 <= it <= 2
+
+// A wall that faces the noon sun when it's `declination` degrees toward one solstice. A patch hides
+// the rest of the year's noons, and ends `edge` tenths of a degree past the sun that faces the
+// wall.
+data ShadeAtFoot {
+  latitude: Temperate,
+  declination: NearSolstice,
+  is_june: Bool,
+  edge: Tenths,
+  askew: Askew,
+}
+
+fn ShadeAtFoot.wall(self) -> Wall {
+  tilt = F64(90 - @latitude + if @is_june { @declination } else { -@declination })
+  edge = tilt + F64(@edge) / 10.0
+  (low, high) = if @is_june { (0.0, edge) } else { (edge, 90.0) }
+  shade = Shade { patches: [Patch { from: 170.0, to: 190.0, low, high }] }
+  Wall { latitude: F64(@latitude), facing: F64(180 + @askew), tilt, shade }
+}
+
+test "nor is a line that the shade cuts off by the foot, but for a sliver" (drawn: ShadeAtFoot) {
+  check_side(dial_for(request_for(drawn.wall(), 1000)) else panic("there's no dial"))
+}
+
+type Tropical = Int where -23 <= it <= 23
+type Rim = Int where 70 <= it <= 82
+
+// Every line is short, and ends near one of the base's edges or corners.
+test "nor is a line on a level plate in a deep courtyard" (
+  latitude: Tropical,
+  facing: Turn,
+  rim: Rim,
+  dates: Dates,
+) {
+  open = AnyRequest { wall: AnyWall { latitude, facing, tilt: 90 }, dates }.request()
+  shade = Shade { patches: [Patch { from: 0.0, to: 360.0, high: F64(rim) }] }
+  check_side(dial_for(Request { ..open, wall: Wall { ..open.wall, shade } }) else panic("it fits"))
 }
 
 // Two hours and two dates make a small square round the foot, so each side would hide one of them.
