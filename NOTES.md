@@ -1,16 +1,18 @@
 # Notes
 
 ## Open questions about the spec
-None.
+- Should the base rather cover a mark than touch a short line? Where the only sides that cover no
+  mark each touch a line and leave just a sliver of it, the two halves of rule 3 clash. The first half
+  wins, so the line lies right by the base, but none of it is covered.
 
 ## Rules that must always hold
 1. No mark is drawn for a moment when the sun is below the horizon, behind the wall, or behind
    something that I told it about.
 2. Every mark that I asked for is on the plate, and so is the pointer's base.
 3. The base covers a mark only if it would on all four sides of the foot, and the same goes for
-   hiding the whole of a line or curve. The pointer is the tallest allowed size that keeps to that
-   and to rules 2 and 7, on whichever side, and I'm refused for lack of room only if no size does.
-   Only the marks that the sun really reaches count.
+   hiding a whole line or curve, or all but a sliver of it. The pointer is the tallest allowed size
+   that keeps to that and to rules 2 and 7, on whichever side, and I'm refused for lack of room only
+   if no size does. Only the marks that the sun really reaches count.
 4. Each hour is numbered exactly once, where I can read it, however many pieces its line has.
 5. The dial tells the truth: the tip's shadow falls on the line of the hour and the curve of the
    date, and the table turns that hour into clock time.
@@ -31,6 +33,10 @@ None.
 - A shorter pointer is taken to keep the marks clear of its base. A west wall at latitude 51.45, 400
   by 300, gets 72 mm, where 77 mm would fit with its base over some lines. If every side covers
   something, the tallest pointer wins, though a shorter one might cover less.
+- When a side is chosen, a line or curve that the base covers or touches counts as hidden, unless
+  one of its requested marks is over a fortieth of the pointer's height away from the base. A mark
+  within 0.0003 of that height touches it. Every side meets the foot, so a line that's all within a
+  fortieth of the foot is hidden only by a side that covers some of it.
 - The base hides the whole of a line only if it hides all of its pieces. So when no side is clear,
   it may hide one whole piece, and the numeral then goes by a piece that's in view.
 - If the base would hide a whole line on every side, it hides a date's curve and not an hour, even
@@ -43,8 +49,8 @@ None.
   the piece's middle. Its centre is the mark, and it counts as that hour's line. Quarter lines and
   date curves get none.
 - If the base covers that middle, the dot is centred on the end that's in view.
-- Any part of an hour's line that's out from under the base counts as in view, however little. So
-  does an hour's dot that falls within the larger dot at the pointer's foot.
+- In placing a dot or a numeral, any part of a piece that's out from under the base is in view.
+- An hour's dot that falls within the larger dot at the pointer's foot counts as in view.
 - A date curve that's too short to see counts as drawn, so it's in the key and gets no remark.
 - The table is for the 5th, 15th and 25th of each month. It allows for the longitude and gives
   standard time, so summer time is the reader's to add. With `--summer-time` the same figures give

@@ -15,6 +15,9 @@ const depth = 250_000
 // foot, so that a line can't slip through the foot between two of them.
 const touching = 300.0
 
+// A line that gets no farther than this from the base is as good as hidden by it.
+const sliver = F64(parts_per_height) / 40.0
+
 // The base can lie above the foot, below it or to either side. A tie goes to the first.
 const choices: List<Base> = [
   Base { left: Offset { x: -depth, y: depth }, right: Offset { x: depth, y: depth } },
@@ -41,9 +44,14 @@ spec fn covers_a_mark(base: Base, lines: [Line]) -> Bool {
   }
 }
 
-// The base covers or touches the line, and none of it is over a fortieth of the height away.
+// The base covers or touches the line, and none of it is over a fortieth of the height away. All
+// four sides meet at the foot, so for a line that keeps that close to the foot, only covering
+// counts.
 spec fn is_hidden(base: Base, line: Line) -> Bool {
-  (any mark in line.marks { is_under(base, mark) or base.distance_to(mark) <= touching })
+  is_covered = any mark in line.marks { is_under(base, mark) }
+  is_touched = any mark in line.marks { base.distance_to(mark) <= touching }
+  leaves_foot = any mark in line.marks { point(mark).length() > 25_000.0 }
+  (is_covered or (is_touched and leaves_foot))
     and every mark in line.marks { is_under(base, mark) or base.distance_to(mark) <= 25_000.0 }
 }
 
@@ -55,13 +63,20 @@ spec fn hides_an_hour(base: Base, lines: [Line]) -> Bool {
   any line in lines { line.subject is :hour(_) and is_hidden(base, line) }
 }
 
-// It's on one of the four sides. It covers a mark only if it would on every side, and the same goes
-// for hiding a whole line, and for hiding a whole hour's.
-pub spec fn is_out_of_the_way(base: Base, lines: [Line]) -> Bool {
+// It's on one of the four sides, and covers a mark only if it would on every side.
+spec fn is_clearest(base: Base, lines: [Line]) -> Bool {
   choices.has(base)
     and (not covers_a_mark(base, lines) or every side in choices { covers_a_mark(side, lines) })
-    and (not hides_a_line(base, lines) or every side in choices { hides_a_line(side, lines) })
-    and (not hides_an_hour(base, lines) or every side in choices { hides_an_hour(side, lines) })
+}
+
+// It's one of the clearest sides, and hides a line only if each of them would. The same goes for
+// hiding an hour's.
+pub spec fn is_out_of_the_way(base: Base, lines: [Line]) -> Bool {
+  is_clearest(base, lines)
+    and (not hides_a_line(base, lines)
+      or every side in choices { not is_clearest(side, lines) or hides_a_line(side, lines) })
+    and (not hides_an_hour(base, lines)
+      or every side in choices { not is_clearest(side, lines) or hides_an_hour(side, lines) })
 }
 
 // Returns the sides where the base is out of the way. Those with the fewest marks near the foot
@@ -76,8 +91,8 @@ pub fn best_sides(lines: [Line]) -> List<Base> {
   sides.sorted_by(base => near.count(mark => base.opens_toward(mark)))
 }
 
-// Returns the sides where the base covers no mark, or else those where it hides no whole line, or
-// else those where it hides no whole hour's, or else all four.
+// Of the clearest sides, returns those where the base hides no line, or else those where it hides
+// no hour's, or else all of them.
 fn sides_out_of_the_way(lines: [Line]) -> List<Base> {
   claim every base: Base { result.has(base) == is_out_of_the_way(base, lines) }
 
@@ -85,16 +100,27 @@ fn sides_out_of_the_way(lines: [Line]) -> List<Base> {
     if hides_an_hour(base, lines) { hides_a_line(base, lines) }
   }
 
+  sides = clearest_sides(lines)
+  lines_in_view = sides.filter(base => not base.hides_any(lines))
   prove every base: Base {
-    if hides_a_line(base, lines) { covers_a_mark(base, lines) }
+    lines_in_view.has(base) == (is_clearest(base, lines) and not hides_a_line(base, lines))
   }
 
+  if not lines_in_view.is_empty() { return lines_in_view }
+  hours_in_view = sides.filter(base => not base.hides_any_hour(lines))
+  prove every base: Base {
+    hours_in_view.has(base) == (is_clearest(base, lines) and not hides_an_hour(base, lines))
+  }
+
+  if hours_in_view.is_empty() { sides } else { hours_in_view }
+}
+
+// Returns the sides where the base covers no mark, or else all four.
+fn clearest_sides(lines: [Line]) -> List<Base> {
+  claim every base: Base { result.has(base) == is_clearest(base, lines) }
+
   clear = choices.filter(base => not base.covers_any(lines))
-  if not clear.is_empty() { return clear }
-  partly_clear = choices.filter(base => not base.hides_any(lines))
-  if not partly_clear.is_empty() { return partly_clear }
-  hours_clear = choices.filter(base => not base.hides_any_hour(lines))
-  if hours_clear.is_empty() { choices } else { hours_clear }
+  if clear.is_empty() { choices } else { clear }
 }
 
 pub fn Base.corners(self) -> List<Offset> { [Offset { x: 0, y: 0 }, @left, @right] }
@@ -125,7 +151,12 @@ fn Base.hides_any_hour(self, lines: [Line]) -> Bool {
 }
 
 fn Base.hides(self, line: Line) -> Bool {
-  not line.marks.is_empty() and line.marks.all(mark => @covers(mark))
+  if not line.marks.all(mark => @covers(mark) or @distance_to(mark) <= sliver) { return false }
+  if line.marks.any(mark => @covers(mark)) { return true }
+
+  // A line that's only at the foot would touch every side, and so excuse hiding any other line.
+  line.marks.any(mark => @distance_to(mark) <= touching)
+    and line.marks.any(mark => point(mark).length() > sliver)
 }
 
 // Returns how far a mark is from the nearest of the base's edges.

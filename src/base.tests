@@ -1,3 +1,4 @@
+import time { Hour }
 import vectors { Vec2, vec2 }
 import ./dial { Dial, lay_out }
 import ./marks { requested }
@@ -17,6 +18,57 @@ test "the base keeps out of the marks' way" {
   expect side_for([below]).corners().all(corner => corner.y >= 0)
   expect side_for([above]).corners().all(corner => corner.y <= 0)
   expect side_for([above, below, Offset { x: -9, y: 0 }]).corners().all(corner => corner.x >= 0)
+}
+
+fn hour_line(hour: Hour, marks: [(Int, Int)]) -> Line {
+  Line { subject: :hour(hour), marks: marks.map(((x, y)) => Offset { x, y }) }
+}
+
+// It's long, and has a mark on each of the four sides.
+const all_round: [(Int, Int)] = [
+  (0, 100_000),
+  (0, -100_000),
+  (100_000, 0),
+  (-100_000, 0),
+  (0, 900_000),
+]
+
+// The base above the foot covers the first mark of each line.
+test "a line is in view if it gets over a fortieth of the height from an edge or a corner" {
+  (end, is_in_view) = each(
+    ((0, 275_000), false),
+    ((0, 275_001), true),
+    ((265_000, 270_000), false),
+    ((265_000, 270_001), true),
+    ((135_355, 100_000), false),
+    ((135_356, 100_000), true),
+    ((0, -25_000), false),
+    ((0, -25_001), true),
+  )
+
+  lines = [hour_line(11, all_round), hour_line(12, [(0, 200_000), end])]
+  expect best_sides(lines).has(choices[0]) == is_in_view
+}
+
+test "a line that the base touches is hidden, and one that's just beside it isn't" {
+  (start, is_in_view) = each((250_000, false), (251_000, true))
+  lines = [hour_line(11, all_round), hour_line(12, [(0, start), (0, 260_000)])]
+  expect best_sides(lines).has(choices[0]) == is_in_view
+}
+
+test "a line that only meets every side at the foot is no excuse for hiding another" {
+  lines = [
+    hour_line(11, all_round),
+    hour_line(12, [(0, 0), (0, -20_000)]),
+    hour_line(13, [(200_000, 0)]),
+  ]
+  expect Set.of(best_sides(lines)) == Set.of([choices[0], choices[2]])
+}
+
+test "a side that only touches a line is passed over, unless the others would cover a mark" {
+  touched = hour_line(12, [(0, 250_000), (0, 260_000)])
+  expect Set.of(best_sides([touched])) == Set.of(choices[1..])
+  expect best_sides([hour_line(11, all_round[1..]), touched]) == [choices[0]]
 }
 
 // Places and directions here are in pointer heights from the foot.

@@ -61,8 +61,8 @@ test "so it is when an hour is only sunlit at a solstice" (drawn: BriefHour) {
   check_hours(dial)
 }
 
-// No side is clear on these walls, and the base covers most of a short line.
-test "a dot isn't centred under the base" {
+// No side is clear on these walls, and on one the base would cover most of a short line.
+test "the base keeps off an hour that's only a dot" {
   (wall, tallest) = each(
     (Wall { latitude: -32.77, facing: 107.0, tilt: 11.0 }, 3),
     (Wall { latitude: -33.62, facing: 117.0, tilt: 1.0 }, 12),
@@ -73,7 +73,24 @@ test "a dot isn't centred under the base" {
   dial = dial_for(request) else panic("there's no dial")
   Segment { start, end } = dial.segment(dial.hour_lines[0].pieces[0])
   expect (end - start).length() < 2.0 * line_width(dial)
-  expect dial.is_near_base(start.mix(end, 0.5), 0.0)
+  expect not dial.is_near_base(start.mix(end, 0.5), 0.0)
+  check_hours(dial)
+}
+
+// The rest of noon's line is in view, so the base may cover most of the piece that a chink lets in.
+test "a dot isn't centred under the base" {
+  (opens, closes) = each((57.7, 58.2), (44.5, 45.2))
+  crown = Patch { from: 175.0, to: 185.0, low: 41.0, high: opens }
+  shade = Shade { patches: [crown, Patch { ..crown, low: closes, high: 90.0 }] }
+  open = AnyRequest { wall: AnyWall { latitude: 43, facing: 179, tilt: 44 } }.request()
+  dial = dial_for(Request { ..open, wall: Wall { ..open.wall, shade } }) else panic("it fits")
+  expect dial.hour_lines.flat_map(line => line.pieces).any(piece => {
+    Segment { start, end } = dial.segment(piece)
+    (end - start).length() < 2.0 * line_width(dial)
+      and dial.is_near_base(start.mix(end, 0.5), 0.0)
+      and not dial.hides(piece)
+  })
+
   check_hours(dial)
 }
 
