@@ -50,7 +50,9 @@
   date curves get none.
 - If the base covers that middle, the dot is centred on the end that's in view.
 - In placing a dot or a numeral, any part of a piece that's out from under the base is in view.
-- An hour's dot that falls within the larger dot at the pointer's foot counts as in view.
+- An hour's dot that falls within the larger dot at the pointer's foot counts as in view, unless
+  all of its line is under the base. The dots' sizes are judged at the pointer that the marks alone
+  would allow.
 - A date curve that's too short to see counts as drawn, so it's in the key and gets no remark.
 - The table is for the 5th, 15th and 25th of each month. It allows for the longitude and gives
   standard time, so summer time is the reader's to add. With `--summer-time` the same figures give

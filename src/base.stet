@@ -46,8 +46,12 @@ spec fn covers_a_mark(base: Base, lines: [Line]) -> Bool {
 
 // The base covers or touches the line, and none of it is over a fortieth of the height away. All
 // four sides meet at the foot, so for a line that keeps that close to the foot, only covering
-// counts.
+// counts. An hour's dot within the foot's dot is in view, unless all of it is under the base.
 spec fn is_hidden(base: Base, line: Line) -> Bool {
+  if line.is_dot_at_foot {
+    return every mark in line.marks { is_under(base, mark) }
+  }
+
   is_covered = any mark in line.marks { is_under(base, mark) }
   is_touched = any mark in line.marks { base.distance_to(mark) <= touching }
   leaves_foot = any mark in line.marks { point(mark).length() > 25_000.0 }
@@ -151,6 +155,7 @@ fn Base.hides_any_hour(self, lines: [Line]) -> Bool {
 }
 
 fn Base.hides(self, line: Line) -> Bool {
+  if line.is_dot_at_foot { return line.marks.all(mark => @covers(mark)) }
   if not line.marks.all(mark => @covers(mark) or @distance_to(mark) <= sliver) { return false }
   if line.marks.any(mark => @covers(mark)) { return true }
 

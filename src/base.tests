@@ -121,12 +121,23 @@ fn check_side(dial: Dial) {
   expect not would_cover(dial.base.side(), places, 0.005)
     or sides.all(side => would_cover(side, places, -0.002))
 
-  lines = drawn_lines(dial)
+  all_lines = drawn_lines(dial)
+  hours = all_lines[dial.curves.size..].filter(line => not is_seen_at_foot(dial, line))
+  lines = all_lines[..dial.curves.size] + hours
   expect not would_hide(dial.base.side(), lines, 1e-5)
     or sides.all(side => would_hide(side, lines, -0.001))
 
   // No four hours are close enough together for each side to hide one.
-  expect not would_hide(dial.base.side(), lines[dial.curves.size..], 1e-5)
+  expect not would_hide(dial.base.side(), hours, 1e-5)
+}
+
+// Whether an hour is a dot within the foot's dot, with some of its line out from under the base.
+fn is_seen_at_foot(dial: Dial, line: [Place]) -> Bool {
+  width = min(dial.plate.border() / 30.0 / F64(dial.pointer.height), 0.02)
+  (start, end) = (line[0], line[line.size - 1])
+  (end - start).length() < 2.0 * width
+    and start.mix(end, 0.5).length() <= 1.5 * width
+    and not line.all(each => would_cover(dial.base.side(), [each], 1e-5))
 }
 
 test "the base covers a drawn line, or hides one, only if it would on every side" (

@@ -2,6 +2,7 @@
 import markup
 import vectors { vec2 }
 import ./dial { DateCurve, Dial, HourLine, Piece, QuarterLine }
+import ./gauge { Gauge }
 import ./labels { Label }
 import ./numerals { Numeral }
 import ./plate { Point, Segment }
@@ -47,9 +48,9 @@ table season_color(season: Season) -> Str {
   :december => "#587089"
 }
 
-fn line_width(dial: Dial) -> F64 {
-  min(dial.plate.border() / 30.0, F64(dial.pointer.height) / 50.0)
-}
+fn gauge(dial: Dial) -> Gauge { Gauge(dial.plate, dial.pointer) }
+
+fn line_width(dial: Dial) -> F64 { gauge(dial).line_width }
 
 // It's close enough to the edge to miss the numerals.
 fn draw_frame(dial: Dial) -> Html {
@@ -62,18 +63,17 @@ fn draw_frame(dial: Dial) -> Html {
 fn draw_base(dial: Dial) -> Html {
   corners = dial.base.corners().map(corner => dial.point(corner))
   triangle = svg.polygon(corners, grey, Pen { color: ink, width: line_width(dial) / 3.0 })
-  svg.group("base", [triangle, svg.dot(corners[0], 1.5 * line_width(dial))])
+  svg.group("base", [triangle, svg.dot(corners[0], gauge(dial).foot_radius())])
 }
 
 fn draw_hour(dial: Dial, line: HourLine) -> Html {
   svg.group("hour", line.pieces.map(piece => draw_piece(dial, piece)))
 }
 
-// A piece that's too short to see as a stroke is shown as a dot.
 fn draw_piece(dial: Dial, piece: Piece) -> Html {
   Segment { start, end } = dial.segment(piece)
   width = line_width(dial)
-  if (end - start).length() < 2.0 * width {
+  if gauge(dial).is_dot((end - start).length()) {
     svg.dot(dot_center(dial, start, end), width)
   } else {
     svg.line([start, end], Pen { color: ink, width })

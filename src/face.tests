@@ -62,10 +62,10 @@ test "so it is when an hour is only sunlit at a solstice" (drawn: BriefHour) {
 }
 
 // No side is clear on these walls, and on one the base would cover most of a short line.
-test "the base keeps off an hour that's only a dot" {
-  (wall, tallest) = each(
-    (Wall { latitude: -32.77, facing: 107.0, tilt: 11.0 }, 3),
-    (Wall { latitude: -33.62, facing: 117.0, tilt: 1.0 }, 12),
+test "the base keeps off an hour that's only a dot, unless that's within the foot's dot" {
+  (wall, tallest, is_at_foot) = each(
+    (Wall { latitude: -32.77, facing: 107.0, tilt: 11.0 }, 3, false),
+    (Wall { latitude: -33.62, facing: 117.0, tilt: 1.0 }, 12, true),
   )
 
   sizes = Sizes { shortest: 1, tallest }
@@ -73,7 +73,7 @@ test "the base keeps off an hour that's only a dot" {
   dial = dial_for(request) else panic("there's no dial")
   Segment { start, end } = dial.segment(dial.hour_lines[0].pieces[0])
   expect (end - start).length() < 2.0 * line_width(dial)
-  expect not dial.is_near_base(start.mix(end, 0.5), 0.0)
+  expect dial.is_near_base(start.mix(end, 0.5), 0.0) == is_at_foot
   check_hours(dial)
 }
 

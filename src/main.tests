@@ -605,3 +605,16 @@ test "the pointer is shorter if that keeps more than a sliver of each line in vi
     expect too_tall.stderr.contains("even a pointer of {pointer + 1} mm")
   })
 }
+
+// A chink lets in about a degree of noon's sun, whose shadow is at the foot. That's a dot with a
+// pointer of 47 mm, and a line of 6 mm with the taller one that fewer hours allow.
+test "the base stays by an hour's dot within the foot's dot, but not over a line" with scenarios {
+  (chink, is_dot) = each(("50.5-90", true), ("51.3-90", true), ("51.3-90 --hours 10-14", false))
+  wall = "--latitude 51.45 --facing 180 --tilt 50 --shade 170-190=49.9 --shade 170-190={chink}"
+  with_tool(() => {
+    (sheet, _) = saved(wall)
+    expect groups(sheet, "hour").any(line => line.contains("<circle ")) == is_dot
+    [foot, left, right] = points(groups(sheet, "base")[0]) else panic("it's a triangle")
+    expect (left.y > foot.y and right.y > foot.y) == is_dot
+  })
+}
