@@ -618,3 +618,19 @@ test "the base stays by an hour's dot within the foot's dot, but not over a line
     expect (left.y > foot.y and right.y > foot.y) == is_dot
   })
 }
+
+const odd_offset = "sundial: --utc-offset isn't a whole number of quarter hours: write 5:45 as 5.75"
+const far_zone = "sundial: --longitude is over 4 hours from --utc-offset: check their signs"
+
+test "a mistyped zone gets a warning, and the dial is still made" with scenarios {
+  (place, warning) = each(
+    ("--latitude 27.7 --longitude 85.3 --utc-offset 5.45", odd_offset),
+    ("--latitude 40.7 --longitude 74 --utc-offset -5", far_zone),
+  )
+
+  with_tool(() => {
+    outcome = run_command("{place} --facing 180 --width 400 --height 300 --out dial.svg")
+    expect outcome.exit_code == 0 and outcome.stdout == "" and read_file("dial.svg") is not none
+    expect outcome.stderr.ends_with("{warning}\n")
+  })
+}
