@@ -634,3 +634,45 @@ test "a mistyped zone gets a warning, and the dial is still made" with scenarios
     expect outcome.stderr.ends_with("{warning}\n")
   })
 }
+
+// The offset is in hundredths of an hour. The longitude is so many hundredths of a degree past 60
+// degrees from the zone's meridian, so that small numbers land by the limit.
+data AnyZone { offset: OffsetHundredths, is_west: Bool, past_limit: PastLimit }
+type OffsetHundredths = Int where -1200 <= it <= 1400
+type PastLimit = Int where -6000 <= it <= 12_000
+
+test "she's warned of just the unlikely zones, between the other remarks" (
+  zone: AnyZone,
+  is_summer: Bool,
+) with scenarios {
+  away = (6000 + zone.past_limit) * if zone.is_west { -1 } else { 1 }
+  longitude = (15 * zone.offset + away + 18_000).floor_mod(36_000) - 18_000
+  place = "--longitude {F64(longitude) / 100.0} --utc-offset {F64(zone.offset) / 100.0}"
+  wall = "--latitude 51.45 --facing 255 --tilt 10 --width 400 --height 300 --max-pointer 15"
+
+  var expected: List<Text> = ["{off_plate}: {if is_summer { 12 } else { 11 }}:00"]
+  if zone.offset % 25 != 0 { expected.push(odd_offset) }
+  if zone.past_limit > 0 { expected.push(far_zone) }
+  expected.push(hard_to_read)
+  with_tool(() => {
+    outcome = run_command("{place} {wall}{if is_summer { " --summer-time" } else { "" }}")
+    expect outcome.exit_code == 0 and outcome.stderr == "{expected.join("\n")}\n"
+  })
+}
+
+test "Nepal, Kiritimati and exactly 60 degrees get no warning" with scenarios {
+  (longitude, offset) = each(("85.3", "5.75"), ("-157.4", "14"), ("60", "0"), ("-120", "12"))
+  wall = "--latitude 51.45 --facing 255 --tilt 10 --width 400 --height 300"
+  with_tool(() => {
+    expect run_command("{wall} --longitude {longitude} --utc-offset {offset}").stderr
+      == "{off_plate}: 11:00\n"
+  })
+}
+
+test "a refusal says nothing of the zone" with scenarios {
+  place = "--latitude 51.45 --longitude 74 --utc-offset -5.45 --width 400 --height 300"
+  with_tool(() => {
+    outcome = run_command("{place} --facing 180 {each("--tilt -90", "--min-pointer 200")}")
+    expect outcome.exit_code == 1 and not outcome.stderr.contains("--utc-offset")
+  })
+}
