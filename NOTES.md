@@ -57,6 +57,10 @@
 - The table is for the 5th, 15th and 25th of each month. It allows for the longitude and gives
   standard time, so summer time is the reader's to add. With `--summer-time` the same figures give
   summer time, and the sentence over them has `--utc-offset` plus one.
+- An `--utc-offset` that isn't a multiple of 0.25 gets a warning. So does one whose meridian, at 15
+  degrees an hour, is over 60 degrees from `--longitude` the short way round, with or without
+  `--summer-time`. They come in that order, after the remarks on hours and dates and before the one
+  on small numerals, and only if a dial is made. It's the same dial.
 - The sun is its centre, without refraction. One that's exactly on the horizon, or in the wall's
   plane, counts as dark.
 - A moment when the sun is behind a `--shade` patch or the `--eaves` counts as dark in every rule.

@@ -30,6 +30,11 @@ if the sun is always lower than that. Marks in the best of the plate's sunlight 
 clear of the marks if it can be. Standard error says what was left off, and why.
 It also warns if the numerals are under 3 mm. An hour line that's too short to see is shown as a dot.
 
+A mistyped zone spoils the table of corrections. So it warns if `--utc-offset` isn't a whole number
+of quarter hours (5:45 is 5.75), or if `--longitude` is over 4 hours, or 60 degrees, from it.
+**Smaller slips go unnoticed,** such as an offset that's an hour out, or a lost minus sign on
+Bristol's longitude.
+
 It exits with 1 if no dial is possible, 2 for a wrong option, and 3 if the SVG can't be written.
 A closed pipe ends it quietly with 141.
 

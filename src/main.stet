@@ -118,6 +118,7 @@ fn main() -> u8 {
   for remark in remarks.on_marks(request, marks) { say(remark) }
   dial = lay_out(request, marks) else return give_up(1, remarks.no_room(request))
   for remark in remarks.on_dial(request, marks, dial) { say(remark) }
+  for remark in remarks.on_zone(request.longitude, request.utc_offset) { say(remark) }
   for remark in remarks.on_numerals(numerals.number(dial)) { say(remark) }
 
   picture = sheet.draw(request, dial)

@@ -4,10 +4,15 @@ import ./marks { Marks, is_lost_to_shade }
 import ./numbering { Numbering }
 import ./numerals { Numeral }
 import ./request { Request, Subject, asks_for }
+import ./sun { Longitude, UtcOffset, west_of_zone }
 import ./svg
 
 // The smallest font size that's easy to read, in millimetres.
 const readable_size = 3.0
+
+// A place that's more degrees than this from its zone's meridian is likely a slip. Decimals that
+// are exactly 60 apart can come out a rounding more.
+const farthest_from_zone = 60.0 + 1e-12
 
 // Says why none of the hours has any sun.
 pub fn no_sun(request: Request) -> Text {
@@ -53,6 +58,20 @@ pub fn on_dial(request: Request, marks: Marks, dial: Dial) -> List<Text> {
     subjects.filter(each => not dial.shows(each) and not marks.unlit.has(each)),
     request.numbering,
   )
+}
+
+pub fn on_zone(longitude: Longitude, utc_offset: UtcOffset) -> List<Text> {
+  var warnings = List<Text>()
+  quarters = 4.0 * utc_offset
+  if quarters != quarters.round() {
+    warnings.push("--utc-offset isn't a whole number of quarter hours: write 5:45 as 5.75")
+  }
+
+  if west_of_zone(longitude, utc_offset).abs() > farthest_from_zone {
+    warnings.push("--longitude is over 4 hours from --utc-offset: check their signs")
+  }
+
+  warnings
 }
 
 pub fn on_numerals(numerals: [Numeral]) -> List<Text> {

@@ -38,3 +38,13 @@ test "a refusal names each option that she could ease to get a dial" (drawn: Any
 
   expect advice.contains("--hours") == (request.hours is not none)
 }
+
+test "no offset in hundredths is rounded over the limit of 60 degrees" {
+  for hundredths in -1200..=1400 {
+    for away in [-6001, -6000, 6000, 6001] {
+      longitude = (15 * hundredths + away + 18_000).floor_mod(36_000) - 18_000
+      warnings = on_zone(F64(longitude) / 100.0, F64(hundredths) / 100.0)
+      expect warnings.any(each => each.contains("over 4 hours")) == (away.abs() > 6000)
+    }
+  }
+}

@@ -80,7 +80,12 @@ pub fn declination_on(date: MonthDay, utc_offset: UtcOffset) -> F64 {
 
 // Returns the minutes to add to the time that a sundial shows, to get the time on a clock.
 pub fn clock_correction(date: MonthDay, longitude: Longitude, utc_offset: UtcOffset) -> F64 {
-  // Near the date line, a zone can be a whole day away from its longitude.
-  west_of_zone = nearest_turn(15.0 * utc_offset - longitude)
-  minutes_per_degree * west_of_zone - position_on(date, utc_offset).minutes_fast
+  minutes_per_degree * west_of_zone(longitude, utc_offset)
+    - position_on(date, utc_offset).minutes_fast
+}
+
+// Returns how far a place is west of its zone's meridian, the short way round the globe. Near the
+// date line, a zone can be a whole day away from its longitude.
+pub fn west_of_zone(longitude: Longitude, utc_offset: UtcOffset) -> F64 {
+  nearest_turn(15.0 * utc_offset - longitude)
 }
