@@ -676,3 +676,11 @@ test "a refusal says nothing of the zone" with scenarios {
     expect outcome.exit_code == 1 and not outcome.stderr.contains("--utc-offset")
   })
 }
+
+test "a second --hours is refused, and doesn't drop the first" with scenarios {
+  north = "--latitude 51.45 --facing 0 {greenwich} --out dial.svg"
+  with_tool(() => {
+    expect complaint("{north} --hours 4-7 --hours 17-20") == "--hours can only be given once"
+    expect read_file("dial.svg") is none
+  })
+}
