@@ -684,3 +684,33 @@ test "a second --hours is refused, and doesn't drop the first" with scenarios {
     expect read_file("dial.svg") is none
   })
 }
+
+data GivenHours { hours: Hours, is_joined: Bool }
+
+fn GivenHours.option(self) -> Text { "--hours{if @is_joined { "=" } else { " " }}{@hours}" }
+
+test "so is any second --hours, wherever it is and however it's written" (
+  first: GivenHours,
+  second: GivenHours,
+) with scenarios {
+  with_tool(() => {
+    for arguments in [
+      "{first.option()} {garden} {second.option()}",
+      "{garden} {first.option()} {first.option()}",
+      "{garden} {first.option()} {second.option()} {first.option()}",
+      "{garden} --width 500 --hours dawn {second.option()}",
+      "{garden} {first.option()} --hours dusk",
+    ] {
+      expect complaint(arguments) == "--hours can only be given once"
+    }
+  })
+}
+
+test "a name isn't taken for a second --hours, and other options can be given again"
+    with scenarios {
+  with_tool(() => {
+    outcome = run_command("{garden} --hours 13-18 --mark 05-02=--hours=1 --width 500")
+    expect outcome.exit_code == 0 and outcome.stdout.contains("measures 500 × 300 mm")
+    expect run_command("{garden} --hours 13-18 --out=--hours").exit_code == 0
+  })
+}
