@@ -85,6 +85,8 @@
   gives how long the plate is sunlit on the 15th of each month, whatever `--hours` says. It has one
   decimal place, and is right to within 0.1.
 - `--hours` also cuts the date curves, and may run through midnight, as in `20-4`.
+- A second `--hours` is refused as a wrong option, before anything else is looked at. Any other
+  option that takes one value keeps the last that it's given.
 - A refusal for lack of room advises fewer `--hours` if they were given, and only then.
 - The border is a fourteenth of the plate's shorter side. No size is over a kilometre.
 - The top of a level plate is the side opposite `--facing`.

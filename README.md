@@ -20,7 +20,8 @@ This is for a level table in Sydney, from 9:00 to 15:00, with south at the top o
       --width 180 --height 120 --hours 9-15 --max-pointer 40 > table.svg
 
 `tmp/main --help` lists the options. Angles are in degrees and sizes in millimetres. Measure
-`--facing` from true north, not magnetic north.
+`--facing` from true north, not magnetic north. `--hours` can only be given once, but it may run
+through midnight, so `--hours 17-7` gives a north wall its dusk and its dawn.
 
 The pointer is the tallest, in whole millimetres, that keeps the requested marks on the plate. They
 are the hour lines, the curves of the solstices and equinoxes, and your anniversaries, while the sun

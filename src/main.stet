@@ -71,6 +71,12 @@ fn Options.request(self) -> Request {
   }
 }
 
+// `cli.read` would keep just the last, and it can only refuse repeats of all options or of none. A
+// value that looks like an option has to be joined to its own, so it can't be counted here.
+fn has_second_hours() -> Bool {
+  Env.args().count(argument => argument == "--hours" or argument.starts_with("--hours=")) > 1
+}
+
 fn say(message: Str) { Log.line("sundial: {system.unquoted_line(message)}") }
 
 fn give_up(exit_code: u8, message: Str) -> u8 {
@@ -110,6 +116,10 @@ fn main() -> u8 {
           == spans(given.hours, (hour + if given.summer_time { 1 } else { 0 }) % 24)
       }
     }
+  }
+
+  if has_second_hours() {
+    return cli.report(cli.invalid("sundial", "--hours can only be given once"))
   }
 
   options = cli.read<Options>("sundial") catch e { return cli.report(e) }
