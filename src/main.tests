@@ -714,3 +714,23 @@ test "a name isn't taken for a second --hours, and other options can be given ag
     expect run_command("{garden} --hours 13-18 --out=--hours").exit_code == 0
   })
 }
+
+// Returns the lines under "Wall".
+fn wall_lines(sheet: Str) -> List<Text> {
+  after_heading = sheet.cut_text(">Wall</text>").1 else panic("there's no heading")
+  after_heading.split_text("</text>")
+    .filter(each => each.contains("<text "))
+    .map(each => { "{each.cut_last('>').1 else panic("a text has a tag")}" })
+}
+
+test "the sheet says which way to lay Sydney's level plate" with scenarios {
+  sydney = "--latitude -33.87 --longitude 151.21 --utc-offset 10 --facing 0 --tilt 90"
+  with_tool(() => {
+    outcome = run_command("{sydney} --width 180 --height 120 --hours 9-15 --max-pointer 40")
+    expect outcome.exit_code == 0
+    expect wall_lines(outcome.stdout) == [
+      "33.87° S, 151.21° E, facing 0° from true north, leaning 90° back",
+      "Lay it level, with its top edge toward 180° from true north.",
+    ]
+  })
+}
