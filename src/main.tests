@@ -734,3 +734,41 @@ test "the sheet says which way to lay Sydney's level plate" with scenarios {
     ]
   })
 }
+
+type TenthsOfTurn = Int where 0 <= it <= 3600
+
+// At noon the shadow points to the nearer pole, in London and in Sydney.
+test "a level plate that's laid as the sheet says has its noon line toward the pole" (
+  facing: TenthsOfTurn,
+  is_south: Bool,
+) with scenarios {
+  (latitude, pole) = if is_south { (-33.87, 180.0) } else { (51.5, 0.0) }
+  with_tool(() => {
+    (sheet, _) =
+      saved("--latitude {latitude} --facing {F64(facing) / 10.0} --tilt 90 --hours 12-13")
+    words = wall_lines(sheet).last()?.strip_prefix("Lay it level, with its top edge toward ")
+    top = words?.strip_suffix("° from true north.")?.to_float() else panic("it doesn't say")
+    expect 0.0 <= top < 360.0
+
+    noon = points(groups(sheet, "hour")[0])[1] - points(groups(sheet, "base")[0])[0]
+    bearing = top + noon.x.atan2(-noon.y).to_degrees()
+    expect ((bearing - pole + 180.0).floor_mod(360.0) - 180.0).abs() < 0.01
+  })
+}
+
+test "that bearing is never written as 360, and comes before the shade" with scenarios {
+  (facing, top) = each(("180", "0"), ("179.9999", "0"), ("200.5", "20.5"), ("360", "180"))
+  with_tool(() => {
+    (sheet, _) = saved("--latitude 51.5 --facing {facing} --tilt 90 --eaves 80")
+    expect wall_lines(sheet)[1..] == [
+      "Lay it level, with its top edge toward {top}° from true north.",
+      "Eaves overhead, with their edge 80° high",
+    ]
+  })
+}
+
+test "a plate that's nearly level isn't said to be" with scenarios {
+  with_tool(() => {
+    expect wall_lines(saved("--latitude 51.5 --facing 180 --tilt 89.9999").0).size == 1
+  })
+}
