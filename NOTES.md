@@ -89,7 +89,8 @@
   option that takes one value keeps the last that it's given.
 - A refusal for lack of room advises fewer `--hours` if they were given, and only then.
 - The border is a fourteenth of the plate's shorter side. No size is over a kilometre.
-- The top of a level plate is the side opposite `--facing`.
+- The top of a level plate is the side opposite `--facing`. At `--tilt 90` exactly, "Wall" gives
+  that bearing, from 0 up to but not including 360, on a line before any shade.
 - The program chooses where the pointer stands. Its base goes above the foot, below it or to either
   side. If several allow the same pointer, it takes the one with the fewest marks near the foot.
   It may cover quarter-hour lines, or just clip a line between two of its marks.

@@ -14,7 +14,8 @@ This is for a wall in Bristol that faces a little south of west and leans back b
     tmp/main --latitude 51.45 --longitude -2.59 --utc-offset 0 --facing 255 --tilt 10 \
       --width 400 --height 300 --mark '05-02=Ann & Tom' --mark 10-20=Grandpa --out dial.svg
 
-This is for a level table in Sydney, from 9:00 to 15:00, with south at the top of the plate:
+This is for a level table in Sydney, from 9:00 to 15:00, with south at the top of the plate. At
+`--tilt 90`, the sheet says which way the top has to point.
 
     tmp/main --latitude -33.87 --longitude 151.21 --utc-offset 10 --facing 0 --tilt 90 \
       --width 180 --height 120 --hours 9-15 --max-pointer 40 > table.svg

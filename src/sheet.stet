@@ -7,6 +7,7 @@ import ./face
 import ./request { Request }
 import ./sunshine
 import ./svg { Block, Font, Pen }
+import ./wall { Bearing }
 
 // Lettering and gaps are in units, which are millimetres unless the plate is wider than this many.
 // The table is as wide.
@@ -77,8 +78,15 @@ fn site(request: Request, unit: F64) -> Block {
   place = "{degrees(wall.latitude, "N", "S")}, {degrees(request.longitude, "E", "W")}"
   aspect = "facing {svg.number(wall.facing)}° from true north, leaning {degrees(wall.tilt, "back", "forward")}"
   var lines: List<Text> = ["{place}, {aspect}"]
+  if wall.tilt == 90.0 { lines.push(how_to_lay(wall.facing)) }
   lines.append(wall.shade.descriptions())
   section("Wall", lines.map(line => sentence(line, unit)), unit)
+}
+
+// The bearing is rounded first, so that one just short of north is written as 0 and not 360.
+fn how_to_lay(facing: Bearing) -> Text {
+  top = svg.as_written(facing + 180.0).floor_mod(360.0)
+  "Lay it level, with its top edge toward {svg.number(top)}° from true north."
 }
 
 fn degrees(angle: F64, if_positive: Str, if_negative: Str) -> Text {
