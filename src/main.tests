@@ -772,3 +772,15 @@ test "a plate that's nearly level isn't said to be" with scenarios {
     expect wall_lines(saved("--latitude 51.5 --facing 180 --tilt 89.9999").0).size == 1
   })
 }
+
+// Her curve is 0.1 mm long, and the lines on this plate are 0.714 mm wide.
+test "Ann is a dot on the face, in her colour" with scenarios {
+  with_tool(() => {
+    (sheet, said) =
+      saved("--latitude 51.45 --facing 75 --tilt 45 --shade 115-210=0-50 --mark 02-07=Ann")
+    expect said.starts_with("{shaded}: December solstice\n") and sheet.contains(">Ann (7 Feb)<")
+    [june, equinoxes, ann] = groups(sheet, "date") else panic("there are three dates")
+    expect not june.contains("<circle ") and not equinoxes.contains("<circle ")
+    expect ann.count("<") == 1 and ann.ends_with(` r="0.714" fill="#b3263e"/>`)
+  })
+}
