@@ -7,6 +7,7 @@ import ./pointer { Sizes }
 import ./request { Request }
 import ./samples { AnyRequest, BriefHour }
 import ./shade { Patch, Shade }
+import ./sun { MonthDay }
 import ./wall { Wall }
 
 // The SVG's numbers are in thousandths of a millimetre.
@@ -33,20 +34,26 @@ fn check_piece(dial: Dial, piece: Piece, shape: Str) {
   width = line_width(dial)
   (inner, outer) = (dial.point(piece.inner.offset), dial.point(piece.outer.offset))
   if (outer - inner).length() < 2.0 * width {
-    expect shape.starts_with("<circle ") and attribute(shape, "fill") == ink
-    expect (measure(shape, "r") - width).abs() < rounding
-    center = vec2(measure(shape, "cx"), measure(shape, "cy"))
-    middle = (inner + outer).scale(0.5)
-    is_moved = dial.is_near_base(middle, 0.0) and not dial.hides(piece)
-    spots: List<Point> = if is_moved { [inner, outer] } else { [middle] }
-    expect spots.any(spot => (center - spot).length() < rounding)
-    expect dial.hides(piece) or not dial.is_near_base(center, -rounding)
+    check_dot(dial, piece, shape, ink)
   } else {
     expect shape.starts_with("<polyline ") and attribute(shape, "stroke") == ink
     expect (measure(shape, "stroke-width") - width).abs() < rounding
     [start, end] = points(shape) else panic("an hour line is straight")
     expect (start - inner).length() < rounding and (end - outer).length() < rounding
   }
+}
+
+fn check_dot(dial: Dial, piece: Piece, shape: Str, color: Str) {
+  expect shape.starts_with("<circle ") and attribute(shape, "fill") == color
+  expect (measure(shape, "r") - line_width(dial)).abs() < rounding
+
+  (inner, outer) = (dial.point(piece.inner.offset), dial.point(piece.outer.offset))
+  center = vec2(measure(shape, "cx"), measure(shape, "cy"))
+  middle = (inner + outer).scale(0.5)
+  is_moved = dial.is_near_base(middle, 0.0) and not dial.hides(piece)
+  spots: List<Point> = if is_moved { [inner, outer] } else { [middle] }
+  expect spots.any(spot => (center - spot).length() < rounding)
+  expect dial.hides(piece) or not dial.is_near_base(center, -rounding)
 }
 
 test "every dial has a numbered hour, and each has a line or a dot that can be seen" (
@@ -118,4 +125,100 @@ test "a piece that the base hides is drawn too" {
   dial = dial_for(Request { ..open, wall: Wall { ..open.wall, shade } }) else panic("it fits")
   expect dial.hour_lines.any(line => line.pieces.any(piece => dial.hides(piece)))
   check_hours(dial)
+}
+
+// Each date is either all dots, or all strokes with a stretch that's as long as a dot is wide.
+fn check_dates(dial: Dial) {
+  for index, group in groups(draw(dial).drawing.xml(), "date") {
+    shapes = group.split('<').list()[1..].map(shape => "<{shape}")
+    runs = dial.curves[index].runs
+    ends = runs.map(run => Piece { inner: run[0], outer: run[run.size - 1] })
+
+    // The day starts and ends at midnight, which isn't a gap.
+    (first, last) = (ends[0], ends[ends.size - 1])
+    is_lit_at_midnight =
+      (dial.point(first.inner.offset) - dial.point(last.outer.offset)).length() < rounding
+    pieces = if ends.size > 1 and is_lit_at_midnight {
+      ends[1..ends.size - 1] + [Piece { inner: last.inner, outer: first.outer }]
+    } else {
+      ends
+    }
+
+    // A long curve can end where it starts, so its middle is looked at too.
+    spans = pieces + runs.map(run => Piece { inner: run[0], outer: run[run.size / 2] })
+    reaches = spans.map(span => (dial.segment(span).end - dial.segment(span).start).length())
+    if reaches.all(reach => reach < 2.0 * line_width(dial)) {
+      expect shapes.size == pieces.size
+      for at, piece in pieces { check_dot(dial, piece, shapes[at], curve_color(dial, index)) }
+    } else {
+      expect shapes.size == runs.size and shapes.all(shape => shape.starts_with("<polyline "))
+    }
+  }
+}
+
+test "every date has a curve or dots that can be seen" (drawn: AnyRequest, shade: AnyShade?) {
+  request = if shade is some(given) { drawn.under(given) } else { drawn.request() }
+  check_dates(dial_for(request) else return)
+}
+
+test "so it is when a solstice has only a moment of sun" (drawn: BriefHour) {
+  check_dates(dial_for(drawn.request()) else panic("there's no dial"))
+}
+
+// Returns a level plate in a ring of shade. It has a slit that's `width` degrees wide due north or
+// south, for midnight or noon, and may have another to the east.
+fn behind_slits(latitude: F64, is_north: Bool, width: F64, eastern: F64?) -> Request {
+  (left, right) = if is_north {
+    (360.0 - width / 2.0, width / 2.0)
+  } else {
+    (180.0 - width / 2.0, 180.0 + width / 2.0)
+  }
+
+  spans: List<(F64, F64)> = match eastern {
+    some(gap) => [(right, 100.0), (100.0 + gap, left)]
+    none => [(right, left)]
+  }
+
+  patches = spans.map(((from, to)) => Patch { from, to, high: 90.0 })
+  open = AnyRequest {
+    wall: AnyWall { latitude: 0, facing: 180, tilt: 90 },
+    dates: [MonthDay { month: 5, day: 20 }],
+  }.request()
+
+  Request { ..open, wall: Wall { ..open.wall, latitude, shade: Shade { patches } } }
+}
+
+type Slit = Int where 1 <= it <= 30
+
+test "so it is when the sun only comes through slits" (
+  is_north: Bool,
+  width: Slit,
+  eastern: Slit?,
+) {
+  request = behind_slits(85.0, is_north, F64(width) / 50.0, eastern.map(gap => F64(gap) / 50.0))
+  check_dates(dial_for(request) else panic("there's no dial"))
+}
+
+fn dots_and_strokes(request: Request) -> (Int, Int) {
+  dial = dial_for(request) else panic("there's no dial")
+  check_dates(dial)
+  june = groups(draw(dial).drawing.xml(), "date")[0]
+  (june.count("<circle "), june.count("<polyline "))
+}
+
+test "a curve gets dots only if all of its pieces are short" {
+  expect dots_and_strokes(behind_slits(85.0, false, 0.1, 0.3)) == (2, 0)
+  expect dots_and_strokes(behind_slits(85.0, false, 0.1, 5.0)) == (0, 2)
+}
+
+// Each half of the wider one would be short enough for a dot.
+test "a piece that runs through midnight is one piece" {
+  expect dots_and_strokes(behind_slits(85.0, true, 0.1, none)) == (1, 0)
+  expect dots_and_strokes(behind_slits(85.0, true, 0.3, none)) == (0, 2)
+}
+
+test "a curve that goes all round isn't short, though it ends where it starts" {
+  expect dots_and_strokes(
+    AnyRequest { wall: AnyWall { latitude: 90, facing: 0, tilt: 90 } }.request()
+  ) == (0, 1)
 }

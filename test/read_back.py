@@ -199,12 +199,13 @@ def check_curves(site, sheet):
     spans = {title: [] for title in declinations}
     for (title, color), curve in zip(entries, groups(sheet, "date"), strict=True):
         for line in curve:
-            assert line.get("stroke") == color, (site, title)
+            assert line.get("fill" if is_dot(line) else "stroke") == color, (site, title)
 
             # A stroke across the hours when the sun is behind the wall would leave the curve.
             _, hours, found = zip(*face.along(line))
             assert all(abs(each - declinations[title]) < 0.03 for each in found), (site, title)
-            spans[title].append((hours[0], sum(map(hours_apart, hours, hours[1:]))))
+            reach = max(hours_apart(hours[0], hour) for _, hour, _ in face.around(line)) if is_dot(line) else 0
+            spans[title].append((hours[0] - reach, 2 * reach + sum(map(hours_apart, hours, hours[1:]))))
 
     # There are six colours for anniversaries, and three for the seasons.
     colors = [color for _, color in entries]
@@ -276,6 +277,9 @@ def check_legible(site, sheet):
         assert scale / 60 < float(line.get(width)) < scale / 10, site
     for line in [piece for group in groups(sheet, "hour") for piece in group]:
         assert is_dot(line) or dist(*points(line)) > 2 * float(line.get("stroke-width")) - 0.003, site
+    for curve in groups(sheet, "date"):
+        length = sum(sum(map(dist, line, line[1:])) for line in map(points, curve))
+        assert all(map(is_dot, curve)) or length > 2 * float(curve[0].get("stroke-width")) - 0.003, site
     assert all(brightness(text.get("fill")) < darkest for text in face.iter(f"{SVG}text")), site
 
     # Two digits of a wide font take 1.28 by 0.76 of its size.
@@ -315,7 +319,7 @@ def check_rules(site, sheet):
     # Any point on the plate is a shadow from in front of it, so only the horizon and the shade need
     # checking. The margins are for the SVG's rounding, and for a curve's straight strokes.
     lines = list(groups(sheet, "face")[0].iter(f"{SVG}polyline"))
-    lines += [piece for group in groups(sheet, "hour") for piece in group if is_dot(piece)]
+    lines += [piece for name in ["hour", "date"] for group in groups(sheet, name) for piece in group if is_dot(piece)]
     for altitude, hour, declination in [sun for line in lines for sun in face.along(line)]:
         assert altitude > -0.02 and abs(declination) < SOLSTICE + 0.02 and is_asked_for(site, hour), (site, hour)
         assert not has_shade(site) or not is_shaded(site, *sun_place(site, hour, declination), 0.02), (site, hour)
@@ -438,6 +442,13 @@ for latitude, has_dot in [(49.0759030, True), (49.1, True), (50.5, True), (50.6,
 
 only_dot = Site(49.0759030, 60, 0, 400, 300, hours=(3, 4))
 check_dial(only_dot, run(only_dot))
+
+# An anniversary with a tenth of a millimetre on the plate, and then every date seen through a slit.
+for site, dots in [
+    (Site(51.45, 75, 45, 400, 300, marks=[(2, 7)], patches=[(115, 210, 0, 50)]), [False, False, True]),
+    (Site(45, 180, 0, 400, 300, marks=[(2, 7)], patches=[(180.05, 179.95, 0, 90)]), [True] * 4),
+]:
+    assert [is_dot(curve[0]) for curve in groups(check_dial(site, run(site)), "date")] == dots, site
 
 # These have hours and anniversaries of their own, some of which have little sun or none.
 year = [(month, day + 1) for month in range(1, 13) for day in range(calendar.monthrange(2028, month)[1])]
