@@ -23,6 +23,7 @@
    that's sunlit but isn't drawn, is named in a remark.
 9. With `--summer-time`, each numeral is one hour ahead of the sun time on its line. Without it,
    each numeral is that sun time.
+10. Every date in the key has a curve or a dot that's big enough to see.
 
 ## Other rules
 - The requested marks are the hour lines and date curves while the sun is at least `--min-angle` off
@@ -46,14 +47,16 @@
   `--hours` and the remarks go by those numbers. A remark lists its hours upward from 0:00.
 - An hour line, or a piece of one, that's shorter than twice its own width, even one of no length,
   is a round dot. The dot has the hour lines' colour, is twice their width across, and is centred on
-  the piece's middle. Its centre is the mark, and it counts as that hour's line. Quarter lines and
-  date curves get none.
+  the piece's middle. Its centre is the mark, and it counts as that hour's line. Quarter lines get
+  none.
 - If the base covers that middle, the dot is centred on the end that's in view.
 - In placing a dot or a numeral, any part of a piece that's out from under the base is in view.
 - An hour's dot that falls within the larger dot at the pointer's foot counts as in view, unless
   all of its line is under the base. The dots' sizes are judged at the pointer that the marks alone
   would allow.
-- A date curve that's too short to see counts as drawn, so it's in the key and gets no remark.
+- If every piece of a season's or an anniversary's curve is shorter than twice its width, each is
+  such a dot, in the curve's colour. A piece that runs through midnight is one piece. Hours are drawn
+  over dates, so an hour's dot covers a date's that's in the same place.
 - The table is for the 5th, 15th and 25th of each month. It allows for the longitude and gives
   standard time, so summer time is the reader's to add. With `--summer-time` the same figures give
   summer time, and the sentence over them has `--utc-offset` plus one.

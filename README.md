@@ -30,7 +30,8 @@ is at least `--min-angle` (15) off the plate. An hour in `--hours` or a date in 
 if the sun is always lower than that. Marks in the best of the plate's sunlight always have to fit
 (see NOTES.md), so raising `--min-angle` past 54 changes nothing. The pointer's base has to fit too,
 clear of the marks if it can be. Standard error says what was left off, and why.
-It also warns if the numerals are under 3 mm. An hour line that's too short to see is shown as a dot.
+It also warns if the numerals are under 3 mm. An hour line that's too short to see is shown as a dot,
+and so is a date's curve.
 
 A mistyped zone spoils the table of corrections. So it warns if `--utc-offset` isn't a whole number
 of quarter hours (5:45 is 5.75), or if `--longitude` is over 4 hours, or 60 degrees, from it.

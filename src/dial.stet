@@ -189,6 +189,15 @@ pub fn Dial.outward(self, line: HourLine, piece: Piece) -> Vec2<F64> {
   (end - start).normalize() else vec2(line.heading.x, -line.heading.y)
 }
 
+// Returns its unbroken stretches. Under the midnight sun, the day's last run goes on into its
+// first.
+pub fn DateCurve.pieces(self) -> List<Run> {
+  if @runs.size < 2 { return @runs }
+  (first, last) = (@runs[0], @runs[@runs.size - 1])
+  if last.last()?.offset != first.first()?.offset { return @runs }
+  @runs[1..@runs.size - 1] + [last + first]
+}
+
 // Returns enough of a run's points to draw it smoothly, and both of its ends.
 pub fn Dial.track(self, run: Run) -> List<Point> {
   spacing = curve_spacing * F64(@pointer.height)

@@ -97,9 +97,23 @@ fn draw_numeral(numeral: Numeral) -> Html {
   svg.text("{numeral.number}", numeral.center, Font { size: numeral.size, anchor: :middle })
 }
 
+// A curve gets dots only if it has no piece that can be seen as a stroke.
 fn draw_curve(dial: Dial, curve: DateCurve, color: Str) -> Html {
-  pen = Pen { color, width: line_width(dial) }
-  svg.group("date", curve.runs.map(run => svg.line(dial.track(run), pen)))
+  width = line_width(dial)
+  pieces = curve.pieces().map(piece => dial.track(piece))
+  shapes = if pieces.all(piece => gauge(dial).is_dot(length(piece))) {
+    pieces.map(piece => svg.dot(dot_center(dial, piece[0], piece[piece.size - 1]), width, color))
+  } else {
+    curve.runs.map(run => svg.line(dial.track(run), Pen { color, width }))
+  }
+
+  svg.group("date", shapes)
+}
+
+fn length(track: [Point]) -> F64 {
+  var total = 0.0
+  for at in 1..track.size { total += (track[at] - track[at - 1]).length() }
+  total
 }
 
 fn draw_label(dial: Dial, label: Label) -> Html {

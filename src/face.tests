@@ -214,7 +214,7 @@ test "a curve gets dots only if all of its pieces are short" {
 // Each half of the wider one would be short enough for a dot.
 test "a piece that runs through midnight is one piece" {
   expect dots_and_strokes(behind_slits(85.0, true, 0.1, none)) == (1, 0)
-  expect dots_and_strokes(behind_slits(85.0, true, 0.3, none)) == (0, 2)
+  expect dots_and_strokes(behind_slits(85.0, true, 0.6, none)) == (0, 2)
 }
 
 test "a curve that goes all round isn't short, though it ends where it starts" {

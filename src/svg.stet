@@ -103,9 +103,9 @@ pub fn rectangle(width: F64, height: F64, fill: Str, pen: Pen) -> Html {
   polygon([vec2(0.0, 0.0), vec2(width, 0.0), vec2(width, height), vec2(0.0, height)], fill, pen)
 }
 
-pub fn dot(center: Point, radius: F64) -> Html {
+pub fn dot(center: Point, radius: F64, color: Str = ink) -> Html {
   (x, y) = (number(center.x), number(center.y))
-  "<circle cx=\"{x}\" cy=\"{y}\" r=\"{number(radius)}\" fill=\"{ink}\"/>\n"
+  "<circle cx=\"{x}\" cy=\"{y}\" r=\"{number(radius)}\" fill=\"{color}\"/>\n"
 }
 
 // `at` is halfway up the capitals.
