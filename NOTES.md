@@ -3,7 +3,8 @@
 ## Open questions about the spec
 - Should the base rather cover a mark than touch a short line? Where the only sides that cover no
   mark each touch a line and leave just a sliver of it, the two halves of rule 3 clash. The first half
-  wins, so the line lies right by the base, but none of it is covered.
+  wins, so the line lies right by the base, but none of it is covered. Noon runs along a wing with
+  `--latitude 3 --facing 45 --tilt 90 --shade 0-360=79 --shade 113-186=90 --mark 01-12`.
 
 ## Rules that must always hold
 1. No mark is drawn for a moment when the sun is below the horizon, behind the wall, or behind
@@ -102,5 +103,8 @@
   3 mm, the dial is still made, and the last remark warns of it.
 - A curve with no room for its name gets just its date, or else only its colour in the key. The
   colours repeat after six anniversaries.
+- Names may be tiny with no warning, and another curve may lie between a name and its own. A curve
+  may run through a numeral.
+- The remark on what misses the plate advises a lower `--min-angle`, even if that ends in a refusal.
 - Where dates share a curve, as a solstice and an anniversary on that day do, only the colour of the
   last in the key shows.

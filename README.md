@@ -29,9 +29,9 @@ are the hour lines, the curves of the solstices and equinoxes, and your annivers
 is at least `--min-angle` (15) off the plate. An hour in `--hours` or a date in `--mark` is kept even
 if the sun is always lower than that. Marks in the best of the plate's sunlight always have to fit
 (see NOTES.md), so raising `--min-angle` past 54 changes nothing. The pointer's base has to fit too,
-clear of the marks if it can be. Standard error says what was left off, and why.
-It also warns if the numerals are under 3 mm. An hour line that's too short to see is shown as a dot,
-and so is a date's curve.
+clear of the marks if it can be, or else with more than a sliver of each line in view. Standard error
+says what was left off, and why. It also warns if the numerals are under 3 mm. An hour line that's
+too short to see is shown as a dot, and so is a date's curve.
 
 A mistyped zone spoils the table of corrections. So it warns if `--utc-offset` isn't a whole number
 of quarter hours (5:45 is 5.75), or if `--longitude` is over 4 hours, or 60 degrees, from it.
@@ -108,9 +108,11 @@ at most a minute apart. A *requested mark* is a shadow that has to fit, as "Runn
 - **True lines.** Each hour line and date curve was asked for, and is made of that hour's or date's
   own shadows, inside the border.
 - **The base.** It can lie on any of four sides of the pointer's foot. Judged at the steps, it covers
-  a requested mark only if every side would cover one. It hides all the requested marks of a line or
-  curve only if every side would hide one like that, and an hour's only if every side would hide an
-  hour. What's left in view may be very little.
+  a requested mark only if every side would cover one. Of the sides that this leaves, it takes one
+  that hides a line or curve only if they all would hide one, and an hour only if they all would hide
+  an hour. A line is *hidden* if the base covers or touches it, and none of its requested marks is
+  over a fortieth of the pointer's height away. NOTES.md has two exceptions, for a line and a dot at
+  the foot. Measuring those distances, and finding which hours are such dots, are only tested.
 - **The pointer.** It's from `--min-pointer` to `--max-pointer`. No taller allowed one would keep the
   requested marks and the base inside the border, wherever it stood, with its base as above. The
   layout fails for lack of room only if no allowed pointer would, and for lack of sun only if no
@@ -142,7 +144,9 @@ at most a minute apart. A *requested mark* is a shadow that has to fit, as "Runn
 - The trigonometry, and which moments belong to an hour or a date, against a model that works back
   from each shadow to the sun. That includes the sun's bearing and height, and its angle under the
   eaves.
-- Reading `--shade`, `--hours` and `--mark`, and listing the shade on the sheet.
+- Reading `--shade`, `--hours` and `--mark`, refusing a second `--hours`, and listing the shade on
+  the sheet.
+- The bearing that the sheet gives for a level plate's top, against the way that its noon line points.
 - The hours of sun, against a model that looks every five seconds.
 - What lies between two steps, and between the two ends of a piece of an hour line. A model that
   knows only the rules sizes the pointer for generated walls, shade, hours, anniversaries and sizes,
@@ -152,15 +156,16 @@ at most a minute apart. A *requested mark* is a shadow that has to fit, as "Runn
   pointer, just a few examples check the choice. That some side always leaves every hour in view.
 - That numerals and names are on the plate and beside their own lines, and that names are clear of
   other lettering. That a numeral is by a piece that's in view.
-- That a short hour line or piece becomes a dot, and the dot's size, colour and place.
+- That a short hour line or piece becomes a dot, as does a date whose pieces are all short, and the
+  dot's size, colour and place.
 - Wording and printing the remarks, which includes picking the named hours and dates from the unlit
-  ones, and keeping the shaded ones out of that remark. The same goes for the warning about small
-  numerals, the advice in a refusal, and whether a refusal blames the shade.
+  ones, and keeping the shaded ones out of that remark. The same goes for the warnings about the
+  zone and small numerals, the advice in a refusal, and whether a refusal blames the shade.
 - That `--summer-time` moves the hours in the remarks and the offset in the sentence, and changes
   nothing else but the numerals. Generated requests are run with and without it, and compared.
 - That no quarter-hour line is left out.
 - Writing the SVG. test/read_back.py measures some 220 of the built program's drawings. It checks the
   true size, that each stroke is sunlit and true along its whole length, that no well-lit moment is
-  missing, that the lines and numerals can be made out, the key's colours, every cell of the tables,
+  missing, that the lines, curves and numerals can be made out, the key's colours, every cell of the tables,
   that the cutout fits the face, and that the remarks agree with the drawing. How the names are
   turned is checked on one wall.

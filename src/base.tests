@@ -306,3 +306,19 @@ test "at the bottom of a well, the base hides a date and not a numbered hour" {
   expect choices.all(base => would_hide(base.side(), drawn_lines(dial), 1e-5))
   check_side(dial)
 }
+
+test "noon may lie along a wing, where every side that doesn't touch it would cover a mark" {
+  patches: List<Patch> = [
+    Patch { from: 0.0, to: 360.0, high: 79.0 },
+    Patch { from: 113.0, to: 186.0, high: 90.0 },
+  ]
+  wall = Wall { latitude: 3.0, facing: 45.0, tilt: 90.0, shade: Shade { patches } }
+  dial = dial_for(Request {
+    ..request_for(wall, 1000),
+    anniversaries: [Anniversary { date: MonthDay { month: 1, day: 12 }, name: "" }],
+  }) else panic("there's no dial")
+
+  expect would_hide(dial.base.side(), drawn_lines(dial), -1e-5)
+  expect not would_cover(dial.base.side(), drawn_places(dial), 1e-5)
+  check_side(dial)
+}
