@@ -42,7 +42,7 @@
 - The base hides the whole of a line only if it hides all of its pieces. So when no side is clear,
   it may hide one whole piece, and the numeral then goes by a piece that's in view.
 - If the base would hide a whole line on every side, it hides a date's curve and not an hour, even
-  if the pointer is then shorter.
+  if the pointer is then shorter. If it would hide an hour on every side, it leaves a sliver of each.
 - The lines are for local sun time, on a 24-hour clock, with faint unnumbered ones at the quarters.
 - With `--summer-time`, each hour line has the next hour's number, all year round, and 23 becomes 0.
   `--hours` and the remarks go by those numbers. A remark lists its hours upward from 0:00.

@@ -112,7 +112,8 @@ at most a minute apart. A *requested mark* is a shadow that has to fit, as "Runn
   that hides a line or curve only if they all would hide one, and an hour only if they all would hide
   an hour. A line is *hidden* if the base covers or touches it, and none of its requested marks is
   over a fortieth of the pointer's height away. NOTES.md has two exceptions, for a line and a dot at
-  the foot. Measuring those distances, and finding which hours are such dots, are only tested.
+  the foot. Measuring those distances, and finding which hours are such dots, are only tested. The
+  base covers all the requested marks of an hour only if every side would cover an hour like that.
 - **The pointer.** It's from `--min-pointer` to `--max-pointer`. No taller allowed one would keep the
   requested marks and the base inside the border, wherever it stood, with its base as above. The
   layout fails for lack of room only if no allowed pointer would, and for lack of sun only if no

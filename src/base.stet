@@ -39,6 +39,7 @@ spec fn turns_right(from: Offset, via: Offset, to: Offset) -> Bool {
 }
 
 spec fn covers_a_mark(base: Base, lines: [Line]) -> Bool {
+  opaque
   any line in lines {
     any mark in line.marks { is_under(base, mark) }
   }
@@ -60,11 +61,22 @@ spec fn is_hidden(base: Base, line: Line) -> Bool {
 }
 
 spec fn hides_a_line(base: Base, lines: [Line]) -> Bool {
+  opaque
   any line in lines { is_hidden(base, line) }
 }
 
 spec fn hides_an_hour(base: Base, lines: [Line]) -> Bool {
+  opaque
   any line in lines { line.subject is :hour(_) and is_hidden(base, line) }
+}
+
+spec fn buries_an_hour(base: Base, lines: [Line]) -> Bool {
+  opaque
+  any line in lines {
+    line.subject is :hour(_)
+      and line.marks.size > 0
+      and every mark in line.marks { is_under(base, mark) }
+  }
 }
 
 // It's on one of the four sides, and covers a mark only if it would on every side.
@@ -74,13 +86,14 @@ spec fn is_clearest(base: Base, lines: [Line]) -> Bool {
 }
 
 // It's one of the clearest sides, and hides a line only if each of them would. The same goes for
-// hiding an hour's.
+// hiding an hour's, and for covering every mark of an hour's.
 pub spec fn is_out_of_the_way(base: Base, lines: [Line]) -> Bool {
   is_clearest(base, lines)
     and (not hides_a_line(base, lines)
       or every side in choices { not is_clearest(side, lines) or hides_a_line(side, lines) })
     and (not hides_an_hour(base, lines)
       or every side in choices { not is_clearest(side, lines) or hides_an_hour(side, lines) })
+    and (not buries_an_hour(base, lines) or every side in choices { buries_an_hour(side, lines) })
 }
 
 // Returns the sides where the base is out of the way. Those with the fewest marks near the foot
@@ -95,8 +108,7 @@ pub fn best_sides(lines: [Line]) -> List<Base> {
   sides.sorted_by(base => near.count(mark => base.opens_toward(mark)))
 }
 
-// Of the clearest sides, returns those where the base hides no line, or else those where it hides
-// no hour's, or else all of them.
+// Each fault is avoided if it can be, on the sides that the earlier ones leave.
 fn sides_out_of_the_way(lines: [Line]) -> List<Base> {
   claim every base: Base { result.has(base) == is_out_of_the_way(base, lines) }
 
@@ -104,27 +116,48 @@ fn sides_out_of_the_way(lines: [Line]) -> List<Base> {
     if hides_an_hour(base, lines) { hides_a_line(base, lines) }
   }
 
-  sides = clearest_sides(lines)
-  lines_in_view = sides.filter(base => not base.hides_any(lines))
   prove every base: Base {
-    lines_in_view.has(base) == (is_clearest(base, lines) and not hides_a_line(base, lines))
+    if buries_an_hour(base, lines) { hides_an_hour(base, lines) and covers_a_mark(base, lines) }
   }
 
-  if not lines_in_view.is_empty() { return lines_in_view }
-  hours_in_view = sides.filter(base => not base.hides_any_hour(lines))
+  clearest = avoiding(choices, base => base.covers_any(lines))
+  prove every base: Base { clearest.has(base) == is_clearest(base, lines) }
+
+  unburied = avoiding(clearest, base => base.buries_any_hour(lines))
   prove every base: Base {
-    hours_in_view.has(base) == (is_clearest(base, lines) and not hides_an_hour(base, lines))
+    unburied.has(base)
+      == (is_clearest(base, lines)
+        and (not buries_an_hour(base, lines)
+          or every side in choices { buries_an_hour(side, lines) }))
   }
 
-  if hours_in_view.is_empty() { sides } else { hours_in_view }
+  hours_in_view = avoiding(unburied, base => base.hides_any_hour(lines))
+  prove every base: Base {
+    hours_in_view.has(base)
+      == (unburied.has(base)
+        and (not hides_an_hour(base, lines)
+          or every side in clearest { hides_an_hour(side, lines) }))
+  }
+
+  in_view = avoiding(hours_in_view, base => base.hides_any(lines))
+  prove every base: Base {
+    in_view.has(base)
+      == (hours_in_view.has(base)
+        and (not hides_a_line(base, lines) or every side in clearest { hides_a_line(side, lines) }))
+  }
+
+  in_view
 }
 
-// Returns the sides where the base covers no mark, or else all four.
-fn clearest_sides(lines: [Line]) -> List<Base> {
-  claim every base: Base { result.has(base) == is_clearest(base, lines) }
+// Returns the sides that don't have the fault, or all of them if they all do.
+fn avoiding(sides: [Base], has_fault: fn(Base) -> Bool) -> List<Base> {
+  claim every base: Base {
+    result.has(base)
+      == (sides.has(base) and (not has_fault(base) or every side in sides { has_fault(side) }))
+  }
 
-  clear = choices.filter(base => not base.covers_any(lines))
-  if clear.is_empty() { choices } else { clear }
+  faultless = sides.filter(base => not has_fault(base))
+  if faultless.is_empty() { sides } else { faultless }
 }
 
 pub fn Base.corners(self) -> List<Offset> { [Offset { x: 0, y: 0 }, @left, @right] }
@@ -152,6 +185,14 @@ fn Base.hides_any_hour(self, lines: [Line]) -> Bool {
   claim if choices.has(self) { result == hides_an_hour(self, lines) }
 
   lines.any(line => line.subject is :hour(_) and @hides(line))
+}
+
+fn Base.buries_any_hour(self, lines: [Line]) -> Bool {
+  claim if choices.has(self) { result == buries_an_hour(self, lines) }
+
+  lines.any(line => {
+    line.subject is :hour(_) and not line.marks.is_empty() and line.marks.all(mark => @covers(mark))
+  })
 }
 
 fn Base.hides(self, line: Line) -> Bool {

@@ -322,3 +322,13 @@ test "noon may lie along a wing, where every side that doesn't touch it would co
   expect not would_cover(dial.base.side(), drawn_places(dial), 1e-5)
   check_side(dial)
 }
+
+// The two short lines each cross a wing that two sides share, so their dots can still be seen.
+test "if every side leaves only a sliver of some hour, the base doesn't cover all of one" {
+  lines = [
+    hour_line(11, [(-200_000, -195_000), (-195_000, -200_000)]),
+    hour_line(12, [(-5_000, 10_000), (-10_000, 15_000)]),
+    hour_line(13, [(200_000, 195_000), (195_000, 200_000)]),
+  ]
+  expect Set.of(best_sides(lines)) == Set.of(choices[1..])
+}
