@@ -2,6 +2,7 @@
 import server/scenarios { CommandResult, read_file, run_command }
 import ./drawings { groups, measure, points, texts }
 import ./model { AnyShade }
+import ./plate { Segment }
 import ./request { Hours }
 import ./samples { AnyRequest }
 
@@ -782,5 +783,81 @@ test "Ann is a dot on the face, in her colour" with scenarios {
     [june, equinoxes, ann] = groups(sheet, "date") else panic("there are three dates")
     expect not june.contains("<circle ") and not equinoxes.contains("<circle ")
     expect ann.count("<") == 1 and ann.ends_with(` r="0.714" fill="#b3263e"/>`)
+  })
+}
+
+test "a side that covers no mark wins, though noon then lies along its wing" with scenarios {
+  well = "--latitude 3 --facing 45 --tilt 90 --shade 0-360=79 --shade 113-186=90 --mark 01-12"
+  with_tool(() => {
+    too_tall = run_command("{well} --min-pointer 614 {greenwich} --out dial.svg")
+    expect too_tall.exit_code == 1 and too_tall.stdout == "" and read_file("dial.svg") is none
+    expect too_tall.stderr.contains("even a pointer of 614 mm")
+
+    (sheet, said) = saved("{well} --min-pointer 613")
+    expect said.starts_with(shaded) and said.ends_with("June solstice, December solstice, 12 Jan\n")
+    [foot, left, right] = points(groups(sheet, "base")[0]) else panic("it's a triangle")
+    expect left.y < foot.y and right.y < foot.y and left.x < foot.x
+
+    [noon] = groups(sheet, "hour") else panic("only noon has any sun")
+    expect points(noon).all(end => Segment { start: foot, end: left }.distance_to(end) < 0.002)
+  })
+}
+
+test "noon can be a dot within the foot's dot, with the base below it" with scenarios {
+  chink = "--shade 170-190=49.9 --shade 170-190=50.5-90"
+  with_tool(() => {
+    (sheet, said) = saved("--latitude 51.45 --facing 180 --tilt 50 {chink} --min-pointer 47")
+    expect said == "{off_plate}: 6:00, 18:00\n" and sheet.contains("Pointer, 47 mm tall")
+    [foot, left, right] = points(groups(sheet, "base")[0]) else panic("it's a triangle")
+    expect left.y > foot.y and right.y > foot.y
+
+    noon = groups(sheet, "hour")[5]
+    expect pieces(sheet) == "7 8 9 10 11 12 13 14 15 16 17" and noon.starts_with("<circle ")
+    expect (measure(noon, "cx") - foot.x).hypot(measure(noon, "cy") - foot.y)
+      <= measure(groups(sheet, "base")[0], "r")
+  })
+}
+
+test "hours through midnight give a north wall its dusk and its dawn" with scenarios {
+  with_tool(() => {
+    (sheet, said) = saved("--latitude 51.45 --facing 0 --hours 17-7")
+    expect said.lines() == [
+      "{unlit}: 0:00, 1:00, 2:00, 3:00, 21:00, 22:00, 23:00",
+      "{grazed}: 6:00, 7:00, 17:00, 18:00",
+    ]
+    expect pieces(sheet) == "4 5 6 7 17 18 19 20" and sheet.contains("Pointer, 9 mm tall")
+  })
+}
+
+test "the warnings come in order: the offset, the longitude and the numerals" with scenarios {
+  wall = "--latitude 51.45 --facing 255 --tilt 10 --width 400 --height 300 --max-pointer 15"
+  with_tool(() => {
+    expect run_command("{wall} --longitude 74 --utc-offset -5.45 --out dial.svg")
+      == CommandResult { stderr: "{off_plate}: 11:00\n{odd_offset}\n{far_zone}\n{hard_to_read}\n" }
+  })
+}
+
+test "29 February is left off a north wall, whose width is the last one given" with scenarios {
+  with_tool(() => {
+    (sheet, said) =
+      saved("--latitude 51.45 --facing 0 --mark 02-29=Leap --width 40 --min-pointer 50")
+    expect said.starts_with("{unlit}: Leap (29 Feb)\n") and not sheet.contains("29 Feb")
+    expect sheet.contains("measures 400 × 300 mm")
+  })
+}
+
+test "a --max-pointer under the usual --min-pointer saves nothing" with scenarios {
+  with_tool(() => {
+    expect complaint("--latitude 51.45 --facing 180 --max-pointer 4 {greenwich} --out dial.svg")
+      == "--min-pointer is above --max-pointer"
+    expect read_file("dial.svg") is none
+  })
+}
+
+test "a missing folder isn't made for --out, and the dial isn't printed instead" with scenarios {
+  with_tool(() => {
+    expect run_command("--latitude 51.45 --facing 180 {greenwich} --out missing/dial.svg")
+      == refused(3, "\"missing/dial.svg\": no such file or folder")
+    expect read_file("missing/dial.svg") is none
   })
 }
