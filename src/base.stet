@@ -3,6 +3,7 @@
 import vectors { vec2 }
 import ./marks { Line }
 import ./plate { Point, Segment }
+import ./request { Subject }
 import ./wall { Offset, parts_per_height }
 
 // The ends of the two wings. The third corner is the foot.
@@ -48,8 +49,8 @@ spec fn covers_a_mark(base: Base, lines: [Line]) -> Bool {
 // The base covers or touches the line, and none of it is over a fortieth of the height away. All
 // four sides meet at the foot, so for a line that keeps that close to the foot, only covering
 // counts. An hour's dot within the foot's dot is in view, unless all of it is under the base.
-spec fn is_hidden(base: Base, line: Line) -> Bool {
-  if line.is_dot_at_foot {
+spec fn is_hidden(base: Base, line: Line, dots_at_foot: [Subject]) -> Bool {
+  if dots_at_foot.has(line.subject) {
     return every mark in line.marks { is_under(base, mark) }
   }
 
@@ -60,14 +61,16 @@ spec fn is_hidden(base: Base, line: Line) -> Bool {
     and every mark in line.marks { is_under(base, mark) or base.distance_to(mark) <= 25_000.0 }
 }
 
-spec fn hides_a_line(base: Base, lines: [Line]) -> Bool {
+spec fn hides_a_line(base: Base, lines: [Line], dots_at_foot: [Subject]) -> Bool {
   opaque
-  any line in lines { is_hidden(base, line) }
+  any line in lines { is_hidden(base, line, dots_at_foot) }
 }
 
-spec fn hides_an_hour(base: Base, lines: [Line]) -> Bool {
+spec fn hides_an_hour(base: Base, lines: [Line], dots_at_foot: [Subject]) -> Bool {
   opaque
-  any line in lines { line.subject is :hour(_) and is_hidden(base, line) }
+  any line in lines {
+    line.subject is :hour(_) and is_hidden(base, line, dots_at_foot)
+  }
 }
 
 spec fn buries_an_hour(base: Base, lines: [Line]) -> Bool {
@@ -87,21 +90,25 @@ spec fn is_clearest(base: Base, lines: [Line]) -> Bool {
 
 // It's one of the clearest sides, and hides a line only if each of them would. The same goes for
 // hiding an hour's, and for covering every mark of an hour's.
-pub spec fn is_out_of_the_way(base: Base, lines: [Line]) -> Bool {
+pub spec fn is_out_of_the_way(base: Base, lines: [Line], dots_at_foot: [Subject]) -> Bool {
   is_clearest(base, lines)
-    and (not hides_a_line(base, lines)
-      or every side in choices { not is_clearest(side, lines) or hides_a_line(side, lines) })
-    and (not hides_an_hour(base, lines)
-      or every side in choices { not is_clearest(side, lines) or hides_an_hour(side, lines) })
+    and (not hides_a_line(base, lines, dots_at_foot) or every side in choices {
+      not is_clearest(side, lines) or hides_a_line(side, lines, dots_at_foot)
+    })
+    and (not hides_an_hour(base, lines, dots_at_foot) or every side in choices {
+      not is_clearest(side, lines) or hides_an_hour(side, lines, dots_at_foot)
+    })
     and (not buries_an_hour(base, lines) or every side in choices { buries_an_hour(side, lines) })
 }
 
 // Returns the sides where the base is out of the way. Those with the fewest marks near the foot
 // come first.
-pub fn best_sides(lines: [Line]) -> List<Base> {
-  claim every base: Base { result.has(base) == is_out_of_the_way(base, lines) }
+pub fn best_sides(lines: [Line], dots_at_foot: [Subject]) -> List<Base> {
+  claim every base: Base {
+    result.has(base) == is_out_of_the_way(base, lines, dots_at_foot)
+  }
 
-  sides = sides_out_of_the_way(lines)
+  sides = sides_out_of_the_way(lines, dots_at_foot)
   near = lines
     .flat_map(line => line.marks)
     .filter(mark => max(mark.x.abs(), mark.y.abs()) <= parts_per_height)
@@ -109,15 +116,19 @@ pub fn best_sides(lines: [Line]) -> List<Base> {
 }
 
 // Each fault is avoided if it can be, on the sides that the earlier ones leave.
-fn sides_out_of_the_way(lines: [Line]) -> List<Base> {
-  claim every base: Base { result.has(base) == is_out_of_the_way(base, lines) }
-
-  prove every base: Base {
-    if hides_an_hour(base, lines) { hides_a_line(base, lines) }
+fn sides_out_of_the_way(lines: [Line], dots_at_foot: [Subject]) -> List<Base> {
+  claim every base: Base {
+    result.has(base) == is_out_of_the_way(base, lines, dots_at_foot)
   }
 
   prove every base: Base {
-    if buries_an_hour(base, lines) { hides_an_hour(base, lines) and covers_a_mark(base, lines) }
+    if hides_an_hour(base, lines, dots_at_foot) { hides_a_line(base, lines, dots_at_foot) }
+  }
+
+  prove every base: Base {
+    if buries_an_hour(base, lines) {
+      hides_an_hour(base, lines, dots_at_foot) and covers_a_mark(base, lines)
+    }
   }
 
   clearest = avoiding(choices, base => base.covers_any(lines))
@@ -131,19 +142,20 @@ fn sides_out_of_the_way(lines: [Line]) -> List<Base> {
           or every side in choices { buries_an_hour(side, lines) }))
   }
 
-  hours_in_view = avoiding(unburied, base => base.hides_any_hour(lines))
+  hours_in_view = avoiding(unburied, base => base.hides_any_hour(lines, dots_at_foot))
   prove every base: Base {
     hours_in_view.has(base)
       == (unburied.has(base)
-        and (not hides_an_hour(base, lines)
-          or every side in clearest { hides_an_hour(side, lines) }))
+        and (not hides_an_hour(base, lines, dots_at_foot)
+          or every side in clearest { hides_an_hour(side, lines, dots_at_foot) }))
   }
 
-  in_view = avoiding(hours_in_view, base => base.hides_any(lines))
+  in_view = avoiding(hours_in_view, base => base.hides_any(lines, dots_at_foot))
   prove every base: Base {
     in_view.has(base)
       == (hours_in_view.has(base)
-        and (not hides_a_line(base, lines) or every side in clearest { hides_a_line(side, lines) }))
+        and (not hides_a_line(base, lines, dots_at_foot)
+          or every side in clearest { hides_a_line(side, lines, dots_at_foot) }))
   }
 
   in_view
@@ -175,16 +187,16 @@ fn Base.covers_any(self, lines: [Line]) -> Bool {
   lines.any(line => line.marks.any(mark => @covers(mark)))
 }
 
-fn Base.hides_any(self, lines: [Line]) -> Bool {
-  claim if choices.has(self) { result == hides_a_line(self, lines) }
+fn Base.hides_any(self, lines: [Line], dots_at_foot: [Subject]) -> Bool {
+  claim if choices.has(self) { result == hides_a_line(self, lines, dots_at_foot) }
 
-  lines.any(line => @hides(line))
+  lines.any(line => @hides(line, dots_at_foot))
 }
 
-fn Base.hides_any_hour(self, lines: [Line]) -> Bool {
-  claim if choices.has(self) { result == hides_an_hour(self, lines) }
+fn Base.hides_any_hour(self, lines: [Line], dots_at_foot: [Subject]) -> Bool {
+  claim if choices.has(self) { result == hides_an_hour(self, lines, dots_at_foot) }
 
-  lines.any(line => line.subject is :hour(_) and @hides(line))
+  lines.any(line => line.subject is :hour(_) and @hides(line, dots_at_foot))
 }
 
 fn Base.buries_any_hour(self, lines: [Line]) -> Bool {
@@ -195,8 +207,8 @@ fn Base.buries_any_hour(self, lines: [Line]) -> Bool {
   })
 }
 
-fn Base.hides(self, line: Line) -> Bool {
-  if line.is_dot_at_foot { return line.marks.all(mark => @covers(mark)) }
+fn Base.hides(self, line: Line, dots_at_foot: [Subject]) -> Bool {
+  if dots_at_foot.has(line.subject) { return line.marks.all(mark => @covers(mark)) }
   if not line.marks.all(mark => @covers(mark) or @distance_to(mark) <= sliver) { return false }
   if line.marks.any(mark => @covers(mark)) { return true }
 

@@ -11,7 +11,10 @@ import ./shade { Patch, Shade }
 import ./sun { MonthDay }
 import ./wall { Wall }
 
-fn side_for(marks: List<Offset>) -> Base { best_sides([Line { subject: :hour(12), marks }])[0] }
+// None of the lines is a dot at the foot.
+fn sides_for(lines: [Line]) -> List<Base> { best_sides(lines, []) }
+
+fn side_for(marks: List<Offset>) -> Base { sides_for([Line { subject: :hour(12), marks }])[0] }
 
 test "the base keeps out of the marks' way" {
   (below, above) = (Offset { x: 0, y: -500_000 }, Offset { x: 0, y: 500_000 })
@@ -47,13 +50,13 @@ test "a line is in view if it gets over a fortieth of the height from an edge or
   )
 
   lines = [hour_line(11, all_round), hour_line(12, [(0, 200_000), end])]
-  expect best_sides(lines).has(choices[0]) == is_in_view
+  expect sides_for(lines).has(choices[0]) == is_in_view
 }
 
 test "a line that the base touches is hidden, and one that's just beside it isn't" {
   (start, is_in_view) = each((250_000, false), (251_000, true))
   lines = [hour_line(11, all_round), hour_line(12, [(0, start), (0, 260_000)])]
-  expect best_sides(lines).has(choices[0]) == is_in_view
+  expect sides_for(lines).has(choices[0]) == is_in_view
 }
 
 test "a line that only meets every side at the foot is no excuse for hiding another" {
@@ -62,13 +65,13 @@ test "a line that only meets every side at the foot is no excuse for hiding anot
     hour_line(12, [(0, 0), (0, -20_000)]),
     hour_line(13, [(200_000, 0)]),
   ]
-  expect Set.of(best_sides(lines)) == Set.of([choices[0], choices[2]])
+  expect Set.of(sides_for(lines)) == Set.of([choices[0], choices[2]])
 }
 
 test "a side that only touches a line is passed over, unless the others would cover a mark" {
   touched = hour_line(12, [(0, 250_000), (0, 260_000)])
-  expect Set.of(best_sides([touched])) == Set.of(choices[1..])
-  expect best_sides([hour_line(11, all_round[1..]), touched]) == [choices[0]]
+  expect Set.of(sides_for([touched])) == Set.of(choices[1..])
+  expect sides_for([hour_line(11, all_round[1..]), touched]) == [choices[0]]
 }
 
 // Places and directions here are in pointer heights from the foot.
@@ -330,5 +333,5 @@ test "if every side leaves only a sliver of some hour, the base doesn't cover al
     hour_line(12, [(-5_000, 10_000), (-10_000, 15_000)]),
     hour_line(13, [(200_000, 195_000), (195_000, 200_000)]),
   ]
-  expect Set.of(best_sides(lines)) == Set.of(choices[1..])
+  expect Set.of(sides_for(lines)) == Set.of(choices[1..])
 }

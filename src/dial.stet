@@ -7,6 +7,7 @@ import ./base { Base, best_sides, is_out_of_the_way }
 import ./course {
   Course, Run, is_between, is_on, is_within, passes_through, steps, takes_in, through_year,
 }
+import ./foot { dots_at_foot }
 import ./marks { Marks, an_hour_is_requested, is_mark, is_requested, is_sunlit, requested }
 import ./numbering { Numbering }
 import ./plate { Plate, Point, Segment }
@@ -54,7 +55,7 @@ pub fn lay_out(request: Request, marks: Marks) -> Dial? {
   claim if result is some(dial) {
     dial.plate == request.plate
       and dial.numbering == request.numbering
-      and is_out_of_the_way(dial.base, marks.lines)
+      and is_out_of_the_way(dial.base, marks.lines, dots_at_foot(request, marks))
       and stands(request, dial.pointer, dial.base)
       and keeps_marks(request, dial.pointer, marks)
   }
@@ -79,7 +80,7 @@ pub fn lay_out(request: Request, marks: Marks) -> Dial? {
   // side its base is out of the way.
   claim every side: Base {
     every rival: Pointer {
-      if is_out_of_the_way(side, marks.lines)
+      if is_out_of_the_way(side, marks.lines, dots_at_foot(request, marks))
           and stands(request, rival, side)
           and every mark: Offset {
             if is_mark(request, mark) { lands_on(request.plate.field(), rival, mark) }
@@ -136,14 +137,14 @@ pub fn lay_out(request: Request, marks: Marks) -> Dial? {
 // The base takes room on the plate, so its side can decide how tall the pointer is.
 fn tallest_on_any_side(request: Request, marks: Marks) -> (Base, Pointer)? {
   claim if result is some((base, pointer)) {
-    is_out_of_the_way(base, marks.lines)
+    is_out_of_the_way(base, marks.lines, dots_at_foot(request, marks))
       and stands(request, pointer, base)
       and keeps_marks(request, pointer, marks)
   }
 
   claim every side: Base {
     every rival: Pointer {
-      if is_out_of_the_way(side, marks.lines)
+      if is_out_of_the_way(side, marks.lines, dots_at_foot(request, marks))
           and stands(request, rival, side)
           and keeps_marks(request, rival, marks) {
         result is some((_, pointer)) and rival.height <= pointer.height
@@ -151,7 +152,7 @@ fn tallest_on_any_side(request: Request, marks: Marks) -> (Base, Pointer)? {
     }
   }
 
-  best_sides(marks.lines)
+  best_sides(marks.lines, dots_at_foot(request, marks))
     .filter_map(base => (base, try tallest_on(request, marks, base)))
     .max_by(((_, pointer)) => pointer.height)
 }

@@ -1,18 +1,11 @@
 // Decides which shadows are the requested marks, which the pointer has to keep on the plate.
 import time { Hour }
 import ./course { is_on, steps }
-import ./gauge { Gauge }
-import ./plate { Plate }
-import ./pointer { Pointer, Sizes, tallest }
 import ./request { Request, Subject, asks_for }
 import ./wall { Offset, Shadow }
 
 // The marks of one hour line or date curve. It may have none.
-pub data Line {
-  subject: Subject,
-  marks: List<Offset>,
-  is_dot_at_foot: Bool = false,  // it's an hour's dot, centred within the dot at the pointer's foot
-}
+pub data Line { subject: Subject, marks: List<Offset> }
 
 pub data Marks {
   lines: List<Line> = [],
@@ -140,27 +133,7 @@ pub fn requested(request: Request) -> Marks? {
     marks.scene.append(offsets(request, subject, lowest / 2.0))
   }
 
-  find_dots_at_foot(request, edit marks)
   marks
-}
-
-// The base's side is chosen before the pointer is sized, so this goes by the pointer that the marks
-// alone would allow. A shorter one only makes the dots larger for its height.
-fn find_dots_at_foot(request: Request, edit marks: Marks) {
-  sizes = Sizes { ..request.sizes, shortest: 1 }
-  pointer = tallest(marks.kept(), [], request.plate.field(), sizes) else return
-  for edit line in marks.lines {
-    line.is_dot_at_foot = line.subject is :hour(_) and is_dot_at_foot(request.plate, pointer, line)
-  }
-}
-
-fn is_dot_at_foot(plate: Plate, pointer: Pointer, line: Line) -> Bool {
-  (some(first), some(last)) = (line.marks.first(), line.marks.last()) else return false
-  (start, end) = (plate.point(pointer, first), plate.point(pointer, last))
-  foot = plate.point(pointer, Offset { x: 0, y: 0 })
-  gauge = Gauge(plate, pointer)
-  gauge.is_dot((end - start).length())
-    and (start.mix(end, 0.5) - foot).length() <= gauge.foot_radius()
 }
 
 // If any of the hours has sun, the best of it is requested.

@@ -2,6 +2,7 @@
 // only the dates' declinations and the sides that the base may take, which have their own tests.
 import ./base { Base, best_sides }
 import ./dial { lay_out }
+import ./foot { dots_at_foot }
 import ./model { AnyShade, AnyWall, Spot, spot }
 import ./request { Hours }
 import ./samples { AnyRequest }
@@ -103,8 +104,8 @@ fn compare_with_model(request: Request) {
   (some(marks), some(wanted)) = (found, expected) else return
 
   spots = wanted.flat_map(each => each.1)
-  most = best_sides(marks.lines).map(base => most_with(request, spots, base)).max()
-    else panic("some side is best")
+  sides = best_sides(marks.lines, dots_at_foot(request, marks))
+  most = sides.map(base => most_with(request, spots, base)).max() else panic("some side is best")
 
   dial = lay_out(request, marks) else {
     expect most < F64(request.sizes.shortest) + slack_millimetres
