@@ -3,7 +3,7 @@ part dial_terms
 
 import time { Hour }
 import vectors { Vec2, vec2 }
-import ./base { Base, best_sides, is_out_of_the_way }
+import ./base { Base, best_sides, is_best_side }
 import ./course {
   Course, Run, is_between, is_on, is_within, passes_through, steps, takes_in, through_year,
 }
@@ -55,7 +55,7 @@ pub fn lay_out(request: Request, marks: Marks) -> Dial? {
   claim if result is some(dial) {
     dial.plate == request.plate
       and dial.numbering == request.numbering
-      and is_out_of_the_way(dial.base, marks.lines, dots_at_foot(request, marks))
+      and is_best_side(dial.base, marks.lines, dots_at_foot(request, marks))
       and stands(request, dial.pointer, dial.base)
       and keeps_marks(request, dial.pointer, marks)
   }
@@ -77,10 +77,10 @@ pub fn lay_out(request: Request, marks: Marks) -> Dial? {
   }
 
   // No taller pointer keeps the requested shadows on the plate, wherever it stands and on whichever
-  // side its base is out of the way.
+  // of the best sides its base lies.
   claim every side: Base {
     every rival: Pointer {
-      if is_out_of_the_way(side, marks.lines, dots_at_foot(request, marks))
+      if is_best_side(side, marks.lines, dots_at_foot(request, marks))
           and stands(request, rival, side)
           and every mark: Offset {
             if is_mark(request, mark) { lands_on(request.plate.field(), rival, mark) }
@@ -137,14 +137,14 @@ pub fn lay_out(request: Request, marks: Marks) -> Dial? {
 // The base takes room on the plate, so its side can decide how tall the pointer is.
 fn tallest_on_any_side(request: Request, marks: Marks) -> (Base, Pointer)? {
   claim if result is some((base, pointer)) {
-    is_out_of_the_way(base, marks.lines, dots_at_foot(request, marks))
+    is_best_side(base, marks.lines, dots_at_foot(request, marks))
       and stands(request, pointer, base)
       and keeps_marks(request, pointer, marks)
   }
 
   claim every side: Base {
     every rival: Pointer {
-      if is_out_of_the_way(side, marks.lines, dots_at_foot(request, marks))
+      if is_best_side(side, marks.lines, dots_at_foot(request, marks))
           and stands(request, rival, side)
           and keeps_marks(request, rival, marks) {
         result is some((_, pointer)) and rival.height <= pointer.height
