@@ -1,8 +1,8 @@
 // Lays out a dial: sizes the pointer for the requested marks, and finds the lines.
-part dial_terms
+part dial_page, dial_terms
 
 import time { Hour }
-import vectors { Vec2, vec2 }
+import vectors { Vec2 }
 import ./base { Base, best_sides, is_best_side }
 import ./course {
   Course, Run, is_between, is_on, is_within, passes_through, steps, takes_in, through_year,
@@ -10,7 +10,7 @@ import ./course {
 import ./foot { dots_at_foot }
 import ./marks { Marks, an_hour_is_requested, is_mark, is_requested, is_sunlit, requested }
 import ./numbering { Numbering }
-import ./plate { Plate, Point, Segment }
+import ./plate { Plate }
 import ./pointer { Pointer, lands_on, tallest, will_do }
 import ./request { Request, Subject, asks_for }
 import ./wall { Offset, Shadow }
@@ -45,8 +45,10 @@ pub type Dial {
   // No hour has two lines.
   claim every line in @hour_lines { @hour_lines.count(other => other.hour == line.hour) == 1 }
 
-// Points of a curve that are closer than this many pointer heights add nothing to its look.
-const curve_spacing = 0.03
+pub fn Dial.shows(self, subject: Subject) -> Bool {
+  if subject is :hour(hour) { return @hour_lines.any(line => line.hour == hour) }
+  @curves.any(curve => curve.subject == subject)
+}
 
 // Returns none if no allowed pointer keeps the marks and its own base on the plate.
 pub fn lay_out(request: Request, marks: Marks) -> Dial? {
@@ -169,71 +171,6 @@ fn tallest_on(request: Request, marks: Marks, base: Base) -> Pointer? {
   }
 
   tallest(marks.kept() + base.corners(), marks.scene, request.plate.field(), request.sizes)
-}
-
-pub fn Dial.point(self, offset: Offset) -> Point { @plate.point(@pointer, offset) }
-
-// It runs from the inner end to the outer one.
-pub fn Dial.segment(self, piece: Piece) -> Segment {
-  Segment { start: @point(piece.inner.offset), end: @point(piece.outer.offset) }
-}
-
-// Returns how many millimetres a point is from the line's nearest piece.
-pub fn Dial.distance(self, line: HourLine, point: Point) -> F64 {
-  line.pieces.map(piece => @segment(piece).distance_to(point)).min()
-    else panic("a line has a piece")
-}
-
-// Returns a unit vector on the page, which points on past the outer end of a piece of the line.
-pub fn Dial.outward(self, line: HourLine, piece: Piece) -> Vec2<F64> {
-  Segment { start, end } = @segment(piece)
-  (end - start).normalize() else vec2(line.heading.x, -line.heading.y)
-}
-
-// Returns its unbroken stretches. Under the midnight sun, the day's last run goes on into its
-// first.
-pub fn DateCurve.pieces(self) -> List<Run> {
-  if @runs.size < 2 { return @runs }
-  (first, last) = (@runs[0], @runs[@runs.size - 1])
-  if last.last()?.offset != first.first()?.offset { return @runs }
-  @runs[1..@runs.size - 1] + [last + first]
-}
-
-// Returns enough of a run's points to draw it smoothly, and both of its ends.
-pub fn Dial.track(self, run: Run) -> List<Point> {
-  spacing = curve_spacing * F64(@pointer.height)
-  var points = List<Point>()
-  for index, shadow in run {
-    point = @point(shadow.offset)
-    is_crowded = points.last() is some(last) and (point - last).length() < spacing
-    if not is_crowded or index == run.size - 1 { points.push(point) }
-  }
-
-  points
-}
-
-// They go round the base clockwise.
-pub fn Dial.base_edges(self) -> List<Segment> {
-  corners = @base.corners().map(corner => @point(corner))
-  [0, 1, 2].map(index => Segment { start: corners[index], end: corners[(index + 1) % 3] })
-}
-
-// Whether a point is under the pointer's base, or within about `distance` millimetres of it.
-pub fn Dial.is_near_base(self, point: Point, distance: F64) -> Bool {
-  @base_edges().all(edge => {
-    along = edge.end - edge.start
-    along.cross(point - edge.start) > -distance * along.length()
-  })
-}
-
-// Whether all of the piece is under the pointer's base.
-pub fn Dial.hides(self, piece: Piece) -> Bool {
-  [piece.inner, piece.outer].all(end => @is_near_base(@point(end.offset), 0.0))
-}
-
-pub fn Dial.shows(self, subject: Subject) -> Bool {
-  if subject is :hour(hour) { return @hour_lines.any(line => line.hour == hour) }
-  @curves.any(curve => curve.subject == subject)
 }
 
 fn date_curves(request: Request, pointer: Pointer) -> List<DateCurve> {

@@ -23,7 +23,7 @@ fn check_hours(dial: Dial) {
 
   for index, line in dial.hour_lines {
     expect lettering.count(">{line.hour}<") == 1
-    expect line.pieces.any(piece => not dial.hides(piece))
+    expect line.pieces.any(piece => not dial.is_under_base(piece))
     shapes = lines[index].split('<').list()
     expect shapes.size == 1 + line.pieces.size
     for at, piece in line.pieces { check_piece(dial, piece, "<{shapes[at + 1]}") }
@@ -50,10 +50,10 @@ fn check_dot(dial: Dial, piece: Piece, shape: Str, color: Str) {
   (inner, outer) = (dial.point(piece.inner.offset), dial.point(piece.outer.offset))
   center = vec2(measure(shape, "cx"), measure(shape, "cy"))
   middle = (inner + outer).scale(0.5)
-  is_moved = dial.is_near_base(middle, 0.0) and not dial.hides(piece)
+  is_moved = dial.is_near_base(middle, 0.0) and not dial.is_under_base(piece)
   spots: List<Point> = if is_moved { [inner, outer] } else { [middle] }
   expect spots.any(spot => (center - spot).length() < rounding)
-  expect dial.hides(piece) or not dial.is_near_base(center, -rounding)
+  expect dial.is_under_base(piece) or not dial.is_near_base(center, -rounding)
 }
 
 test "every dial has a numbered hour, and each has a line or a dot that can be seen" (
@@ -95,7 +95,7 @@ test "a dot isn't centred under the base" {
     Segment { start, end } = dial.segment(piece)
     (end - start).length() < 2.0 * line_width(dial)
       and dial.is_near_base(start.mix(end, 0.5), 0.0)
-      and not dial.hides(piece)
+      and not dial.is_under_base(piece)
   })
 
   check_hours(dial)
@@ -118,12 +118,12 @@ test "a chink of sun between two patches is a dot on its hour's line" {
   expect dotted.map(line => (line.count("<circle "), line.count("<polyline "))) == [(1, 2)]
 }
 
-test "a piece that the base hides is drawn too" {
+test "a piece that the base covers is drawn too" {
   crown = Patch { from: 175.0, to: 185.0, low: 41.0, high: 56.0 }
   shade = Shade { patches: [crown, Patch { ..crown, low: 56.2, high: 90.0 }] }
   open = AnyRequest { wall: AnyWall { latitude: 43, facing: 179, tilt: 44 } }.request()
   dial = dial_for(Request { ..open, wall: Wall { ..open.wall, shade } }) else panic("it fits")
-  expect dial.hour_lines.any(line => line.pieces.any(piece => dial.hides(piece)))
+  expect dial.hour_lines.any(line => line.pieces.any(piece => dial.is_under_base(piece)))
   check_hours(dial)
 }
 

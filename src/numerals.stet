@@ -75,9 +75,9 @@ fn center(dial: Dial, line: HourLine, size: F64) -> Point {
   if is_small { beside_base(dial, [inner, outer], size) } else { spots[1] }
 }
 
-// Returns the line from end to end, without any piece at either end that the base hides.
+// Returns the line from end to end, without any piece at either end that the base covers.
 fn span_in_view(dial: Dial, line: HourLine) -> Piece {
-  in_view = line.pieces.filter(piece => not dial.hides(piece))
+  in_view = line.pieces.filter(piece => not dial.is_under_base(piece))
   pieces = if in_view.is_empty() { line.pieces } else { in_view }
   Piece { inner: pieces[0].inner, outer: pieces[pieces.size - 1].outer }
 }

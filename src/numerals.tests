@@ -106,7 +106,7 @@ test "a short line by the foot has its numeral clear of the base" {
 }
 
 // The summer's noon sun is only seen through a chink, whose shadow is right by the foot.
-test "a numeral isn't put by a piece that the base hides" {
+test "a numeral isn't put by a piece that the base covers" {
   crown = Patch { from: 175.0, to: 185.0, low: 41.0, high: 56.0 }
   shade = Shade { patches: [crown, Patch { ..crown, low: 57.0, high: 90.0 }] }
   wall = Wall { latitude: 43.0, facing: 179.0, tilt: 44.0, shade }
