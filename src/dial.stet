@@ -31,6 +31,7 @@ pub data HourLine {
 // A piece of a faint line between two hour lines, which has no numeral.
 pub data QuarterLine { hour: Hour, minute: Int, piece: Piece }
 
+// A curve's unbroken stretches are runs of points, where a straight line's are pieces.
 pub data DateCurve { subject: Subject, runs: List<Run> }
 
 pub type Dial {

@@ -26,9 +26,9 @@ pub fn Dial.outward(self, line: HourLine, piece: Piece) -> Vec2<F64> {
   (end - start).normalize() else vec2(line.heading.x, -line.heading.y)
 }
 
-// Returns its unbroken stretches. Under the midnight sun, the day's last run goes on into its
-// first.
-pub fn DateCurve.pieces(self) -> List<Run> {
+// Returns the runs as the eye sees them. Under the midnight sun, the day's last run goes on into
+// its first, so those two become one.
+pub fn DateCurve.runs_joined_at_midnight(self) -> List<Run> {
   if @runs.size < 2 { return @runs }
   (first, last) = (@runs[0], @runs[@runs.size - 1])
   if last.last()?.offset != first.first()?.offset { return @runs }

@@ -72,19 +72,19 @@ fn draw_hour(dial: Dial, line: HourLine) -> Html {
 
 fn draw_piece(dial: Dial, piece: Piece) -> Html {
   Segment { start, end } = dial.segment(piece)
-  width = line_width(dial)
   if gauge(dial).is_dot((end - start).length()) {
-    svg.dot(dot_center(dial, start, end), width)
+    draw_dot(dial, start, end, ink)
   } else {
-    svg.line([start, end], Pen { color: ink, width })
+    svg.line([start, end], Pen { color: ink, width: line_width(dial) })
   }
 }
 
-// The centre is a dot's only mark. So if the base covers the piece's middle, a dot there would be
-// wholly hidden, and it goes on the end that's in view.
-fn dot_center(dial: Dial, start: Point, end: Point) -> Point {
+// A dot stands for all that's between `start` and `end`, and its centre is its only mark. So if the
+// base covers the middle, it goes on the end that's in view.
+fn draw_dot(dial: Dial, start: Point, end: Point, color: Str) -> Html {
   middle = start.mix(end, 0.5)
-  [middle, end, start].first_where(spot => not dial.is_near_base(spot, 0.0)) else middle
+  center = [middle, end, start].first_where(spot => not dial.is_near_base(spot, 0.0)) else middle
+  svg.dot(center, gauge(dial).dot_radius(), color)
 }
 
 fn draw_quarter(dial: Dial, line: QuarterLine) -> Html {
@@ -97,14 +97,15 @@ fn draw_numeral(numeral: Numeral) -> Html {
   svg.text("{numeral.number}", numeral.center, Font { size: numeral.size, anchor: :middle })
 }
 
-// A curve gets dots only if it has no piece that can be seen as a stroke.
+// A curve gets dots only if none of it can be seen as a stroke. That's judged with its runs joined
+// at midnight, or one stretch could be taken for two short ones, and get two dots. Strokes need no
+// joining, since they meet there anyway.
 fn draw_curve(dial: Dial, curve: DateCurve, color: Str) -> Html {
-  width = line_width(dial)
-  pieces = curve.pieces().map(piece => dial.track(piece))
-  shapes = if pieces.all(piece => gauge(dial).is_dot(length(piece))) {
-    pieces.map(piece => svg.dot(dot_center(dial, piece[0], piece[piece.size - 1]), width, color))
+  joined = curve.runs_joined_at_midnight().map(run => dial.track(run))
+  shapes = if joined.all(track => gauge(dial).is_dot(length(track))) {
+    joined.map(track => draw_dot(dial, track[0], track[track.size - 1], color))
   } else {
-    curve.runs.map(run => svg.line(dial.track(run), Pen { color, width }))
+    curve.runs.map(run => svg.line(dial.track(run), Pen { color, width: line_width(dial) }))
   }
 
   svg.group("date", shapes)
