@@ -7,9 +7,26 @@ pub fn groups(drawing: Str, class: Str) -> List<Text> {
   pieces[1..].map(piece => "{piece.cut_text("</g>").0.trim()}")
 }
 
-// Returns each text element of a group, with what it says.
-pub fn texts(group: Str) -> List<(Text, Text)> {
-  group.split_text("</text>").filter_map(shape => ("{shape}", "{try shape.cut_last('>').1}"))
+// Returns each text element of a drawing or a group, with what it says.
+pub fn texts(drawing: Str) -> List<(Text, Text)> {
+  drawing.split_text("</text>")
+    .filter(shape => shape.contains("<text "))
+    .map(shape => ("{shape}", "{shape.cut_last('>').1 else panic("a text has a tag")}"))
+}
+
+pub fn lettering(drawing: Str) -> List<Text> { texts(drawing).map(((_, words)) => words) }
+
+// Returns all the lettering that comes after a heading.
+pub fn lettering_after(drawing: Str, heading: Str) -> List<Text> {
+  all = lettering(drawing)
+  at = all.find_where(words => words == heading) else panic("there's no such heading")
+  all[at + 1..]
+}
+
+// Returns the foot and the ends of the two wings.
+pub fn base_corners(sheet: Str) -> (Vec2<F64>, Vec2<F64>, Vec2<F64>) {
+  [foot, left, right] = points(groups(sheet, "base")[0]) else panic("the base is a triangle")
+  (foot, left, right)
 }
 
 pub fn attribute(shape: Str, name: Str) -> Text {

@@ -1,6 +1,6 @@
 // These tests run the real main on a simulated machine.
 import server/scenarios { CommandResult, read_file, run_command }
-import ./drawings { groups, measure, points, texts }
+import ./drawings { base_corners, groups, lettering, lettering_after, measure, points, texts }
 import ./model { AnyShade }
 import ./plate { Segment }
 import ./request { Hours }
@@ -100,8 +100,7 @@ test "the table is for her own longitude and zone" with scenarios {
   boston = "--latitude 42.36 --longitude -71.06 --utc-offset -5"
   with_tool(() => {
     sheet = run_command("{boston} --facing 180 --width 400 --height 300").stdout
-    after_heading = sheet.cut_text(">15th<").1 else panic("there's no row for the 15th")
-    expect after_heading.split_text("</text>").get(1)?.ends_with(">−2") == true
+    expect lettering_after(sheet, "15th")[1] == "−2"
     expect sheet.contains("UTC−5.") and sheet.contains("42.36° N, 71.06° W, facing 180°")
   })
 }
@@ -126,9 +125,9 @@ test "by default, a level dial in London has its winter" with scenarios {
 
 // Returns the height that the sheet gives for its pointer.
 fn pointer_height(arguments: Str) -> Int? {
-  sheet = run_command(arguments).stdout
-  (_, after_heading) = sheet.cut_text(">Pointer, ")
-  (try after_heading).cut(' ').0.to_int()
+  heading = try lettering(run_command(arguments).stdout)
+    .first_where(words => words.starts_with("Pointer, "))
+  heading.trim_prefix("Pointer, ").trim_suffix(" mm tall").to_int()
 }
 
 test "the pointer keeps to the sizes that she allows" with scenarios {
@@ -303,14 +302,14 @@ const bristol = "--latitude 51.45 --longitude -2.59 --utc-offset 0 --width 400 -
 
 // Returns each numeral, with the number of pieces that its line has if that's more than one.
 fn pieces(sheet: Str) -> Text {
-  numerals = groups(sheet, "numerals")[0].split_text("</text>").list()
+  numerals = lettering(groups(sheet, "numerals")[0])
   var found = List<Text>()
   for index, line in groups(sheet, "hour") {
-    hour = numerals[index].cut_last('>').1 else panic("a line has no numeral")
+    hour = numerals[index]
     found.push(if line.count("<") == 1 { "{hour}" } else { "{hour}×{line.count("<")}" })
   }
 
-  expect numerals.size == found.size + 1
+  expect numerals.size == found.size
   found.join(" ")
 }
 
@@ -392,9 +391,7 @@ test "a refusal blames the shade just when it takes the last hour" with scenario
 test "the sheet lists each patch and the eaves under Wall" with scenarios {
   with_tool(() => {
     sheet = run_command("{garden} --shade 350-20=50 --eaves 62.5 --shade 215.25-245=25-40").stdout
-    after_heading = sheet.cut_text(">Wall</text>").1 else panic("there's no heading")
-    texts = after_heading.split_text("</text>").filter_map(each => each.cut_last('>').1)
-    expect texts[1..4] == [
+    expect lettering_after(sheet, "Wall")[1..] == [
       "Shade from bearing 350° to 20°, from the horizon up to 50°",
       "Shade from bearing 215.25° to 245°, from 25° up to 40°",
       "Eaves overhead, with their edge 62.5° high",
@@ -407,8 +404,7 @@ test "with shade, the sheet has the hours of sun, whatever --hours says" with sc
   with_tool(() => {
     sheet = run_command(arguments).stdout
     expect sheet.count(">Hours of sun<") == 1
-    cells =
-      groups(sheet, "sunshine")[0].split_text("</text>").filter_map(each => each.cut_last('>').1)
+    cells = lettering(groups(sheet, "sunshine")[0])
     expect [2, 6, 10].map(month => "{cells[month]} {cells[13 + month]}")
       == ["Feb 9.8", "Jun 0.0", "Oct 10.5"]
   })
@@ -423,7 +419,7 @@ test "either option brings that table, even if it shades nothing" with scenarios
 
 // Returns what the numeral that's straight below the pointer's foot says.
 fn numeral_below_pointer(sheet: Str) -> Text? {
-  foot = points(groups(sheet, "base")[0])[0]
+  foot = base_corners(sheet).0
   texts(groups(sheet, "numerals")[0])
     .first_where(((shape, _)) => measure(shape, "x") == foot.x and measure(shape, "y") > foot.y)
     .map(((_, words)) => words)
@@ -438,7 +434,7 @@ test "in summer time, the noon line is 13 and July's correction stays" with scen
     expect numeral_below_pointer(sheet) == "13"
     expect sheet.contains("Pointer, 48 mm tall") and sheet.contains("summer time, UTC+1.")
 
-    cells = texts(groups(sheet, "corrections")[0]).map(((_, words)) => words)
+    cells = lettering(groups(sheet, "corrections")[0])
     expect (cells[2 * 13], cells[7], cells[2 * 13 + 7]) == ("15th", "Jul", "+16")
   })
 }
@@ -529,13 +525,14 @@ fn sheet_moved_on(sheet: Str, utc_offset: Int) -> Text {
     "{shape.trim_suffix(words)}{next_hour(hour)}</text>"
   })
 
-  from_zone = sheet.cut_text(">This gives standard time, ").1 else panic("there's no sentence")
+  sentence = lettering(sheet).first_where(words => words.starts_with("This gives standard time, "))
+    else panic("there's no sentence")
   zone = if utc_offset < -1 { "UTC−{-utc_offset - 1}" } else { "UTC+{utc_offset + 1}" }
   sheet
     .replace(numerals, renumbered.join(""))
     .replace(
-      "standard time, {from_zone.cut('<').0}",
-      "summer time, {zone}. While the clocks are back for winter, take off an hour.",
+      sentence,
+      "This gives summer time, {zone}. While the clocks are back for winter, take off an hour.",
     )
 }
 
@@ -575,9 +572,9 @@ test "the base doesn't hide the noon line, or all but a sliver of it" with scena
     (sheet, _) = saved(wall)
     expect sheet.contains("Pointer, {pointer} mm tall")
 
-    at = texts(groups(sheet, "numerals")[0]).find_where(((_, words)) => words == "12")
+    at = lettering(groups(sheet, "numerals")[0]).find_where(words => words == "12")
     noon = points(groups(sheet, "hour")[at else panic("there's no noon")])
-    [foot, left, right] = points(groups(sheet, "base")[0]) else panic("it's a triangle")
+    (foot, left, right) = base_corners(sheet)
     toward_base = (left.mix(right, 0.5) - foot).normalize() else panic("it has some size")
     expect (noon[0].mix(noon[1], 0.5) - foot).dot(toward_base) < 0.01
   })
@@ -615,7 +612,7 @@ test "the base stays by an hour's dot within the foot's dot, but not over a line
   with_tool(() => {
     (sheet, _) = saved(wall)
     expect groups(sheet, "hour").any(line => line.contains("<circle ")) == is_dot
-    [foot, left, right] = points(groups(sheet, "base")[0]) else panic("it's a triangle")
+    (foot, left, right) = base_corners(sheet)
     expect (left.y > foot.y and right.y > foot.y) == is_dot
   })
 }
@@ -716,20 +713,12 @@ test "a name isn't taken for a second --hours, and other options can be given ag
   })
 }
 
-// Returns the lines under "Wall".
-fn wall_lines(sheet: Str) -> List<Text> {
-  after_heading = sheet.cut_text(">Wall</text>").1 else panic("there's no heading")
-  after_heading.split_text("</text>")
-    .filter(each => each.contains("<text "))
-    .map(each => { "{each.cut_last('>').1 else panic("a text has a tag")}" })
-}
-
 test "the sheet says which way to lay Sydney's level plate" with scenarios {
   sydney = "--latitude -33.87 --longitude 151.21 --utc-offset 10 --facing 0 --tilt 90"
   with_tool(() => {
     outcome = run_command("{sydney} --width 180 --height 120 --hours 9-15 --max-pointer 40")
     expect outcome.exit_code == 0
-    expect wall_lines(outcome.stdout) == [
+    expect lettering_after(outcome.stdout, "Wall") == [
       "33.87° S, 151.21° E, facing 0° from true north, leaning 90° back",
       "Lay it level, with its top edge toward 180° from true north.",
     ]
@@ -747,11 +736,12 @@ test "a level plate that's laid as the sheet says has its noon line toward the p
   with_tool(() => {
     (sheet, _) =
       saved("--latitude {latitude} --facing {F64(facing) / 10.0} --tilt 90 --hours 12-13")
-    words = wall_lines(sheet).last()?.strip_prefix("Lay it level, with its top edge toward ")
+    words =
+      lettering_after(sheet, "Wall").last()?.strip_prefix("Lay it level, with its top edge toward ")
     top = words?.strip_suffix("° from true north.")?.to_float() else panic("it doesn't say")
     expect 0.0 <= top < 360.0
 
-    noon = points(groups(sheet, "hour")[0])[1] - points(groups(sheet, "base")[0])[0]
+    noon = points(groups(sheet, "hour")[0])[1] - base_corners(sheet).0
     bearing = top + noon.x.atan2(-noon.y).to_degrees()
     expect ((bearing - pole + 180.0).floor_mod(360.0) - 180.0).abs() < 0.01
   })
@@ -761,7 +751,7 @@ test "that bearing is never written as 360, and comes before the shade" with sce
   (facing, top) = each(("180", "0"), ("179.9999", "0"), ("200.5", "20.5"), ("360", "180"))
   with_tool(() => {
     (sheet, _) = saved("--latitude 51.5 --facing {facing} --tilt 90 --eaves 80")
-    expect wall_lines(sheet)[1..] == [
+    expect lettering_after(sheet, "Wall")[1..] == [
       "Lay it level, with its top edge toward {top}° from true north.",
       "Eaves overhead, with their edge 80° high",
     ]
@@ -770,7 +760,8 @@ test "that bearing is never written as 360, and comes before the shade" with sce
 
 test "a plate that's nearly level isn't said to be" with scenarios {
   with_tool(() => {
-    expect wall_lines(saved("--latitude 51.5 --facing 180 --tilt 89.9999").0).size == 1
+    (sheet, _) = saved("--latitude 51.5 --facing 180 --tilt 89.9999")
+    expect lettering_after(sheet, "Wall").size == 1
   })
 }
 
@@ -795,7 +786,7 @@ test "a side that covers no mark wins, though noon then lies along its wing" wit
 
     (sheet, said) = saved("{well} --min-pointer 613")
     expect said.starts_with(shaded) and said.ends_with("June solstice, December solstice, 12 Jan\n")
-    [foot, left, right] = points(groups(sheet, "base")[0]) else panic("it's a triangle")
+    (foot, left, right) = base_corners(sheet)
     expect left.y < foot.y and right.y < foot.y and left.x < foot.x
 
     [noon] = groups(sheet, "hour") else panic("only noon has any sun")
@@ -808,7 +799,7 @@ test "noon can be a dot within the foot's dot, with the base below it" with scen
   with_tool(() => {
     (sheet, said) = saved("--latitude 51.45 --facing 180 --tilt 50 {chink} --min-pointer 47")
     expect said == "{off_plate}: 6:00, 18:00\n" and sheet.contains("Pointer, 47 mm tall")
-    [foot, left, right] = points(groups(sheet, "base")[0]) else panic("it's a triangle")
+    (foot, left, right) = base_corners(sheet)
     expect left.y > foot.y and right.y > foot.y
 
     noon = groups(sheet, "hour")[5]
