@@ -23,6 +23,22 @@ pub fn lettering_after(drawing: Str, heading: Str) -> List<Text> {
   all[at + 1..]
 }
 
+// Returns each numeral, with the number of pieces that its line has if that's more than one.
+pub fn numbered_lines(sheet: Str) -> Text {
+  numerals = lettering(groups(sheet, "numerals")[0])
+  var found = List<Text>()
+  for index, line in groups(sheet, "hour") {
+    hour = numerals[index]
+    found.push(if line.count("<") == 1 { "{hour}" } else { "{hour}×{line.count("<")}" })
+  }
+
+  expect numerals.size == found.size
+  found.join(" ")
+}
+
+// Returns the numerals' font size.
+pub fn numeral_size(sheet: Str) -> F64 { measure(groups(sheet, "numerals")[0], "font-size") }
+
 // Returns the foot and the ends of the two wings.
 pub fn base_corners(sheet: Str) -> (Vec2<F64>, Vec2<F64>, Vec2<F64>) {
   [foot, left, right] = points(groups(sheet, "base")[0]) else panic("the base is a triangle")

@@ -1,26 +1,20 @@
 // These tests run the real main on a simulated machine.
 import server/scenarios { CommandResult, read_file, run_command }
-import ./drawings { base_corners, groups, lettering, lettering_after, measure, points, texts }
+import ./commands {
+  adelaide, boston, bristol, command_line, complaint, far_zone, garden, grazed, hard_to_read,
+  london, never_shines, odd_offset, off_plate, on_meridian, pointer_height, refused, saved, shaded,
+  sydney, tromso, under_eaves, unlit, usual_plate,
+}
+import ./drawings {
+  base_corners, groups, lettering, lettering_after, measure, numbered_lines, numeral_size, points,
+  texts,
+}
 import ./model { AnyShade }
 import ./plate { Segment }
 import ./request { Hours }
 import ./samples { AnyRequest }
 
-const london = "--latitude 51.5 --longitude -0.13 --utc-offset 0"
-const garden = "{london} --facing 255 --tilt 10 --width 400 --height 300"
-
 fn with_tool(scene: fn()) { scenarios.run(main, autostart: false, scene) }
-
-fn refused(exit_code: Int, message: Str) -> CommandResult {
-  CommandResult { exit_code, stderr: "sundial: {message}\n" }
-}
-
-// Returns what's said about a wrong command line.
-fn complaint(arguments: Str) -> Text {
-  outcome = run_command(arguments)
-  expect outcome.exit_code == 2 and outcome.stdout == ""
-  outcome.stderr.trim_prefix("sundial: ").trim_suffix(" (see --help)\n")
-}
 
 test "the dial is printed or saved" with scenarios {
   with_tool(() => {
@@ -35,7 +29,7 @@ test "the dial is printed or saved" with scenarios {
 test "an impossible dial is refused, and nothing is saved" with scenarios {
   with_tool(() => {
     expect run_command("{london} --facing 0 --tilt -90 --width 99 --height 99 -o dial.svg")
-      == refused(1, "the sun never shines on this plate at a whole hour that was asked for")
+      == refused(1, never_shines)
     expect run_command("{garden} --min-pointer 200 -o dial.svg") == refused(
       1,
       "even a pointer of 200 mm leaves no room for both the marks and its own base. "
@@ -66,24 +60,19 @@ test "numbers are checked as they come in" with scenarios {
 }
 
 test "she's told what's left off, and what has cost her a shorter pointer" with scenarios {
-  north = "{london} --facing 0 --width 400 --height 300"
+  north = "{london} --facing 0 {usual_plate}"
   with_tool(() => {
-    expect run_command(north).stderr
-      == "sundial: sunlit, but the shadow misses the plate unless --min-angle is lower: 6:00, 7:00, 17:00, 18:00\n"
-    expect run_command("{north} --hours 5-9").stderr.lines() == [
-      "sundial: left off, since the sun isn't on the plate then: 8:00, 9:00",
-      "sundial: kept, but the sun only grazes the plate then, which takes a short pointer: 6:00, 7:00",
-    ]
+    expect run_command(north).stderr == "{off_plate}: 6:00, 7:00, 17:00, 18:00\n"
+    expect run_command("{north} --hours 5-9").stderr.lines()
+      == ["{unlit}: 8:00, 9:00", "{grazed}: 6:00, 7:00"]
   })
 }
 
 test "an anniversary that the sun misses is reported, and the dial is still made" with scenarios {
   with_tool(() => {
-    outcome =
-      run_command("{london} --facing 0 --width 400 --height 300 --min-angle 5 --mark 12-25=Yule")
+    outcome = run_command("{london} --facing 0 {usual_plate} --min-angle 5 --mark 12-25=Yule")
     expect outcome.exit_code == 0
-    expect outcome.stderr.lines()[0]
-      == "sundial: left off, since the sun isn't on the plate then: Yule (25 Dec)"
+    expect outcome.stderr.lines()[0] == "{unlit}: Yule (25 Dec)"
   })
 }
 
@@ -97,18 +86,16 @@ test "a wrong date or wrong hours are refused" with scenarios {
 // Boston is 3.94 degrees east of its zone's meridian, and the sun is 14.1 minutes slow on 15
 // February.
 test "the table is for her own longitude and zone" with scenarios {
-  boston = "--latitude 42.36 --longitude -71.06 --utc-offset -5"
   with_tool(() => {
-    sheet = run_command("{boston} --facing 180 --width 400 --height 300").stdout
+    sheet = run_command("{boston} --facing 180 {usual_plate}").stdout
     expect lettering_after(sheet, "15th")[1] == "−2"
     expect sheet.contains("UTC−5.") and sheet.contains("42.36° N, 71.06° W, facing 180°")
   })
 }
 
 test "the sheet says which wall it's for" with scenarios {
-  sydney = "--latitude -33.87 --longitude 151.21 --utc-offset 10 --width 400 --height 300"
   with_tool(() => {
-    sheet = run_command("{sydney} --facing 20 --tilt -5").stdout
+    sheet = run_command("{sydney} {usual_plate} --facing 20 --tilt -5").stdout
     expect sheet.contains("33.87° S, 151.21° E, facing 20° from true north, leaning 5° forward")
     expect sheet.contains("UTC+10.")
     expect run_command(garden).stdout.contains("leaning 10° back")
@@ -118,16 +105,9 @@ test "the sheet says which wall it's for" with scenarios {
 // The sun is only 15.06 degrees high there at noon on the shortest day.
 test "by default, a level dial in London has its winter" with scenarios {
   with_tool(() => {
-    sheet = run_command("{london} --facing 180 --tilt 90 --width 400 --height 300").stdout
+    sheet = run_command("{london} --facing 180 --tilt 90 {usual_plate}").stdout
     expect sheet.contains("December solstice")
   })
-}
-
-// Returns the height that the sheet gives for its pointer.
-fn pointer_height(arguments: Str) -> Int? {
-  heading = try lettering(run_command(arguments).stdout)
-    .first_where(words => words.starts_with("Pointer, "))
-  heading.trim_prefix("Pointer, ").trim_suffix(" mm tall").to_int()
 }
 
 test "the pointer keeps to the sizes that she allows" with scenarios {
@@ -144,7 +124,7 @@ test "the pointer keeps to the sizes that she allows" with scenarios {
 
 // The base is clear of every line both above the foot and beside it, where it takes less height.
 test "a wide plate on a south wall gets the tallest pointer, and isn't refused it" with scenarios {
-  south = "--latitude 51.45 --longitude 0 --utc-offset 0 --facing 180 --width 600 --height 200"
+  south = "--latitude 51.45 {on_meridian} --facing 180 --width 600 --height 200"
   with_tool(() => {
     expect pointer_height(south) == 62
     expect pointer_height("{south} --min-pointer 62") == 62
@@ -153,32 +133,17 @@ test "a wide plate on a south wall gets the tallest pointer, and isn't refused i
 }
 
 test "a wall with no clear side for the base gets the tallest pointer too" with scenarios {
-  west = "--latitude 41.69 --longitude 0 --utc-offset 0 --facing 293 --tilt 4"
-  with_tool(() => {
-    expect pointer_height("{west} --width 400 --height 300") == 73
-  })
+  west = "--latitude 41.69 {on_meridian} --facing 293 --tilt 4"
+  with_tool(() => { expect pointer_height("{west} {usual_plate}") == 73 })
 }
 
 // The marks alone fit with a pointer of 77 mm, but the base's clear side only allows 72 mm.
 test "a refusal doesn't blame the marks alone when it's the base that has no room" with scenarios {
-  west = "--latitude 51.45 --longitude 0 --utc-offset 0 --facing 270 --width 400 --height 300"
+  west = "--latitude 51.45 {on_meridian} --facing 270 {usual_plate}"
   with_tool(() => {
     outcome = run_command("{west} --min-pointer 75")
     expect outcome.exit_code == 1 and outcome.stderr.contains("the marks and its own base")
   })
-}
-
-const greenwich = "--longitude 0 --utc-offset 0 --width 400 --height 300"
-const shaded = "sundial: left off, since it's always in shade"
-const unlit = "sundial: left off, since the sun isn't on the plate then"
-const grazed = "sundial: kept, but the sun only grazes the plate then, which takes a short pointer"
-const off_plate = "sundial: sunlit, but the shadow misses the plate unless --min-angle is lower"
-
-// Returns the dial that's saved for a plate of 400 by 300, and the remarks on it.
-fn saved(arguments: Str) -> (Text, Text) {
-  outcome = run_command("{arguments} {greenwich} --out dial.svg")
-  expect outcome.exit_code == 0 and outcome.stdout == ""
-  (read_file("dial.svg") else panic("nothing was saved"), outcome.stderr)
 }
 
 // The hour lines on this plate are 0.714 mm wide.
@@ -209,10 +174,6 @@ test "a dial whose only hour has no length still shows that hour" with scenarios
   })
 }
 
-const hard_to_read = "sundial: the numerals are under 3 mm, and will be hard to read"
-
-fn numeral_size(sheet: Str) -> F64 { measure(groups(sheet, "numerals")[0], "font-size") }
-
 test "she's warned of small numerals, after the other remarks" with scenarios {
   (tallest, size, is_warned) = each((5, 0.86, true), (15, 2.66, true), (20, 3.44, false))
   with_tool(() => {
@@ -226,31 +187,12 @@ test "she's warned of small numerals, after the other remarks" with scenarios {
 // The last is 2.99966 mm before it's rounded for the SVG.
 test "the warning starts just under 3 mm" with scenarios {
   (options, size) = each(("76", 2.986), ("77", 3.025), ("305 --max-pointer 17", 3.0))
-  wall = "--latitude 51.45 --longitude 0 --utc-offset 0 --facing 255 --tilt 10"
+  wall = "--latitude 51.45 {on_meridian} --facing 255 --tilt 10"
   with_tool(() => {
     outcome = run_command("{wall} --width 400 --height {options}")
     expect numeral_size(outcome.stdout) == size
     expect outcome.stderr.contains(hard_to_read) == (size < 3.0)
   })
-}
-
-fn command_line(request: Request) -> Text {
-  Request { wall, plate, sizes, .. } = request
-  var line = "--latitude {wall.latitude} --facing {wall.facing} --tilt {wall.tilt}"
-  line += " --longitude {request.longitude} --utc-offset {request.utc_offset}"
-  line += " --width {plate.width} --height {plate.height} --min-angle {request.min_angle}"
-  line += " --min-pointer {sizes.shortest} --max-pointer {sizes.tallest}"
-  if request.hours is some(hours) { line += " --hours {hours.first}-{hours.last}" }
-  for Anniversary { date, name } in request.anniversaries {
-    line += " --mark {date.month}-{date.day}={name}"
-  }
-
-  for patch in wall.shade.patches {
-    line += " --shade {patch.from}-{patch.to}={patch.low}-{patch.high}"
-  }
-
-  if wall.shade.eaves is some(eaves) { line += " --eaves {eaves}" }
-  line
 }
 
 test "she's warned once, and last, just when the SVG's numerals are under 3 mm" (drawn: AnyRequest)
@@ -270,15 +212,17 @@ test "a refusal advises fewer --hours if she gave them, and only then" with scen
   no_room = "mm leaves no room for both the marks and its own base. Try a larger plate, fewer marks"
   options = "a higher --min-angle or a lower --min-pointer"
   with_tool(() => {
-    expect run_command("{level} --hours 6-18 {greenwich} --out dial.svg") == CommandResult {
-      exit_code: 1,
-      stderr: "{grazed}: 6:00, 18:00\nsundial: even a pointer of 5 {no_room}, fewer --hours, {options}\n",
-    }
+    expect run_command("{level} --hours 6-18 {on_meridian} {usual_plate} --out dial.svg")
+      == CommandResult {
+        exit_code: 1,
+        stderr: "{grazed}: 6:00, 18:00\nsundial: even a pointer of 5 {no_room}, fewer --hours, {options}\n",
+      }
 
-    expect run_command("--latitude 51.45 --facing 270 --min-pointer 75 {greenwich} --out dial.svg")
-      == refused(1, "even a pointer of 75 {no_room}, {options}")
+    expect run_command(
+      "--latitude 51.45 --facing 270 --min-pointer 75 {on_meridian} {usual_plate} --out dial.svg"
+    ) == refused(1, "even a pointer of 75 {no_room}, {options}")
     expect read_file("dial.svg") is none
-    expect pointer_height("{level} --hours 7-17 {greenwich}") == 42
+    expect pointer_height("{level} --hours 7-17 {on_meridian} {usual_plate}") == 42
   })
 }
 
@@ -298,40 +242,27 @@ test "an anniversary that's kept in a grazing sun gets a remark" with scenarios 
   })
 }
 
-const bristol = "--latitude 51.45 --longitude -2.59 --utc-offset 0 --width 400 --height 300"
-
-// Returns each numeral, with the number of pieces that its line has if that's more than one.
-fn pieces(sheet: Str) -> Text {
-  numerals = lettering(groups(sheet, "numerals")[0])
-  var found = List<Text>()
-  for index, line in groups(sheet, "hour") {
-    hour = numerals[index]
-    found.push(if line.count("<") == 1 { "{hour}" } else { "{hour}×{line.count("<")}" })
-  }
-
-  expect numerals.size == found.size
-  found.join(" ")
-}
-
 test "the house next door takes the evening hours, and breaks another" with scenarios {
   with_tool(() => {
-    outcome = run_command("{bristol} --facing 255 --tilt 10 --shade 240-310=25")
-    expect pieces(outcome.stdout) == "12 13 14 15 16×2 17"
+    outcome = run_command("{bristol} {usual_plate} --facing 255 --tilt 10 --shade 240-310=25")
+    expect numbered_lines(outcome.stdout) == "12 13 14 15 16×2 17"
     expect outcome.stderr == "{shaded}: 18:00, 19:00, 20:00\n{off_plate}: 11:00\n"
   })
 }
 
 test "a tree breaks two hours, and leaves the pointer as it was" with scenarios {
   with_tool(() => {
-    outcome = run_command("{bristol} --facing 255 --tilt 10 --shade 215-245=25-40 --min-pointer 70")
+    outcome = run_command(
+      "{bristol} {usual_plate} --facing 255 --tilt 10 --shade 215-245=25-40 --min-pointer 70"
+    )
     expect outcome.exit_code == 0 and outcome.stderr == "{off_plate}: 11:00\n"
-    expect pieces(outcome.stdout) == "12 13 14×2 15×2 16 17 18 19 20"
+    expect numbered_lines(outcome.stdout) == "12 13 14×2 15×2 16 17 18 19 20"
     expect outcome.stdout.contains("Pointer, 70 mm tall")
   })
 }
 
 test "marks that a hedge hides cost no pointer height" with scenarios {
-  level = "{bristol} --facing 180 --tilt 90"
+  level = "{bristol} {usual_plate} --facing 180 --tilt 90"
   with_tool(() => {
     expect pointer_height(level) == 48
     expect pointer_height("{level} --shade 0-360=25") == 83
@@ -350,8 +281,6 @@ test "wrong shade is refused, and its option is named" with scenarios {
   })
 }
 
-const under_eaves = "{bristol} --facing 180 --eaves 55 --mark 06-12=Wedding --hours 5-14"
-
 test "what the shade takes is named first, and in no other remark" with scenarios {
   with_tool(() => {
     outcome = run_command(under_eaves)
@@ -362,28 +291,26 @@ test "what the shade takes is named first, and in no other remark" with scenario
 }
 
 test "noon is shaded by a patch that starts due south, or that runs through north" with scenarios {
-  sydney = "--latitude -33.87 --longitude 151.21 --utc-offset 10 --width 400 --height 300"
   arguments: Text = each(
-    "{bristol} --facing 180 --shade 180-200=90",
-    "{sydney} --facing 0 --shade 350-20=50 --shade 350-20=45.5-85",
-    "{sydney} --facing 0 --shade 350-20=45.5-85 --shade 350-20=50",
+    "{bristol} {usual_plate} --facing 180 --shade 180-200=90",
+    "{sydney} {usual_plate} --facing 0 --shade 350-20=50 --shade 350-20=45.5-85",
+    "{sydney} {usual_plate} --facing 0 --shade 350-20=45.5-85 --shade 350-20=50",
   )
 
   with_tool(() => {
     outcome = run_command(arguments)
     expect outcome.exit_code == 0 and outcome.stderr.lines()[0] == "{shaded}: 12:00"
-    expect pieces(outcome.stdout).contains("11 13")
+    expect numbered_lines(outcome.stdout).contains("11 13")
   })
 }
 
 test "a refusal blames the shade just when it takes the last hour" with scenarios {
-  south = "{bristol} --facing 180 --out dial.svg"
+  south = "{bristol} {usual_plate} --facing 180 --out dial.svg"
   in_shade = refused(1, "the plate is in shade at every whole hour that was asked for")
   with_tool(() => {
     expect run_command("{south} --shade 0-360=40 --eaves 35") == in_shade
     expect run_command("{south} --shade 0-150=90 --hours 3-9 --mark 06-12=Wedding") == in_shade
-    expect run_command("{south} --shade 0-360=90 --hours 22-2")
-      == refused(1, "the sun never shines on this plate at a whole hour that was asked for")
+    expect run_command("{south} --shade 0-360=90 --hours 22-2") == refused(1, never_shines)
     expect read_file("dial.svg") is none
   })
 }
@@ -400,7 +327,7 @@ test "the sheet lists each patch and the eaves under Wall" with scenarios {
 }
 
 test "with shade, the sheet has the hours of sun, whatever --hours says" with scenarios {
-  arguments: Text = each("{under_eaves}", "{bristol} --facing 180 --eaves 55")
+  arguments: Text = each("{under_eaves}", "{bristol} {usual_plate} --facing 180 --eaves 55")
   with_tool(() => {
     sheet = run_command(arguments).stdout
     expect sheet.count(">Hours of sun<") == 1
@@ -427,10 +354,12 @@ fn numeral_below_pointer(sheet: Str) -> Text? {
 
 test "in summer time, the noon line is 13 and July's correction stays" with scenarios {
   with_tool(() => {
-    outcome = run_command("{bristol} --facing 180 --min-pointer 48 --summer-time --out dial.svg")
+    outcome = run_command(
+      "{bristol} {usual_plate} --facing 180 --min-pointer 48 --summer-time --out dial.svg"
+    )
     expect outcome.exit_code == 0 and outcome.stdout == ""
     sheet = read_file("dial.svg") else panic("nothing was saved")
-    expect pieces(sheet) == "8 9 10 11 12 13 14 15 16 17 18"
+    expect numbered_lines(sheet) == "8 9 10 11 12 13 14 15 16 17 18"
     expect numeral_below_pointer(sheet) == "13"
     expect sheet.contains("Pointer, 48 mm tall") and sheet.contains("summer time, UTC+1.")
 
@@ -448,7 +377,7 @@ test "the sentence over the corrections says which time they give" with scenario
     ("14", "+14", "+15"),
   )
 
-  wall = "--latitude 40.71 --longitude -74.01 --facing 180 --width 400 --height 300"
+  wall = "--latitude 40.71 --longitude -74.01 --facing 180 {usual_plate}"
   with_tool(() => {
     expect run_command("{wall} --utc-offset {offset}").stdout.contains(
       ">This gives standard time, UTC{standard}. While the clocks are forward for summer, add that too.<"
@@ -467,47 +396,47 @@ test "--summer-time takes no value" with scenarios {
 }
 
 test "in summer time, --hours goes by the new numbers" with scenarios {
-  west = "{bristol} --facing 255 --tilt 10 --hours 13-18 --summer-time"
+  west = "{bristol} {usual_plate} --facing 255 --tilt 10 --hours 13-18 --summer-time"
   with_tool(() => {
     outcome = run_command("{west} --min-pointer 78")
-    expect outcome.exit_code == 0 and pieces(outcome.stdout) == "13 14 15 16 17 18"
+    expect outcome.exit_code == 0 and numbered_lines(outcome.stdout) == "13 14 15 16 17 18"
     expect outcome.stdout.contains("Pointer, 78 mm tall")
 
     too_tall = run_command("{west} --min-pointer 79")
     expect too_tall.exit_code == 1 and too_tall.stderr.contains("even a pointer of 79 mm")
-    expect run_command("{bristol} --facing 270 --hours 12-13 --summer-time")
-      == refused(1, "the sun never shines on this plate at a whole hour that was asked for")
+    expect run_command("{bristol} {usual_plate} --facing 270 --hours 12-13 --summer-time")
+      == refused(1, never_shines)
   })
 }
 
 test "in summer time, the midnight sun's line is 1, and the one before it is 0" with scenarios {
-  tromso = "--latitude 69.65 --longitude 18.96 --utc-offset 1 --width 400 --height 300"
   with_tool(() => {
-    outcome = run_command("{tromso} --facing 0 --hours 23-3 --min-pointer 329 --summer-time")
-    expect outcome.exit_code == 0 and pieces(outcome.stdout) == "1 2 3 23 0"
+    outcome =
+      run_command("{tromso} {usual_plate} --facing 0 --hours 23-3 --min-pointer 329 --summer-time")
+    expect outcome.exit_code == 0 and numbered_lines(outcome.stdout) == "1 2 3 23 0"
     expect numeral_below_pointer(outcome.stdout) == "1"
   })
 }
 
 test "summer time in the south, in a zone with a half hour" with scenarios {
-  adelaide = "--latitude -34.93 --longitude 138.6 --utc-offset 9.5 --width 400 --height 300"
   with_tool(() => {
-    outcome = run_command("{adelaide} --facing 0 --hours 10-16 --summer-time")
+    outcome = run_command("{adelaide} {usual_plate} --facing 0 --hours 10-16 --summer-time")
     expect outcome.exit_code == 0 and outcome.stderr == "{off_plate}: December solstice\n"
-    expect pieces(outcome.stdout) == "10 11 12 13 14 15 16"
+    expect numbered_lines(outcome.stdout) == "10 11 12 13 14 15 16"
     expect outcome.stdout.contains("Pointer, 66 mm tall") and outcome.stdout.contains("UTC+10.5.")
   })
 }
 
 test "in summer time, each remark goes by the new numbers" with scenarios {
-  north = "{london} --facing 0 --width 400 --height 300 --summer-time"
+  north = "{london} --facing 0 {usual_plate} --summer-time"
   with_tool(() => {
     expect run_command(north).stderr == "{off_plate}: 7:00, 8:00, 18:00, 19:00\n"
     expect run_command("{north} --hours 6-10").stderr.lines()
       == ["{unlit}: 9:00, 10:00", "{grazed}: 7:00, 8:00"]
     expect run_command("{north} --hours 20-2").stderr == "{unlit}: 0:00, 1:00, 2:00, 22:00, 23:00\n"
-    expect run_command("{bristol} --facing 180 --shade 180-200=90 --summer-time").stderr.lines()[0]
-      == "{shaded}: 13:00"
+    expect run_command(
+      "{bristol} {usual_plate} --facing 180 --shade 180-200=90 --summer-time"
+    ).stderr.lines()[0] == "{shaded}: 13:00"
   })
 }
 
@@ -595,7 +524,7 @@ test "the pointer is shorter if that keeps more than a sliver of each line in vi
     ),
   )
 
-  arguments = "{wall} --mark {marks[0]} --mark {marks[1]} {greenwich}"
+  arguments = "{wall} --mark {marks[0]} --mark {marks[1]} {on_meridian} {usual_plate}"
   with_tool(() => {
     expect pointer_height(arguments) == pointer
     too_tall = run_command("{arguments} --min-pointer {pointer + 1} --out dial.svg")
@@ -617,9 +546,6 @@ test "the base stays by an hour's dot within the foot's dot, but not over a line
   })
 }
 
-const odd_offset = "sundial: --utc-offset isn't a whole number of quarter hours: write 5:45 as 5.75"
-const far_zone = "sundial: --longitude is over 4 hours from --utc-offset: check their signs"
-
 test "a mistyped zone gets a warning, and the dial is still made" with scenarios {
   (place, warning) = each(
     ("--latitude 27.7 --longitude 85.3 --utc-offset 5.45", odd_offset),
@@ -627,7 +553,7 @@ test "a mistyped zone gets a warning, and the dial is still made" with scenarios
   )
 
   with_tool(() => {
-    outcome = run_command("{place} --facing 180 --width 400 --height 300 --out dial.svg")
+    outcome = run_command("{place} --facing 180 {usual_plate} --out dial.svg")
     expect outcome.exit_code == 0 and outcome.stdout == "" and read_file("dial.svg") is not none
     expect outcome.stderr.ends_with("{warning}\n")
   })
@@ -646,7 +572,7 @@ test "she's warned of just the unlikely zones, between the other remarks" (
   away = (6000 + zone.past_limit) * if zone.is_west { -1 } else { 1 }
   longitude = (15 * zone.offset + away + 18_000).floor_mod(36_000) - 18_000
   place = "--longitude {F64(longitude) / 100.0} --utc-offset {F64(zone.offset) / 100.0}"
-  wall = "--latitude 51.45 --facing 255 --tilt 10 --width 400 --height 300 --max-pointer 15"
+  wall = "--latitude 51.45 --facing 255 --tilt 10 {usual_plate} --max-pointer 15"
 
   var expected: List<Text> = ["{off_plate}: {if is_summer { 12 } else { 11 }}:00"]
   if zone.offset % 25 != 0 { expected.push(odd_offset) }
@@ -660,7 +586,7 @@ test "she's warned of just the unlikely zones, between the other remarks" (
 
 test "Nepal, Kiritimati and exactly 60 degrees get no warning" with scenarios {
   (longitude, offset) = each(("85.3", "5.75"), ("-157.4", "14"), ("60", "0"), ("-120", "12"))
-  wall = "--latitude 51.45 --facing 255 --tilt 10 --width 400 --height 300"
+  wall = "--latitude 51.45 --facing 255 --tilt 10 {usual_plate}"
   with_tool(() => {
     expect run_command("{wall} --longitude {longitude} --utc-offset {offset}").stderr
       == "{off_plate}: 11:00\n"
@@ -668,7 +594,7 @@ test "Nepal, Kiritimati and exactly 60 degrees get no warning" with scenarios {
 }
 
 test "a refusal says nothing of the zone" with scenarios {
-  place = "--latitude 51.45 --longitude 74 --utc-offset -5.45 --width 400 --height 300"
+  place = "--latitude 51.45 --longitude 74 --utc-offset -5.45 {usual_plate}"
   with_tool(() => {
     outcome = run_command("{place} --facing 180 {each("--tilt -90", "--min-pointer 200")}")
     expect outcome.exit_code == 1 and not outcome.stderr.contains("--utc-offset")
@@ -676,7 +602,7 @@ test "a refusal says nothing of the zone" with scenarios {
 }
 
 test "a second --hours is refused, and doesn't drop the first" with scenarios {
-  north = "--latitude 51.45 --facing 0 {greenwich} --out dial.svg"
+  north = "--latitude 51.45 --facing 0 {on_meridian} {usual_plate} --out dial.svg"
   with_tool(() => {
     expect complaint("{north} --hours 4-7 --hours 17-20") == "--hours can only be given once"
     expect read_file("dial.svg") is none
@@ -714,9 +640,10 @@ test "a name isn't taken for a second --hours, and other options can be given ag
 }
 
 test "the sheet says which way to lay Sydney's level plate" with scenarios {
-  sydney = "--latitude -33.87 --longitude 151.21 --utc-offset 10 --facing 0 --tilt 90"
   with_tool(() => {
-    outcome = run_command("{sydney} --width 180 --height 120 --hours 9-15 --max-pointer 40")
+    outcome = run_command(
+      "{sydney} --facing 0 --tilt 90 --width 180 --height 120 --hours 9-15 --max-pointer 40"
+    )
     expect outcome.exit_code == 0
     expect lettering_after(outcome.stdout, "Wall") == [
       "33.87° S, 151.21° E, facing 0° from true north, leaning 90° back",
@@ -780,7 +707,7 @@ test "Ann is a dot on the face, in her colour" with scenarios {
 test "a side that covers no mark wins, though noon then lies along its wing" with scenarios {
   well = "--latitude 3 --facing 45 --tilt 90 --shade 0-360=79 --shade 113-186=90 --mark 01-12"
   with_tool(() => {
-    too_tall = run_command("{well} --min-pointer 614 {greenwich} --out dial.svg")
+    too_tall = run_command("{well} --min-pointer 614 {on_meridian} {usual_plate} --out dial.svg")
     expect too_tall.exit_code == 1 and too_tall.stdout == "" and read_file("dial.svg") is none
     expect too_tall.stderr.contains("even a pointer of 614 mm")
 
@@ -803,7 +730,7 @@ test "noon can be a dot within the foot's dot, with the base below it" with scen
     expect left.y > foot.y and right.y > foot.y
 
     noon = groups(sheet, "hour")[5]
-    expect pieces(sheet) == "7 8 9 10 11 12 13 14 15 16 17" and noon.starts_with("<circle ")
+    expect numbered_lines(sheet) == "7 8 9 10 11 12 13 14 15 16 17" and noon.starts_with("<circle ")
     expect (measure(noon, "cx") - foot.x).hypot(measure(noon, "cy") - foot.y)
       <= measure(groups(sheet, "base")[0], "r")
   })
@@ -816,12 +743,12 @@ test "hours through midnight give a north wall its dusk and its dawn" with scena
       "{unlit}: 0:00, 1:00, 2:00, 3:00, 21:00, 22:00, 23:00",
       "{grazed}: 6:00, 7:00, 17:00, 18:00",
     ]
-    expect pieces(sheet) == "4 5 6 7 17 18 19 20" and sheet.contains("Pointer, 9 mm tall")
+    expect numbered_lines(sheet) == "4 5 6 7 17 18 19 20" and sheet.contains("Pointer, 9 mm tall")
   })
 }
 
 test "the warnings come in order: the offset, the longitude and the numerals" with scenarios {
-  wall = "--latitude 51.45 --facing 255 --tilt 10 --width 400 --height 300 --max-pointer 15"
+  wall = "--latitude 51.45 --facing 255 --tilt 10 {usual_plate} --max-pointer 15"
   with_tool(() => {
     expect run_command("{wall} --longitude 74 --utc-offset -5.45 --out dial.svg")
       == CommandResult { stderr: "{off_plate}: 11:00\n{odd_offset}\n{far_zone}\n{hard_to_read}\n" }
@@ -839,16 +766,18 @@ test "29 February is left off a north wall, whose width is the last one given" w
 
 test "a --max-pointer under the usual --min-pointer saves nothing" with scenarios {
   with_tool(() => {
-    expect complaint("--latitude 51.45 --facing 180 --max-pointer 4 {greenwich} --out dial.svg")
-      == "--min-pointer is above --max-pointer"
+    expect complaint(
+      "--latitude 51.45 --facing 180 --max-pointer 4 {on_meridian} {usual_plate} --out dial.svg"
+    ) == "--min-pointer is above --max-pointer"
     expect read_file("dial.svg") is none
   })
 }
 
 test "a missing folder isn't made for --out, and the dial isn't printed instead" with scenarios {
   with_tool(() => {
-    expect run_command("--latitude 51.45 --facing 180 {greenwich} --out missing/dial.svg")
-      == refused(3, "\"missing/dial.svg\": no such file or folder")
+    expect run_command(
+      "--latitude 51.45 --facing 180 {on_meridian} {usual_plate} --out missing/dial.svg"
+    ) == refused(3, "\"missing/dial.svg\": no such file or folder")
     expect read_file("missing/dial.svg") is none
   })
 }
