@@ -1,20 +1,19 @@
 // These tests run the real main on a simulated machine.
 import server/scenarios { CommandResult, read_file, run_command }
 import ./commands {
-  adelaide, boston, bristol, command_line, complaint, far_zone, garden, grazed, hard_to_read,
-  london, never_shines, odd_offset, off_plate, on_meridian, pointer_height, refused, saved, shaded,
-  sydney, tromso, under_eaves, unlit, usual_plate,
+  adelaide, boston, bristol, command_line, complaint, garden, grazed, london, never_shines,
+  off_plate, on_meridian, pointer_height, refused, saved, shaded, sydney, tromso, under_eaves,
+  unlit, usual_plate,
 }
 import ./drawings {
-  base_corners, groups, lettering, lettering_after, measure, numbered_lines, numeral_size, points,
-  texts,
+  base_corners, groups, lettering, lettering_after, measure, numbered_lines, points, texts,
 }
 import ./model { AnyShade }
 import ./plate { Segment }
 import ./request { Hours }
 import ./samples { AnyRequest }
 
-fn with_tool(scene: fn()) { scenarios.run(main, autostart: false, scene) }
+pub fn with_tool(scene: fn()) { scenarios.run(main, autostart: false, scene) }
 
 test "the dial is printed or saved" with scenarios {
   with_tool(() => {
@@ -23,19 +22,6 @@ test "the dial is printed or saved" with scenarios {
     expect printed.stdout.starts_with("<svg ") and printed.stdout.ends_with("</svg>\n")
     expect run_command("{garden} --out dial.svg") == CommandResult { stderr: printed.stderr }
     expect read_file("dial.svg") == printed.stdout
-  })
-}
-
-test "an impossible dial is refused, and nothing is saved" with scenarios {
-  with_tool(() => {
-    expect run_command("{london} --facing 0 --tilt -90 --width 99 --height 99 -o dial.svg")
-      == refused(1, never_shines)
-    expect run_command("{garden} --min-pointer 200 -o dial.svg") == refused(
-      1,
-      "even a pointer of 200 mm leaves no room for both the marks and its own base. "
-        + "Try a larger plate, fewer marks, a higher --min-angle or a lower --min-pointer",
-    )
-    expect read_file("dial.svg") is none
   })
 }
 
@@ -56,23 +42,6 @@ test "numbers are checked as they come in" with scenarios {
       == "--width: has to be from 1 to 1000000 millimetres"
     expect complaint("{garden} --min-angle 0") == "--min-angle: has to be above 0 and below 90"
     expect complaint("{garden} --max-pointer 4") == "--min-pointer is above --max-pointer"
-  })
-}
-
-test "she's told what's left off, and what has cost her a shorter pointer" with scenarios {
-  north = "{london} --facing 0 {usual_plate}"
-  with_tool(() => {
-    expect run_command(north).stderr == "{off_plate}: 6:00, 7:00, 17:00, 18:00\n"
-    expect run_command("{north} --hours 5-9").stderr.lines()
-      == ["{unlit}: 8:00, 9:00", "{grazed}: 6:00, 7:00"]
-  })
-}
-
-test "an anniversary that the sun misses is reported, and the dial is still made" with scenarios {
-  with_tool(() => {
-    outcome = run_command("{london} --facing 0 {usual_plate} --min-angle 5 --mark 12-25=Yule")
-    expect outcome.exit_code == 0
-    expect outcome.stderr.lines()[0] == "{unlit}: Yule (25 Dec)"
   })
 }
 
@@ -137,15 +106,6 @@ test "a wall with no clear side for the base gets the tallest pointer too" with 
   with_tool(() => { expect pointer_height("{west} {usual_plate}") == 73 })
 }
 
-// The marks alone fit with a pointer of 77 mm, but the base's clear side only allows 72 mm.
-test "a refusal doesn't blame the marks alone when it's the base that has no room" with scenarios {
-  west = "--latitude 51.45 {on_meridian} --facing 270 {usual_plate}"
-  with_tool(() => {
-    outcome = run_command("{west} --min-pointer 75")
-    expect outcome.exit_code == 1 and outcome.stderr.contains("the marks and its own base")
-  })
-}
-
 // The hour lines on this plate are 0.714 mm wide.
 fn check_dot_at_four(sheet: Str) {
   hours = groups(sheet, "hour")
@@ -171,74 +131,6 @@ test "a dial whose only hour has no length still shows that hour" with scenarios
     expect said == "{unlit}: 3:00\n"
     expect sheet.contains("Pointer, 714 mm tall")
     check_dot_at_four(sheet)
-  })
-}
-
-test "she's warned of small numerals, after the other remarks" with scenarios {
-  (tallest, size, is_warned) = each((5, 0.86, true), (15, 2.66, true), (20, 3.44, false))
-  with_tool(() => {
-    (sheet, said) = saved("--latitude 51.45 --facing 255 --tilt 10 --max-pointer {tallest}")
-    expect (numeral_size(sheet) - size).abs() < 0.005
-    others: Text = if tallest == 5 { "" } else { "{off_plate}: 11:00\n" }
-    expect said == if is_warned { "{others}{hard_to_read}\n" } else { others }
-  })
-}
-
-// The last is 2.99966 mm before it's rounded for the SVG.
-test "the warning starts just under 3 mm" with scenarios {
-  (options, size) = each(("76", 2.986), ("77", 3.025), ("305 --max-pointer 17", 3.0))
-  wall = "--latitude 51.45 {on_meridian} --facing 255 --tilt 10"
-  with_tool(() => {
-    outcome = run_command("{wall} --width 400 --height {options}")
-    expect numeral_size(outcome.stdout) == size
-    expect outcome.stderr.contains(hard_to_read) == (size < 3.0)
-  })
-}
-
-test "she's warned once, and last, just when the SVG's numerals are under 3 mm" (drawn: AnyRequest)
-    with scenarios {
-  with_tool(() => {
-    outcome = run_command(command_line(drawn.request()))
-    if outcome.exit_code == 0 and numeral_size(outcome.stdout) < 3.0 {
-      expect outcome.stderr.count("numerals") == 1 and outcome.stderr.ends_with("{hard_to_read}\n")
-    } else {
-      expect outcome.exit_code <= 1 and not outcome.stderr.contains("numerals")
-    }
-  })
-}
-
-test "a refusal advises fewer --hours if she gave them, and only then" with scenarios {
-  level = "--latitude 4 --facing 180 --tilt 90"
-  no_room = "mm leaves no room for both the marks and its own base. Try a larger plate, fewer marks"
-  options = "a higher --min-angle or a lower --min-pointer"
-  with_tool(() => {
-    expect run_command("{level} --hours 6-18 {on_meridian} {usual_plate} --out dial.svg")
-      == CommandResult {
-        exit_code: 1,
-        stderr: "{grazed}: 6:00, 18:00\nsundial: even a pointer of 5 {no_room}, fewer --hours, {options}\n",
-      }
-
-    expect run_command(
-      "--latitude 51.45 --facing 270 --min-pointer 75 {on_meridian} {usual_plate} --out dial.svg"
-    ) == refused(1, "even a pointer of 75 {no_room}, {options}")
-    expect read_file("dial.svg") is none
-    expect pointer_height("{level} --hours 7-17 {on_meridian} {usual_plate}") == 42
-  })
-}
-
-test "a season that's left off gets a remark" with scenarios {
-  with_tool(() => {
-    (sheet, said) = saved("--latitude 60 --facing 180 --tilt 90")
-    expect said == "{off_plate}: 3:00, 4:00, 5:00, 19:00, 20:00, 21:00, December solstice\n"
-    expect not sheet.contains("December solstice")
-  })
-}
-
-test "an anniversary that's kept in a grazing sun gets a remark" with scenarios {
-  with_tool(() => {
-    (sheet, said) = saved("--latitude 57 --facing 180 --tilt 90 --mark 12-25=Christmas")
-    expect said == "{grazed}: Christmas (25 Dec)\n{off_plate}: 4:00, 5:00, 19:00, 20:00\n"
-    expect sheet.contains("Pointer, 31 mm tall") and sheet.contains("Christmas (25 Dec)")
   })
 }
 
@@ -278,40 +170,6 @@ test "wrong shade is refused, and its option is named" with scenarios {
     expect complaint("{garden} --eaves {each("0", "90", "-5")}")
       == "--eaves: has to be above 0 and below 90"
     expect complaint("{garden} --eaves nan").starts_with("--eaves")
-  })
-}
-
-test "what the shade takes is named first, and in no other remark" with scenarios {
-  with_tool(() => {
-    outcome = run_command(under_eaves)
-    expect outcome.exit_code == 0 and not outcome.stdout.contains("Wedding")
-    expect outcome.stderr.lines()
-      == ["{shaded}: June solstice, Wedding (12 Jun)", "{unlit}: 5:00, 6:00"]
-  })
-}
-
-test "noon is shaded by a patch that starts due south, or that runs through north" with scenarios {
-  arguments: Text = each(
-    "{bristol} {usual_plate} --facing 180 --shade 180-200=90",
-    "{sydney} {usual_plate} --facing 0 --shade 350-20=50 --shade 350-20=45.5-85",
-    "{sydney} {usual_plate} --facing 0 --shade 350-20=45.5-85 --shade 350-20=50",
-  )
-
-  with_tool(() => {
-    outcome = run_command(arguments)
-    expect outcome.exit_code == 0 and outcome.stderr.lines()[0] == "{shaded}: 12:00"
-    expect numbered_lines(outcome.stdout).contains("11 13")
-  })
-}
-
-test "a refusal blames the shade just when it takes the last hour" with scenarios {
-  south = "{bristol} {usual_plate} --facing 180 --out dial.svg"
-  in_shade = refused(1, "the plate is in shade at every whole hour that was asked for")
-  with_tool(() => {
-    expect run_command("{south} --shade 0-360=40 --eaves 35") == in_shade
-    expect run_command("{south} --shade 0-150=90 --hours 3-9 --mark 06-12=Wedding") == in_shade
-    expect run_command("{south} --shade 0-360=90 --hours 22-2") == refused(1, never_shines)
-    expect read_file("dial.svg") is none
   })
 }
 
@@ -546,61 +404,6 @@ test "the base stays by an hour's dot within the foot's dot, but not over a line
   })
 }
 
-test "a mistyped zone gets a warning, and the dial is still made" with scenarios {
-  (place, warning) = each(
-    ("--latitude 27.7 --longitude 85.3 --utc-offset 5.45", odd_offset),
-    ("--latitude 40.7 --longitude 74 --utc-offset -5", far_zone),
-  )
-
-  with_tool(() => {
-    outcome = run_command("{place} --facing 180 {usual_plate} --out dial.svg")
-    expect outcome.exit_code == 0 and outcome.stdout == "" and read_file("dial.svg") is not none
-    expect outcome.stderr.ends_with("{warning}\n")
-  })
-}
-
-// The offset is in hundredths of an hour. The longitude is so many hundredths of a degree past 60
-// degrees from the zone's meridian, so that small numbers land by the limit.
-data AnyZone { offset: OffsetHundredths, is_west: Bool, past_limit: PastLimit }
-type OffsetHundredths = Int where -1200 <= it <= 1400
-type PastLimit = Int where -6000 <= it <= 12_000
-
-test "she's warned of just the unlikely zones, between the other remarks" (
-  zone: AnyZone,
-  is_summer: Bool,
-) with scenarios {
-  away = (6000 + zone.past_limit) * if zone.is_west { -1 } else { 1 }
-  longitude = (15 * zone.offset + away + 18_000).floor_mod(36_000) - 18_000
-  place = "--longitude {F64(longitude) / 100.0} --utc-offset {F64(zone.offset) / 100.0}"
-  wall = "--latitude 51.45 --facing 255 --tilt 10 {usual_plate} --max-pointer 15"
-
-  var expected: List<Text> = ["{off_plate}: {if is_summer { 12 } else { 11 }}:00"]
-  if zone.offset % 25 != 0 { expected.push(odd_offset) }
-  if zone.past_limit > 0 { expected.push(far_zone) }
-  expected.push(hard_to_read)
-  with_tool(() => {
-    outcome = run_command("{place} {wall}{if is_summer { " --summer-time" } else { "" }}")
-    expect outcome.exit_code == 0 and outcome.stderr == "{expected.join("\n")}\n"
-  })
-}
-
-test "Nepal, Kiritimati and exactly 60 degrees get no warning" with scenarios {
-  (longitude, offset) = each(("85.3", "5.75"), ("-157.4", "14"), ("60", "0"), ("-120", "12"))
-  wall = "--latitude 51.45 --facing 255 --tilt 10 {usual_plate}"
-  with_tool(() => {
-    expect run_command("{wall} --longitude {longitude} --utc-offset {offset}").stderr
-      == "{off_plate}: 11:00\n"
-  })
-}
-
-test "a refusal says nothing of the zone" with scenarios {
-  place = "--latitude 51.45 --longitude 74 --utc-offset -5.45 {usual_plate}"
-  with_tool(() => {
-    outcome = run_command("{place} --facing 180 {each("--tilt -90", "--min-pointer 200")}")
-    expect outcome.exit_code == 1 and not outcome.stderr.contains("--utc-offset")
-  })
-}
-
 test "a second --hours is refused, and doesn't drop the first" with scenarios {
   north = "--latitude 51.45 --facing 0 {on_meridian} {usual_plate} --out dial.svg"
   with_tool(() => {
@@ -744,14 +547,6 @@ test "hours through midnight give a north wall its dusk and its dawn" with scena
       "{grazed}: 6:00, 7:00, 17:00, 18:00",
     ]
     expect numbered_lines(sheet) == "4 5 6 7 17 18 19 20" and sheet.contains("Pointer, 9 mm tall")
-  })
-}
-
-test "the warnings come in order: the offset, the longitude and the numerals" with scenarios {
-  wall = "--latitude 51.45 --facing 255 --tilt 10 {usual_plate} --max-pointer 15"
-  with_tool(() => {
-    expect run_command("{wall} --longitude 74 --utc-offset -5.45 --out dial.svg")
-      == CommandResult { stderr: "{off_plate}: 11:00\n{odd_offset}\n{far_zone}\n{hard_to_read}\n" }
   })
 }
 
