@@ -4,9 +4,9 @@ import ./dial { Dial, lay_out }
 import ./marks { requested }
 import ./model { AnyShade, AnyWall, Turn }
 import ./plate { Plate }
-import ./pointer { Millimetres, Sizes, tallest }
+import ./pointer { tallest }
 import ./request { Anniversary, Hours, Request }
-import ./samples { AnyRequest, Dates, facing_sunrise }
+import ./samples { AnyRequest, Dates, dial_for, facing_sunrise, request_for }
 import ./shade { Patch, Shade }
 import ./sun { MonthDay }
 import ./wall { Wall }
@@ -80,8 +80,6 @@ type Place = Vec2<F64>
 fn place(offset: Offset) -> Place { vec2(F64(offset.x), F64(offset.y)).scale(1e-6) }
 
 fn Base.side(self) -> Place { (place(@left) + place(@right)).scale(2.0) }
-
-fn dial_for(request: Request) -> Dial? { lay_out(request, try requested(request)) }
 
 // Returns places all along each date curve and hour line that's drawn.
 fn drawn_lines(dial: Dial) -> List<List<Place>> {
@@ -195,18 +193,9 @@ test "the base keeps off the marks, even if that takes a shorter pointer" {
   expect would_cover(below.side(), drawn_places(dial), 0.005)
 }
 
-fn request_for(wall: Wall, tallest_allowed: Millimetres) -> Request {
-  Request {
-    wall,
-    plate: Plate { width: 400, height: 300 },
-    sizes: Sizes { shortest: 1, tallest: tallest_allowed },
-    min_angle: 15.0,
-  }
-}
-
 test "Christmas by the Arctic Circle isn't hidden under the base" {
   request = Request {
-    ..request_for(Wall { latitude: 66.3, facing: 180.0, tilt: 10.0 }, 1000),
+    ..request_for(Wall { latitude: 66.3, facing: 180.0, tilt: 10.0 }),
     anniversaries: [Anniversary { date: MonthDay { month: 12, day: 25 }, name: "" }],
   }
 
@@ -268,7 +257,7 @@ fn ShadeAtFoot.wall(self) -> Wall {
 }
 
 test "nor is a line that the shade cuts off by the foot, but for a sliver" (drawn: ShadeAtFoot) {
-  check_side(dial_for(request_for(drawn.wall(), 1000)) else panic("there's no dial"))
+  check_side(dial_for(request_for(drawn.wall())) else panic("there's no dial"))
 }
 
 type Tropical = Int where -23 <= it <= 23
@@ -281,9 +270,9 @@ test "nor is a line on a level plate in a deep courtyard" (
   rim: Rim,
   dates: Dates,
 ) {
-  open = AnyRequest { wall: AnyWall { latitude, facing, tilt: 90 }, dates }.request()
-  shade = Shade { patches: [Patch { from: 0.0, to: 360.0, high: F64(rim) }] }
-  check_side(dial_for(Request { ..open, wall: Wall { ..open.wall, shade } }) else panic("it fits"))
+  level = AnyRequest { wall: AnyWall { latitude, facing, tilt: 90 }, dates }
+  walls = Patch { from: 0.0, to: 360.0, high: F64(rim) }
+  check_side(dial_for(level.behind([walls])) else panic("it fits"))
 }
 
 // Two hours and two dates make a small square round the foot, so each side would hide one of them.
@@ -295,7 +284,7 @@ test "at the bottom of a well, the base hides a date and not a numbered hour" {
   ]
   wall = Wall { latitude: 0.0, facing: 90.0, tilt: 82.5, shade: Shade { patches } }
   request = Request {
-    ..request_for(wall, 1000),
+    ..request_for(wall),
     plate: Plate { width: each(200, 400), height: 300 },
     hours: Hours { first: 11, last: 12 },
     anniversaries: [4, 10].map(month => Anniversary {
@@ -317,7 +306,7 @@ test "noon may lie along a wing, where every side that doesn't touch it would co
   ]
   wall = Wall { latitude: 3.0, facing: 45.0, tilt: 90.0, shade: Shade { patches } }
   dial = dial_for(Request {
-    ..request_for(wall, 1000),
+    ..request_for(wall),
     anniversaries: [Anniversary { date: MonthDay { month: 1, day: 12 }, name: "" }],
   }) else panic("there's no dial")
 

@@ -1,12 +1,8 @@
-import ./model { AnyWall, Sighting, sight }
+import ./model { AnyWall, sighting }
 
 type Hour = Int where 0 <= it <= 23
 
 const level = Wall { latitude: 51.5, facing: 180.0, tilt: 90.0 }
-
-fn sighting(wall: Wall, shadow: Shadow) -> Sighting {
-  sight(wall, F64(shadow.offset.x) / 1e6, F64(shadow.offset.y) / 1e6)
-}
 
 // The hours at which each of a day's runs starts and ends.
 fn sunlit_hours(wall: Wall, declination: F64) -> List<Text> {

@@ -1,35 +1,23 @@
 import ./marks { requested }
-import ./model { AnyShade, AnyWall, Sighting, garden, hours_apart, sight, spot }
+import ./model { AnyShade, AnyWall, garden, hours_apart, sighting, spot }
 import ./pointer { Sizes }
 import ./request { Anniversary, Hours }
-import ./samples { AnyRequest }
+import ./samples { AnyRequest, Side, dial_for, request_for }
 import ./shade { Patch, Shade }
 import ./sun { MonthDay, declination_on }
 import ./wall { Sun, Wall }
 
-type Side = Int where 100 <= it <= 1000
-
-fn request_for(wall: Wall, width: Side = 400, height: Side = 300) -> Request {
-  Request {
-    wall,
-    plate: Plate { width, height },
-    sizes: Sizes { shortest: 1, tallest: 10_000 },
-    min_angle: 20.0,
-  }
+// Most of the figures in this file are worked out for a --min-angle of 20, and not the usual 15.
+fn at_20_degrees(wall: Wall, width: Side = 400, height: Side = 300) -> Request {
+  Request { ..request_for(wall, 10_000), plate: Plate { width, height }, min_angle: 20.0 }
 }
-
-fn dial_for(request: Request) -> Dial? { lay_out(request, try requested(request)) }
 
 fn hours_of(request: Request) -> List<Int> {
   dial = dial_for(request) else panic("there's no dial")
   dial.hour_lines.map(line => Int(line.hour))
 }
 
-fn hours_on(wall: Wall) -> List<Int> { hours_of(request_for(wall)) }
-
-fn sighting(wall: Wall, shadow: Shadow) -> Sighting {
-  sight(wall, F64(shadow.offset.x) / 1e6, F64(shadow.offset.y) / 1e6)
-}
+fn hours_on(wall: Wall) -> List<Int> { hours_of(at_20_degrees(wall)) }
 
 fn HourLine.unbroken(self) -> Piece {
   [piece] = @pieces else panic("only shade breaks a line")
@@ -43,7 +31,7 @@ test "a wall has only the hours when the sun can reach it" {
 
 // At 6 and 18, the sun is never more than 14.3 degrees off this wall.
 test "a lower angle brings in the hours that have long shadows" {
-  north = request_for(Wall { ..garden, facing: 0.0, tilt: 0.0 })
+  north = at_20_degrees(Wall { ..garden, facing: 0.0, tilt: 0.0 })
   expect hours_of(north) == [4, 5, 19, 20]
   expect hours_of(Request { ..north, min_angle: 14.0 }) == [4, 5, 6, 18, 19, 20]
 }
@@ -54,13 +42,13 @@ test "under the midnight sun, a level plate has every hour" {
 
 // At the pole, the shadow goes round at 1 / tan 15 = 3.732 heights, in a field of 257.14 mm.
 test "the pointer is as tall as the marks allow" {
-  pole = request_for(Wall { latitude: 90.0, facing: 0.0, tilt: 90.0 })
+  pole = at_20_degrees(Wall { latitude: 90.0, facing: 0.0, tilt: 90.0 })
   expect dial_for(Request { ..pole, min_angle: 15.0 })?.pointer.height == 34
 }
 
 test "an hour line's outer end is where the lines have fanned out" {
   wall = Wall { latitude: each(51.5, -34.0), facing: 180.0, tilt: each(70.0, 90.0) }
-  dial = dial_for(request_for(wall)) else panic("there's no dial")
+  dial = dial_for(at_20_degrees(wall)) else panic("there's no dial")
   [noon, one] = dial.hour_lines
       .filter(line => line.hour is 12 | 13)
       .map(line => dial.segment(line.unbroken()))
@@ -69,7 +57,7 @@ test "an hour line's outer end is where the lines have fanned out" {
 }
 
 test "an hour line's heading is from its inner end to its outer one" (any_wall: AnyWall) {
-  dial = dial_for(request_for(any_wall.wall())) else return
+  dial = dial_for(at_20_degrees(any_wall.wall())) else return
   for line in dial.hour_lines {
     piece = line.unbroken()
     Segment { start, end } = dial.segment(piece)
@@ -81,7 +69,7 @@ test "an hour line's heading is from its inner end to its outer one" (any_wall: 
 
 test "a quarter line of no length is left out" {
   wall = Wall { latitude: 52.0369681, facing: 60.0, tilt: 0.0 }
-  dial = dial_for(request_for(wall)) else panic("there's no dial")
+  dial = dial_for(at_20_degrees(wall)) else panic("there's no dial")
   expect through_year(3.75).best_height(wall) is not none
   expect dial.quarter_lines[0].hour == 4
 }
@@ -91,19 +79,19 @@ test "a wall that the sun only grazes still gets a dial" {
 }
 
 test "hours that are named are all kept, however long their shadows" {
-  north = request_for(Wall { ..garden, facing: 0.0, tilt: 0.0 })
+  north = at_20_degrees(Wall { ..garden, facing: 0.0, tilt: 0.0 })
   expect hours_of(Request { ..north, hours: Hours { first: 0, last: 23 } })
     == [4, 5, 6, 7, 17, 18, 19, 20]
 }
 
 test "hours may run through midnight" {
-  pole = request_for(Wall { latitude: 90.0, facing: 0.0, tilt: 90.0 })
+  pole = at_20_degrees(Wall { latitude: 90.0, facing: 0.0, tilt: 90.0 })
   expect hours_of(Request { ..pole, hours: Hours { first: 22, last: 1 } }) == [0, 1, 22, 23]
 }
 
 test "fewer hours allow a taller pointer, and the other lines keep to them" {
-  whole = dial_for(request_for(garden)) else panic("there's no dial")
-  short = dial_for(Request { ..request_for(garden), hours: Hours { first: 15, last: 18 } })
+  whole = dial_for(at_20_degrees(garden)) else panic("there's no dial")
+  short = dial_for(Request { ..at_20_degrees(garden), hours: Hours { first: 15, last: 18 } })
     else panic("there's no dial")
   expect short.pointer.height > whole.pointer.height
   expect short.quarter_lines.map(line => Int(line.hour)) == [15, 15, 15, 16, 16, 16, 17, 17, 17]
@@ -114,7 +102,7 @@ test "fewer hours allow a taller pointer, and the other lines keep to them" {
 }
 
 test "an anniversary with long shadows gets a shorter pointer" {
-  level = request_for(Wall { latitude: 58.0, facing: 180.0, tilt: 90.0 })
+  level = at_20_degrees(Wall { latitude: 58.0, facing: 180.0, tilt: 90.0 })
   yule = Anniversary { date: MonthDay { month: 12, day: 25 }, name: "Yule" }
   plain = dial_for(level) else panic("there's no dial")
   marked = dial_for(Request { ..level, anniversaries: [yule] }) else panic("there's no dial")
@@ -129,7 +117,7 @@ test "an anniversary is drawn just when the sun reaches the plate that day" (
 ) {
   wall = any_wall.wall()
   anniversary = Anniversary { date, name: "" }
-  dial = dial_for(Request { ..request_for(wall), anniversaries: [anniversary] }) else return
+  dial = dial_for(Request { ..at_20_degrees(wall), anniversaries: [anniversary] }) else return
   declination = declination_on(date, 0.0)
   is_lit = List
     .filled_by(1440, minute => Sun { hour: F64(minute) / 60.0, declination })
@@ -143,7 +131,7 @@ test "an anniversary is drawn just when the sun reaches the plate that day" (
 }
 
 test "an anniversary that has the sun for just a minute is drawn" {
-  eaves = request_for(Wall { latitude: 15.0, facing: 151.0, tilt: -88.0 })
+  eaves = at_20_degrees(Wall { latitude: 15.0, facing: 151.0, tilt: -88.0 })
   anniversary = Anniversary { date: MonthDay { month: 4, day: 3 }, name: "" }
   dial = dial_for(Request {
     ..eaves,
@@ -155,7 +143,7 @@ test "an anniversary that has the sun for just a minute is drawn" {
 }
 
 test "the base is on the plate, and is told from what's around it" (any_wall: AnyWall) {
-  dial = dial_for(request_for(any_wall.wall())) else return
+  dial = dial_for(at_20_degrees(any_wall.wall())) else return
   [foot, left, right] = dial.base.corners().map(corner => dial.point(corner)) else panic("three")
   expect [foot, left, right].all(corner => 0.0 < corner.x < 400.0 and 0.0 < corner.y < 300.0)
   expect dial.is_near_base((foot + left + right).scale(1.0 / 3.0), 0.0)
@@ -164,14 +152,14 @@ test "the base is on the plate, and is told from what's around it" (any_wall: An
 }
 
 test "refusals" {
-  expect requested(request_for(Wall { ..garden, tilt: -90.0 })) is none
-  expect dial_for(Request { ..request_for(garden), sizes: Sizes { shortest: 200, tallest: 300 } })
+  expect requested(at_20_degrees(Wall { ..garden, tilt: -90.0 })) is none
+  expect dial_for(Request { ..at_20_degrees(garden), sizes: Sizes { shortest: 200, tallest: 300 } })
     is none
 }
 
 test "every line is sunlit, true and on the plate" (any_wall: AnyWall, width: Side, height: Side) {
   wall = any_wall.wall()
-  dial = dial_for(request_for(wall, width, height)) else return
+  dial = dial_for(at_20_degrees(wall, width, height)) else return
   var shadows = List<Shadow>()
   for line in dial.hour_lines {
     for end in [line.unbroken().inner, line.unbroken().outer] {
@@ -209,7 +197,7 @@ test "no hour that the sun shines well on is left off" (
   height: Side,
 ) {
   wall = any_wall.wall()
-  outcome = dial_for(request_for(wall, width, height))
+  outcome = dial_for(at_20_degrees(wall, width, height))
   for hour in 0..24 {
     for declination in -23..=23 {
       shadow = wall.cast(Sun { hour: F64(hour), declination: F64(declination) }) else continue
@@ -229,7 +217,7 @@ test "a tree's crown breaks the lines that pass behind it" {
   tree = Shade { patches: [Patch { from: 170.0, to: 190.0, low: 30.0, high: 45.0 }] }
   (tilt, ends) = each((0.0, "-23.436 -10.000 5.000 23.436"), (90.0, "23.436 5.000 -10.000 -23.436"))
   wall = Wall { latitude: 50.0, facing: 180.0, tilt, shade: tree }
-  dial = dial_for(Request { ..request_for(wall), min_angle: 15.0 }) else panic("there's no dial")
+  dial = dial_for(Request { ..at_20_degrees(wall), min_angle: 15.0 }) else panic("there's no dial")
   [noon] = dial.hour_lines.filter(line => line.pieces.size > 1) else panic("one hour is broken")
   shadows = noon.pieces.flat_map(piece => [piece.inner, piece.outer])
   expect shadows.map(end => sighting(wall, end).declination.to_fixed(3)).join(" ") == ends

@@ -1,19 +1,13 @@
-import ./dial { lay_out }
 import ./drawings { attribute, groups, measure, points }
-import ./marks { requested }
 import ./model { AnyShade, AnyWall }
-import ./plate { Plate }
-import ./pointer { Sizes }
 import ./request { Request }
-import ./samples { AnyRequest, BriefHour }
-import ./shade { Patch, Shade }
+import ./samples { AnyRequest, BriefHour, dial_for, request_for }
+import ./shade { Patch }
 import ./sun { MonthDay }
 import ./wall { Wall }
 
 // The SVG's numbers are in thousandths of a millimetre.
 const rounding = 0.001
-
-fn dial_for(request: Request) -> Dial? { lay_out(request, try requested(request)) }
 
 fn check_hours(dial: Dial) {
   drawing = draw(dial).drawing.xml()
@@ -75,22 +69,28 @@ test "the base keeps off an hour that's only a dot, unless that's within the foo
     (Wall { latitude: -33.62, facing: 117.0, tilt: 1.0 }, 12, true),
   )
 
-  sizes = Sizes { shortest: 1, tallest }
-  request = Request { wall, plate: Plate { width: 400, height: 300 }, sizes, min_angle: 15.0 }
-  dial = dial_for(request) else panic("there's no dial")
+  dial = dial_for(request_for(wall, tallest)) else panic("there's no dial")
   Segment { start, end } = dial.segment(dial.hour_lines[0].pieces[0])
   expect (end - start).length() < 2.0 * line_width(dial)
   expect dial.is_near_base(start.mix(end, 0.5), 0.0) == is_at_foot
   check_hours(dial)
 }
 
+// The summer's noon sun faces this wall, so its shadow is right by the foot.
+const facing_noon = AnyWall { latitude: 43, facing: 179, tilt: 44 }
+
+// Returns the dial for a wall whose noon sun is shaded from `low` to `high`, but for a chink
+// between the heights `opens` and `closes`.
+fn dial_with_chink(wall: AnyWall, low: F64, opens: F64, closes: F64, high: F64) -> Dial {
+  below = Patch { from: 175.0, to: 185.0, low, high: opens }
+  above = Patch { ..below, low: closes, high }
+  dial_for(AnyRequest { wall }.behind([below, above])) else panic("it fits")
+}
+
 // The rest of noon's line is in view, so the base may cover most of the piece that a chink lets in.
 test "a dot isn't centred under the base" {
   (opens, closes) = each((57.7, 58.2), (44.5, 45.2))
-  crown = Patch { from: 175.0, to: 185.0, low: 41.0, high: opens }
-  shade = Shade { patches: [crown, Patch { ..crown, low: closes, high: 90.0 }] }
-  open = AnyRequest { wall: AnyWall { latitude: 43, facing: 179, tilt: 44 } }.request()
-  dial = dial_for(Request { ..open, wall: Wall { ..open.wall, shade } }) else panic("it fits")
+  dial = dial_with_chink(facing_noon, low: 41.0, opens: opens, closes: closes, high: 90.0)
   expect dial.hour_lines.flat_map(line => line.pieces).any(piece => {
     Segment { start, end } = dial.segment(piece)
     (end - start).length() < 2.0 * line_width(dial)
@@ -109,20 +109,15 @@ test "in shade, an hour has one numeral and each of its pieces is drawn" (
 }
 
 test "a chink of sun between two patches is a dot on its hour's line" {
-  patch = Patch { from: 175.0, to: 185.0, low: 25.0, high: 35.0 }
-  shade = Shade { patches: [patch, Patch { ..patch, low: 35.1, high: 45.0 }] }
-  open = AnyRequest { wall: AnyWall { latitude: 50, facing: 180, tilt: 0 } }.request()
-  dial = dial_for(Request { ..open, wall: Wall { ..open.wall, shade } }) else panic("it fits")
+  wall = AnyWall { latitude: 50, facing: 180, tilt: 0 }
+  dial = dial_with_chink(wall, low: 25.0, opens: 35.0, closes: 35.1, high: 45.0)
   check_hours(dial)
   dotted = groups(draw(dial).drawing.xml(), "hour").filter(line => line.contains("<circle "))
   expect dotted.map(line => (line.count("<circle "), line.count("<polyline "))) == [(1, 2)]
 }
 
 test "a piece that the base covers is drawn too" {
-  crown = Patch { from: 175.0, to: 185.0, low: 41.0, high: 56.0 }
-  shade = Shade { patches: [crown, Patch { ..crown, low: 56.2, high: 90.0 }] }
-  open = AnyRequest { wall: AnyWall { latitude: 43, facing: 179, tilt: 44 } }.request()
-  dial = dial_for(Request { ..open, wall: Wall { ..open.wall, shade } }) else panic("it fits")
+  dial = dial_with_chink(facing_noon, low: 41.0, opens: 56.0, closes: 56.2, high: 90.0)
   expect dial.hour_lines.any(line => line.pieces.any(piece => dial.is_under_base(piece)))
   check_hours(dial)
 }
@@ -165,9 +160,9 @@ test "so it is when a solstice has only a moment of sun" (drawn: BriefHour) {
   check_dates(dial_for(drawn.request()) else panic("there's no dial"))
 }
 
-// Returns a level plate in a ring of shade. It has a slit that's `width` degrees wide due north or
-// south, for midnight or noon, and may have another to the east.
-fn behind_slits(latitude: F64, is_north: Bool, width: F64, eastern: F64?) -> Request {
+// Returns a level plate near the pole, in a ring of shade. It has a slit that's `width` degrees
+// wide due north or south, for midnight or noon, and may have another to the east.
+fn behind_slits(is_north: Bool, width: F64, eastern: F64?) -> Request {
   (left, right) = if is_north {
     (360.0 - width / 2.0, width / 2.0)
   } else {
@@ -180,12 +175,10 @@ fn behind_slits(latitude: F64, is_north: Bool, width: F64, eastern: F64?) -> Req
   }
 
   patches = spans.map(((from, to)) => Patch { from, to, high: 90.0 })
-  open = AnyRequest {
-    wall: AnyWall { latitude: 0, facing: 180, tilt: 90 },
+  AnyRequest {
+    wall: AnyWall { latitude: 85, facing: 180, tilt: 90 },
     dates: [MonthDay { month: 5, day: 20 }],
-  }.request()
-
-  Request { ..open, wall: Wall { ..open.wall, latitude, shade: Shade { patches } } }
+  }.behind(patches)
 }
 
 type Slit = Int where 1 <= it <= 30
@@ -195,7 +188,7 @@ test "so it is when the sun only comes through slits" (
   width: Slit,
   eastern: Slit?,
 ) {
-  request = behind_slits(85.0, is_north, F64(width) / 50.0, eastern.map(gap => F64(gap) / 50.0))
+  request = behind_slits(is_north, F64(width) / 50.0, eastern.map(gap => F64(gap) / 50.0))
   check_dates(dial_for(request) else panic("there's no dial"))
 }
 
@@ -207,14 +200,14 @@ fn dots_and_strokes(request: Request) -> (Int, Int) {
 }
 
 test "a curve gets dots only if all of its pieces are short" {
-  expect dots_and_strokes(behind_slits(85.0, false, 0.1, 0.3)) == (2, 0)
-  expect dots_and_strokes(behind_slits(85.0, false, 0.1, 5.0)) == (0, 2)
+  expect dots_and_strokes(behind_slits(false, 0.1, 0.3)) == (2, 0)
+  expect dots_and_strokes(behind_slits(false, 0.1, 5.0)) == (0, 2)
 }
 
 // Each half of the wider one would be short enough for a dot.
 test "a piece that runs through midnight is one piece" {
-  expect dots_and_strokes(behind_slits(85.0, true, 0.1, none)) == (1, 0)
-  expect dots_and_strokes(behind_slits(85.0, true, 0.6, none)) == (0, 2)
+  expect dots_and_strokes(behind_slits(true, 0.1, none)) == (1, 0)
+  expect dots_and_strokes(behind_slits(true, 0.6, none)) == (0, 2)
 }
 
 test "a curve that goes all round isn't short, though it ends where it starts" {

@@ -1,27 +1,11 @@
-import ./dial { lay_out }
-import ./marks { requested }
 import ./model { AnyWall, garden }
-import ./plate { Plate }
-import ./pointer { Sizes }
 import ./request { Anniversary, Request }
-import ./samples { AnyRequest }
+import ./samples { AnyRequest, dial_for, request_for }
 import ./sun { MonthDay }
-import ./wall { Wall }
-
-fn dial_for(wall: Wall, anniversaries: [Anniversary]) -> Dial? {
-  request = Request {
-    wall,
-    plate: Plate { width: 400, height: 300 },
-    sizes: Sizes { shortest: 1, tallest: 1000 },
-    min_angle: 15.0,
-    anniversaries,
-  }
-
-  lay_out(request, try requested(request))
-}
 
 fn words_for(name: Str) -> List<Text> {
-  dial = dial_for(garden, [Anniversary { date: MonthDay { month: 5, day: 2 }, name }])
+  anniversary = Anniversary { date: MonthDay { month: 5, day: 2 }, name }
+  dial = dial_for(Request { ..request_for(garden), anniversaries: [anniversary] })
     else panic("there's no dial")
   place(dial, numerals.number(dial)).map(label => label.words)
 }
@@ -39,8 +23,8 @@ test "labels are on the plate, upright, and clear of other lettering" (
   any_wall: AnyWall,
   dates: [MonthDay; 3],
 ) {
-  dial =
-    dial_for(any_wall.wall(), dates.map(date => Anniversary { date, name: "Party" })) else return
+  anniversaries = dates.map(date => Anniversary { date, name: "Party" })
+  dial = dial_for(Request { ..request_for(any_wall.wall()), anniversaries }) else return
   hours = numerals.number(dial)
   labels = place(dial, hours)
   for index, Label { line, size, .. } in labels {
@@ -57,8 +41,7 @@ test "labels are on the plate, upright, and clear of other lettering" (
 }
 
 test "a label runs beside the curve that it names" (drawn: AnyRequest) {
-  marks = requested(drawn.request()) else return
-  dial = lay_out(drawn.request(), marks) else return
+  dial = dial_for(drawn.request()) else return
   for label in place(dial, numerals.number(dial)) {
     curve = dial.curves[label.curve]
     expect label.words == curve.subject.title(dial.numbering)

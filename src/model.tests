@@ -1,7 +1,7 @@
 // A model for the other tests, which works from the sun to its shadow and back. It uses a
 // navigator's formulas, and none of the program's code.
 import ./shade { Patch, Shade }
-import ./wall { Wall }
+import ./wall { Shadow, Wall }
 
 // Generated floats are seldom everyday ones, so tests draw whole degrees.
 pub data AnyWall { latitude: Quarter, facing: Turn, tilt: Quarter }
@@ -53,6 +53,10 @@ pub fn sight(wall: Wall, x: F64, y: F64) -> Sighting {
     hour: 12.0 + west.atan2(south).to_degrees() / 15.0,
     declination: polar.atan2(west.hypot(south)).to_degrees(),
   }
+}
+
+pub fn sighting(wall: Wall, shadow: Shadow) -> Sighting {
+  sight(wall, F64(shadow.offset.x) / 1e6, F64(shadow.offset.y) / 1e6)
 }
 
 // x and y are as for `sight`, and `above_plate` is the sine of the sun's angle off the plate.

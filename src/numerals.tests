@@ -1,28 +1,21 @@
-import ./dial { lay_out }
-import ./marks { requested }
 import ./model { AnyShade, AnyWall }
 import ./plate { Plate }
-import ./pointer { Sizes }
 import ./request { Request }
-import ./samples { AnyRequest, BriefHour }
+import ./samples { Angle, AnyRequest, BriefHour, dial_for, request_for }
 import ./shade { Patch, Shade }
 import ./wall { Wall }
 
 type Side = Int where 30 <= it <= 1000
-type Angle = Int where 1 <= it <= 89
 type Tallest = Int where 1 <= it <= 300
 
 data AnyDial { wall: AnyWall, width: Side, height: Side, min_angle: Angle, tallest: Tallest }
 
 fn AnyDial.dial(self) -> Dial? {
-  request = Request {
-    wall: @wall.wall(),
+  dial_for(Request {
+    ..request_for(@wall.wall(), @tallest),
     plate: Plate { width: @width, height: @height },
-    sizes: Sizes { shortest: 1, tallest: @tallest },
     min_angle: F64(@min_angle),
-  }
-
-  lay_out(request, try requested(request))
+  })
 }
 
 // Two digits of a wide font take 1.28 by 0.76 of its size.
@@ -57,18 +50,15 @@ test "numerals are on the plate, clear of each other and the pointer, and next t
 }
 
 test "so they are when she names hours and dates" (drawn: AnyRequest) {
-  marks = requested(drawn.request()) else return
-  check_numerals(lay_out(drawn.request(), marks) else return)
+  check_numerals(dial_for(drawn.request()) else return)
 }
 
 test "so they are in shade" (drawn: AnyRequest, shade: AnyShade) {
-  marks = requested(drawn.under(shade)) else return
-  check_numerals(lay_out(drawn.under(shade), marks) else return)
+  check_numerals(dial_for(drawn.under(shade)) else return)
 }
 
 test "so they are when a line has little or no length" (drawn: BriefHour) {
-  marks = requested(drawn.request()) else panic("it's sunlit")
-  check_numerals(lay_out(drawn.request(), marks) else panic("it fits"))
+  check_numerals(dial_for(drawn.request()) else panic("it fits"))
 }
 
 test "numerals shrink to stay clear of a tiny pointer" {
@@ -99,10 +89,7 @@ test "a short line by the foot has its numeral clear of the base" {
     Wall { latitude: -51.76, facing: 245.0, tilt: 8.0 },
   )
 
-  sizes = Sizes { shortest: 1, tallest: each(1, 1000) }
-  request = Request { wall, plate: Plate { width: 400, height: 300 }, sizes, min_angle: 15.0 }
-  marks = requested(request) else panic("it's sunlit")
-  check_numerals(lay_out(request, marks) else panic("it fits"))
+  check_numerals(dial_for(request_for(wall, each(1, 1000))) else panic("it fits"))
 }
 
 // The summer's noon sun is only seen through a chink, whose shadow is right by the foot.
@@ -110,8 +97,5 @@ test "a numeral isn't put by a piece that the base covers" {
   crown = Patch { from: 175.0, to: 185.0, low: 41.0, high: 56.0 }
   shade = Shade { patches: [crown, Patch { ..crown, low: 57.0, high: 90.0 }] }
   wall = Wall { latitude: 43.0, facing: 179.0, tilt: 44.0, shade }
-  sizes = Sizes { shortest: 1, tallest: 1000 }
-  request = Request { wall, plate: Plate { width: 400, height: 300 }, sizes, min_angle: 15.0 }
-  marks = requested(request) else panic("it's sunlit")
-  check_numerals(lay_out(request, marks) else panic("it fits"))
+  check_numerals(dial_for(request_for(wall)) else panic("it fits"))
 }

@@ -1,11 +1,7 @@
-import ./dial { lay_out }
-import ./marks { requested }
 import ./plate { Plate }
 import ./pointer { Sizes, max_millimetres }
 import ./request { Hours }
-import ./samples { AnyRequest }
-
-fn dial_for(request: Request) -> Dial? { lay_out(request, try requested(request)) }
+import ./samples { AnyRequest, dial_for }
 
 // Returns ways to ask for less of what she gave, each with the words that would advise it.
 fn concessions(request: Request) -> List<(Text, Request)> {

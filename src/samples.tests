@@ -1,11 +1,26 @@
-// Generated requests for the other tests, with every option that changes the face.
+// Requests for the other tests, both plain and generated, and the dials that they get.
 import time { Hour }
+import ./dial { Dial, lay_out }
+import ./marks { requested }
 import ./model { AnyShade, AnyWall }
 import ./plate { Plate }
-import ./pointer { Sizes, max_millimetres }
+import ./pointer { Millimetres, Sizes, max_millimetres }
 import ./request { Anniversary, Hours, Request }
+import ./shade { Patch, Shade }
 import ./sun { MonthDay }
 import ./wall { Wall }
+
+pub fn dial_for(request: Request) -> Dial? { lay_out(request, try requested(request)) }
+
+// It has the usual plate and --min-angle, and allows any pointer up to `tallest`.
+pub fn request_for(wall: Wall, tallest: Millimetres = 1000) -> Request {
+  Request {
+    wall,
+    plate: Plate { width: 400, height: 300 },
+    sizes: Sizes { shortest: 1, tallest },
+    min_angle: 15.0,
+  }
+}
 
 pub type Side = Int where 100 <= it <= 1000
 pub type Angle = Int where 1 <= it <= 89
@@ -14,6 +29,7 @@ pub type Leeway = Int where 0 <= it <= 300
 pub type Zone = Int where -12 <= it <= 14
 pub type Dates = List<MonthDay> where it.size <= 2
 
+// It has every option that changes the face.
 pub data AnyRequest {
   wall: AnyWall,
   width: Side = 400,
@@ -41,6 +57,10 @@ pub fn AnyRequest.request(self) -> Request {
 
 pub fn AnyRequest.under(self, shade: AnyShade) -> Request {
   Request { ..@request(), wall: shade.on(@wall.wall()) }
+}
+
+pub fn AnyRequest.behind(self, patches: [Patch]) -> Request {
+  Request { ..@request(), wall: Wall { ..@wall.wall(), shade: Shade { patches } } }
 }
 
 // The sun of a solstice is on the horizon at that hour, at some latitude. This wall is `beyond`
@@ -77,11 +97,9 @@ pub fn BriefHour.request(self) -> Request {
   (north, turn) = (23.436.to_radians(), (15.0 * F64(@hour - 12)).to_radians())
   above_horizon = 2e-6 + 0.05 * 0.5.powi(@brevity)
   beyond = (above_horizon / north.sin().hypot(north.cos() * turn.cos())).asin().to_degrees()
+  wall = facing_sunrise(@hour, @is_june, beyond, @aside, @lean)
   Request {
-    wall: facing_sunrise(@hour, @is_june, beyond, @aside, @lean),
-    plate: Plate { width: 400, height: 300 },
-    sizes: Sizes { shortest: 1, tallest: if @is_small { 20 } else { max_millimetres } },
-    min_angle: 15.0,
+    ..request_for(wall, if @is_small { 20 } else { max_millimetres }),
     hours: if @is_named { Hours { first: (@hour + 23) % 24, last: @hour } } else { none },
   }
 }

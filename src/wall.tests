@@ -1,4 +1,4 @@
-import ./model { AnyWall, hours_apart, sight }
+import ./model { AnyWall, hours_apart, sight, sighting }
 
 type Minute = Int where 0 <= it < 1440
 type Declination = Int where -23 <= it <= 23
@@ -40,7 +40,7 @@ test "a shadow leads back to its sun" (
 ) {
   sun = Sun { hour: F64(minute) / 60.0, declination: F64(declination) }
   shadow = any_wall.wall().cast(sun) else return
-  seen = sight(any_wall.wall(), F64(shadow.offset.x) / 1e6, F64(shadow.offset.y) / 1e6)
+  seen = sighting(any_wall.wall(), shadow)
   expect seen.altitude > 0.0
   expect hours_apart(seen.hour, sun.hour) < 1e-4
   expect seen.declination.is_near(sun.declination, 1e-3)
