@@ -147,12 +147,15 @@ test "the base covers a drawn line, or hides one, only if it would on every side
   check_side(dial_for(drawn.request()) else return)
 }
 
-test "so it is in shade" (drawn: AnyRequest, shade: AnyShade) {
+test "in shade, the base covers or hides a line only if it would on every side" (
+  drawn: AnyRequest,
+  shade: AnyShade,
+) {
   check_side(dial_for(drawn.under(shade)) else return)
 }
 
 // The sun comes close to facing these squarely, so their lines pass close to the foot.
-test "so it is on walls that lean back toward the sun" {
+test "on a wall that leans toward the sun, the base covers or hides a line only if it must" {
   wall = AnyWall {
     latitude: each(26, 51),
     facing: each(60, 180, 233, 270, 300),
@@ -204,7 +207,7 @@ test "Christmas by the Arctic Circle isn't hidden under the base" {
   expect not would_hide(dial.base.side(), drawn_lines(dial), 0.0)
 }
 
-test "nor is an hour that the sun is only up for at midsummer" {
+test "an hour that the sun is only up for at midsummer isn't hidden under the base" {
   wall = Wall { latitude: -52.12, facing: 114.0, tilt: 10.0 }
   dial = dial_for(request_for(wall, 50)) else panic("there's no dial")
   expect dial.shows(:hour(4))
@@ -212,13 +215,19 @@ test "nor is an hour that the sun is only up for at midsummer" {
 }
 
 type Daytime = Int where 1 <= it <= 23
-type Hundredths = Int where 1 <= it <= 50
+type BeyondHundredths = Int where 1 <= it <= 50
 type Aside = Int where -5 <= it <= 5
 type Lean = Int where 3 <= it <= 14
 
 // A wall that faces the sun as it just clears the horizon at a solstice, on the hour. That hour has
 // a short line by the foot, and at noon so has the solstice.
-data SunriseWall { hour: Daytime, is_june: Bool, beyond: Hundredths, aside: Aside, lean: Lean }
+data SunriseWall {
+  hour: Daytime,
+  is_june: Bool,
+  beyond: BeyondHundredths,
+  aside: Aside,
+  lean: Lean,
+}
 
 fn SunriseWall.wall(self) -> Wall {
   facing_sunrise(@hour, @is_june, F64(@beyond) / 100.0, @aside, @lean)
@@ -234,8 +243,8 @@ test "no short line by the foot is hidden if another side would leave some of ea
 
 type Temperate = Int where 30 <= it <= 60
 type NearSolstice = Int where 8 <= it <= 22
-type Tenths = Int where -20 <= it <= 20
-type Askew = Int where -2 <= it <= 2
+type EdgeTenths = Int where -20 <= it <= 20
+type OffSouth = Int where -2 <= it <= 2
 
 // A wall that faces the noon sun when it's `declination` degrees toward one solstice. A patch hides
 // the rest of the year's noons, and ends `edge` tenths of a degree past the sun that faces the
@@ -244,8 +253,8 @@ data ShadeAtFoot {
   latitude: Temperate,
   declination: NearSolstice,
   is_june: Bool,
-  edge: Tenths,
-  askew: Askew,
+  edge: EdgeTenths,
+  askew: OffSouth,
 }
 
 fn ShadeAtFoot.wall(self) -> Wall {
@@ -256,18 +265,20 @@ fn ShadeAtFoot.wall(self) -> Wall {
   Wall { latitude: F64(@latitude), facing: F64(180 + @askew), tilt, shade }
 }
 
-test "nor is a line that the shade cuts off by the foot, but for a sliver" (drawn: ShadeAtFoot) {
+test "a line that the shade cuts off by the foot is hidden only if it must be" (
+  drawn: ShadeAtFoot,
+) {
   check_side(dial_for(request_for(drawn.wall())) else panic("there's no dial"))
 }
 
 type Tropical = Int where -23 <= it <= 23
-type Rim = Int where 70 <= it <= 82
+type RimHeight = Int where 70 <= it <= 82
 
 // Every line is short, and ends near one of the base's edges or corners.
-test "nor is a line on a level plate in a deep courtyard" (
+test "a line on a level plate in a deep courtyard is hidden only if it must be" (
   latitude: Tropical,
   facing: Turn,
-  rim: Rim,
+  rim: RimHeight,
   dates: Dates,
 ) {
   level = AnyRequest { wall: AnyWall { latitude, facing, tilt: 90 }, dates }

@@ -1,6 +1,5 @@
+import time { Hour }
 import ./model { AnyWall, sighting }
-
-type Hour = Int where 0 <= it <= 23
 
 const level = Wall { latitude: 51.5, facing: 180.0, tilt: 90.0 }
 

@@ -151,7 +151,7 @@ test "the base is on the plate, and is told from what's around it" (any_wall: An
   expect not dial.is_near_base(foot.scale(2.0) - left, 0.0)
 }
 
-test "refusals" {
+test "there's no dial for a wall with no sun, or for a pointer that's too tall" {
   expect requested(at_20_degrees(Wall { ..garden, tilt: -90.0 })) is none
   expect dial_for(Request { ..at_20_degrees(garden), sizes: Sizes { shortest: 200, tallest: 300 } })
     is none

@@ -56,7 +56,9 @@ test "every dial has a numbered hour, and each has a line or a dot that can be s
   check_hours(dial_for(drawn.request()) else return)
 }
 
-test "so it is when an hour is only sunlit at a solstice" (drawn: BriefHour) {
+test "an hour that's only sunlit at a solstice has a numeral, and a line or a dot" (
+  drawn: BriefHour,
+) {
   dial = dial_for(drawn.request()) else panic("there's no dial")
   expect dial.shows(:hour(drawn.hour))
   check_hours(dial)
@@ -156,7 +158,9 @@ test "every date has a curve or dots that can be seen" (drawn: AnyRequest, shade
   check_dates(dial_for(request) else return)
 }
 
-test "so it is when a solstice has only a moment of sun" (drawn: BriefHour) {
+test "a solstice with only a moment of sun has a curve or dots that can be seen" (
+  drawn: BriefHour,
+) {
   check_dates(dial_for(drawn.request()) else panic("there's no dial"))
 }
 
@@ -183,7 +187,7 @@ fn behind_slits(is_north: Bool, width: F64, eastern: F64?) -> Request {
 
 type Slit = Int where 1 <= it <= 30
 
-test "so it is when the sun only comes through slits" (
+test "a date whose sun only comes through slits has a curve or dots that can be seen" (
   is_north: Bool,
   width: Slit,
   eastern: Slit?,

@@ -90,7 +90,7 @@ data GivenHours { hours: Hours, is_joined: Bool }
 
 fn GivenHours.option(self) -> Text { "--hours{if @is_joined { "=" } else { " " }}{@hours}" }
 
-test "so is any second --hours, wherever it is and however it's written" (
+test "any second --hours is refused, wherever it is and however it's written" (
   first: GivenHours,
   second: GivenHours,
 ) with scenarios {

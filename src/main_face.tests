@@ -108,7 +108,7 @@ test "a wide plate on a south wall gets the tallest pointer, and isn't refused i
   })
 }
 
-test "a wall with no clear side for the base gets the tallest pointer too" with scenarios {
+test "a wall with no clear side for the base gets the tallest pointer" with scenarios {
   west = "--latitude 41.69 {on_meridian} --facing 293 --tilt 4"
   with_tool(() => { expect pointer_height("{west} {usual_plate}") == 73 })
 }

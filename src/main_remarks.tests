@@ -122,7 +122,7 @@ test "she's warned of small numerals, after the other remarks" with scenarios {
 }
 
 // The last is 2.99966 mm before it's rounded for the SVG.
-test "the warning starts just under 3 mm" with scenarios {
+test "the warning of small numerals starts just under 3 mm" with scenarios {
   (options, size) = each(("76", 2.986), ("77", 3.025), ("305 --max-pointer 17", 3.0))
   wall = "--latitude 51.45 {on_meridian} --facing 255 --tilt 10"
   with_tool(() => {

@@ -6,7 +6,7 @@ import ./main { with_tool }
 
 // Boston is 3.94 degrees east of its zone's meridian, and the sun is 14.1 minutes slow on 15
 // February.
-test "the table is for her own longitude and zone" with scenarios {
+test "the corrections are for her own longitude and zone" with scenarios {
   with_tool(() => {
     sheet = run_command("{boston} --facing 180 {usual_plate}").stdout
     expect lettering_after(sheet, "15th")[1] == "−2"
@@ -25,7 +25,7 @@ test "with shade, the sheet has the hours of sun, whatever --hours says" with sc
   })
 }
 
-test "either option brings that table, even if it shades nothing" with scenarios {
+test "--shade brings the hours of sun, even if it shades nothing" with scenarios {
   with_tool(() => {
     expect run_command("{garden} --shade 0-1=1").stdout.contains("Hours of sun")
     expect not run_command(garden).stdout.contains("Hours of sun")
@@ -87,7 +87,7 @@ test "a level plate that's laid as the sheet says has its noon line toward the p
   })
 }
 
-test "that bearing is never written as 360, and comes before the shade" with scenarios {
+test "a level plate's bearing is never written as 360, and comes before the shade" with scenarios {
   (facing, top) = each(("180", "0"), ("179.9999", "0"), ("200.5", "20.5"), ("360", "180"))
   with_tool(() => {
     (sheet, _) = saved("--latitude 51.5 --facing {facing} --tilt 90 --eaves 80")

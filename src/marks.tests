@@ -125,12 +125,15 @@ test "the pointer is as tall as the model's, and each subject with marks is draw
   compare_with_model(drawn.request())
 }
 
-test "so it is in shade" (drawn: AnyRequest, shade: AnyShade) {
+test "in shade, the pointer is as tall as the model's, and each subject with marks is drawn" (
+  drawn: AnyRequest,
+  shade: AnyShade,
+) {
   compare_with_model(drawn.under(shade))
 }
 
 // Generated walls lean toward the ends of their ranges.
-test "so it is on everyday walls, with and without named hours and dates" {
+test "the pointer is the model's on everyday walls, with and without named hours and dates" {
   wall = each(
     AnyWall { latitude: 51, facing: 255, tilt: 10 },
     AnyWall { latitude: 51, facing: 0, tilt: 10 },

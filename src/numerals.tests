@@ -5,10 +5,17 @@ import ./samples { Angle, AnyRequest, BriefHour, dial_for, request_for }
 import ./shade { Patch, Shade }
 import ./wall { Wall }
 
-type Side = Int where 30 <= it <= 1000
+// Numerals are tried on smaller plates than the other tests use.
+type SideFrom30 = Int where 30 <= it <= 1000
 type Tallest = Int where 1 <= it <= 300
 
-data AnyDial { wall: AnyWall, width: Side, height: Side, min_angle: Angle, tallest: Tallest }
+data AnyDial {
+  wall: AnyWall,
+  width: SideFrom30,
+  height: SideFrom30,
+  min_angle: Angle,
+  tallest: Tallest,
+}
 
 fn AnyDial.dial(self) -> Dial? {
   dial_for(Request {
@@ -49,15 +56,15 @@ test "numerals are on the plate, clear of each other and the pointer, and next t
   check_numerals(drawn.dial() else return)
 }
 
-test "so they are when she names hours and dates" (drawn: AnyRequest) {
+test "numerals are well placed when she names hours and dates" (drawn: AnyRequest) {
   check_numerals(dial_for(drawn.request()) else return)
 }
 
-test "so they are in shade" (drawn: AnyRequest, shade: AnyShade) {
+test "numerals are well placed in shade" (drawn: AnyRequest, shade: AnyShade) {
   check_numerals(dial_for(drawn.under(shade)) else return)
 }
 
-test "so they are when a line has little or no length" (drawn: BriefHour) {
+test "numerals are well placed when a line has little or no length" (drawn: BriefHour) {
   check_numerals(dial_for(drawn.request()) else panic("it fits"))
 }
 

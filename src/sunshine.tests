@@ -1,7 +1,7 @@
 import ./model { AnyShade, AnyWall, spot }
 import ./shade { Patch, Shade }
 
-type Tenths = Int where -234 <= it <= 234
+type DeclinationTenths = Int where -234 <= it <= 234
 
 // Half of the day is acos(-tan 51.5 tan 23.436) = 123.022 degrees, and the sun is due east or west
 // 69.830 degrees from noon.
@@ -42,11 +42,15 @@ fn compare_with_model(wall: Wall, declination: F64) {
   expect (sunlit_hours(wall, declination) - F64(lit) / 720.0).abs() < 0.021
 }
 
-test "the hours of sun are the model's" (any_wall: AnyWall, shade: AnyShade, tenths: Tenths) {
+test "the hours of sun are the model's" (
+  any_wall: AnyWall,
+  shade: AnyShade,
+  tenths: DeclinationTenths,
+) {
   compare_with_model(shade.on(any_wall.wall()), F64(tenths) / 10.0)
 }
 
-test "so they are when the sun lingers on the horizon, or in the wall's plane" {
+test "the hours of sun are the model's when it lingers on the horizon, or in the wall's plane" {
   (latitude, tilt) = each((89.0, 0.0), (45.0, 44.0))
   compare_with_model(Wall { latitude, facing: 0.0, tilt }, 1.0)
 }

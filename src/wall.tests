@@ -63,6 +63,6 @@ test "every place on the plate that sees the sky gets its shadow" (
   check_place(any_wall.wall(), x, y)
 }
 
-test "so does one whose sun is less than a thousandth of a degree high" {
+test "a place gets its shadow from a sun that's less than a thousandth of a degree high" {
   check_place(Wall { latitude: 0.0, facing: 0.0, tilt: -32.0 }, 100, -10)
 }
