@@ -305,27 +305,32 @@ def check_names(sheet):
             assert 0.5 * size < distance_to(curves[text.get("fill")], point) < size, text.text
 
 
-def check_rules(site, sheet):
-    check_page(site, sheet)
-    check_table(site, sheet)
-    if has_shade(site):
-        check_sunshine(site, sheet)
-    check_curves(site, sheet)
-    check_hour_lines(site, sheet)
-    check_legible(site, sheet)
+def strokes_and_dots(sheet):
+    strokes = list(groups(sheet, "face")[0].iter(f"{SVG}polyline"))
+    shapes = [shape for name in ["hour", "date"] for group in groups(sheet, name) for shape in group]
+    return strokes + list(filter(is_dot, shapes))
+
+
+def check_sunlit(site, sheet):
+    """All that's drawn is for a moment that was asked for, when the sun is up and out of the shade."""
     face = Face(site, sheet)
-    base = points(groups(sheet, "base")[0][0])
 
     # Any point on the plate is a shadow from in front of it, so only the horizon and the shade need
     # checking. The margins are for the SVG's rounding, and for a curve's straight strokes.
-    lines = list(groups(sheet, "face")[0].iter(f"{SVG}polyline"))
-    lines += [piece for name in ["hour", "date"] for group in groups(sheet, name) for piece in group if is_dot(piece)]
-    for altitude, hour, declination in [sun for line in lines for sun in face.along(line)]:
+    for altitude, hour, declination in [sun for line in strokes_and_dots(sheet) for sun in face.along(line)]:
         assert altitude > -0.02 and abs(declination) < SOLSTICE + 0.02 and is_asked_for(site, hour), (site, hour)
         assert not has_shade(site) or not is_shaded(site, *sun_place(site, hour, declination), 0.02), (site, hour)
-    for x, y in base + [point for line in lines for point in points(line)]:
-        assert 0 < x < site.width and 0 < y < site.height, site
 
+
+def check_on_plate(site, sheet):
+    """The base and every line are on the plate."""
+    for shape in [groups(sheet, "base")[0][0], *strokes_and_dots(sheet)]:
+        assert all(0 < x < site.width and 0 < y < site.height for x, y in points(shape)), site
+
+
+def check_numerals(site, sheet):
+    """Each hour line has one numeral, and each numeral gives the hour of the line that's nearest."""
+    face = Face(site, sheet)
     numerals = [int(text.text) for text in groups(sheet, "numerals")[0]]
     hour_lines = [[end for piece in group for end in points(piece)] for group in groups(sheet, "hour")]
     assert len(set(numerals)) == len(numerals) == len(hour_lines) > 0, site
@@ -334,6 +339,19 @@ def check_rules(site, sheet):
         nearest = min(hour_lines, key=lambda ends: min(dist(center, end) for end in ends))
         for end in nearest:
             assert hours_apart(number(site, face.seen(end)[1]), int(text.text)) < 0.005, (site, text.text)
+
+
+def check_rules(site, sheet):
+    check_page(site, sheet)
+    check_table(site, sheet)
+    if has_shade(site):
+        check_sunshine(site, sheet)
+    check_curves(site, sheet)
+    check_hour_lines(site, sheet)
+    check_legible(site, sheet)
+    check_sunlit(site, sheet)
+    check_on_plate(site, sheet)
+    check_numerals(site, sheet)
 
 
 def best_angles(site):
@@ -386,17 +404,14 @@ def check_dial(site, outcome):
 def check_refusal(site, outcome):
     """A pointer of 5 mm fits a plate of 200 mm, unless the sun only grazes something that's named."""
     assert (outcome.returncode, outcome.stdout) == (1, b""), (site, outcome.stderr)
-    hours = [hour for hour in range(24) if is_asked_for(site, hour)]
-    best = [max(sun_angle(site, hour, SOLSTICE * step / 720) for step in range(-720, 721)) for hour in hours]
-    is_in_shade = max(best) == 0 and any(title.endswith(":00") for title in sunlit_in_the_open(site))
+    hours, days = best_angles(site)
+    has_sun = max(hours.values()) > 0
+    is_in_shade = not has_sun and any(title in hours for title in sunlit_in_the_open(site))
     assert (b"in shade at every whole hour" in outcome.stderr) == is_in_shade, site
-    assert (b"never shines" in outcome.stderr) == (max(best) == 0 and not is_in_shade), site
-    if max(best) > 0:
-        minutes = [minute / 60 for minute in range(1440) if is_asked_for(site, minute / 60)]
-        for month, day in site.marks:
-            declination, _ = almanac(month, day, site.utc_offset)
-            best.append(max(sun_angle(site, hour, declination) for hour in minutes))
-        assert any(0 < angle < 5 for angle in best), site
+    assert (b"never shines" in outcome.stderr) == (not has_sun and not is_in_shade), site
+    if has_sun:
+        anniversaries = [angle for title, angle in days.items() if title.startswith("Day")]
+        assert any(0 < angle < 5 for angle in [*hours.values(), *anniversaries]), site
 
 
 def check_tallest(site, sheet):
