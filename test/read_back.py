@@ -1,6 +1,9 @@
 #!/usr/bin/env python3
 # Runs the built program, $PROGRAM, and checks the rules in NOTES.md against the SVG itself. All
 # that it knows of the pointer is what it measures on the cutout.
+#
+# Each check_ function judges one answer. Each test_ function chooses some walls and has them judged.
+# One that draws them at random has its own seed, so that changing it leaves the others' walls alone.
 import calendar
 import os
 import random
@@ -23,6 +26,7 @@ Site = namedtuple(
 SVG = "{http://www.w3.org/2000/svg}"
 GARDEN = Site(51.5, 255, 10, 400, 300)
 MONTHS = "Jan Feb Mar Apr May Jun Jul Aug Sep Oct Nov Dec".split()
+YEAR = [(month, day + 1) for month in range(1, 13) for day in range(calendar.monthrange(2028, month)[1])]
 
 
 def number(site, hour):
@@ -414,6 +418,14 @@ def check_refusal(site, outcome):
         assert any(0 < angle < 5 for angle in [*hours.values(), *anniversaries]), site
 
 
+def check_dial_or_refusal(site):
+    outcome = run(site)
+    if outcome.returncode == 0:
+        check_dial(site, outcome)
+    else:
+        check_refusal(site, outcome)
+
+
 def check_tallest(site, sheet):
     """One more millimetre is too much for the lines that are drawn within 15 degrees."""
     height = pointer_height(sheet)
@@ -433,124 +445,147 @@ def check_tallest(site, sheet):
     assert run(site, f"--min-pointer={round(height) + 1}").returncode == 1
 
 
-for site in [GARDEN, Site(-34, 20, 0, 300, 300), Site(70, 180, 90, 200, 500), Site(40, 100, -30, 600, 200)]:
-    check_tallest(site, sheet_for(site))
-
-chance, zones = random.Random(1), random.Random(2)
-for _ in range(60):
+def any_wall(chance):
     angles = [chance.uniform(-90, 90), chance.uniform(0, 360), chance.uniform(-45, 90)]
-    site = Site(*angles, chance.randint(200, 900), chance.randint(200, 900))
-    site = site._replace(longitude=zones.uniform(-180, 180), utc_offset=zones.randint(-48, 56) / 4)
-    check_dial(site, run(site))
-
-# A north wall is lit at dawn and at dusk, with nothing in between.
-north = Site(51.45, 0, 10, 400, 300)
-check_rules(north, sheet_for(north))
-assert len(groups(sheet_for(north), "date")[0]) == 2
-
-# At 4:00 the midsummer sun only just clears the horizon, and the line grows with the latitude. The
-# last two are 1.04 and 1.11 degrees long, or 1.40 and 1.50 mm, where twice the width is 1.43 mm.
-for latitude, has_dot in [(49.0759030, True), (49.1, True), (50.5, True), (50.6, False)]:
-    site = Site(latitude, 60, 0, 400, 300)
-    sheet = check_dial(site, run(site))
-    assert words(groups(sheet, "numerals")[0])[0] == "4" and is_dot(groups(sheet, "hour")[0][0]) == has_dot, site
-
-only_dot = Site(49.0759030, 60, 0, 400, 300, hours=(3, 4))
-check_dial(only_dot, run(only_dot))
-
-# An anniversary with a tenth of a millimetre on the plate, and then every date seen through a slit.
-for site, dots in [
-    (Site(51.45, 75, 45, 400, 300, marks=[(2, 7)], patches=[(115, 210, 0, 50)]), [False, False, True]),
-    (Site(45, 180, 0, 400, 300, marks=[(2, 7)], patches=[(180.05, 179.95, 0, 90)]), [True] * 4),
-]:
-    assert [is_dot(curve[0]) for curve in groups(check_dial(site, run(site)), "date")] == dots, site
-
-# These have hours and anniversaries of their own, some of which have little sun or none.
-year = [(month, day + 1) for month in range(1, 13) for day in range(calendar.monthrange(2028, month)[1])]
-for _ in range(150):
-    angles = [chance.uniform(-90, 90), chance.uniform(0, 360), chance.uniform(-45, 90)]
-    site = Site(
-        *angles,
-        width=chance.randint(200, 900),
-        height=chance.randint(200, 900),
-        longitude=chance.uniform(-180, 180),
-        utc_offset=chance.randint(-48, 56) / 4,
-        min_angle=chance.randint(5, 60),
-        hours=chance.sample(range(24), 2),
-        marks=chance.sample(year, chance.randint(0, 7)),
-    )
-    outcome = run(site)
-    if outcome.returncode == 0:
-        check_dial(site, outcome)
-    else:
-        check_refusal(site, outcome)
-
-# A house, a tree and a hedge.
-for site in [
-    GARDEN._replace(patches=[(240, 310, 0, 25)]),
-    GARDEN._replace(patches=[(215, 245, 25, 40)]),
-    Site(51.45, 180, 90, 400, 300, patches=[(0, 360, 0, 25)]),
-]:
-    check_tallest(site, check_dial(site, run(site)))
+    return Site(*angles, chance.randint(200, 900), chance.randint(200, 900))
 
 
-def any_patch():
+def any_patch(chance):
     start, low = chance.uniform(0, 360), chance.choice([0, chance.uniform(0, 60)])
     return start, (start + chance.uniform(2, 120)) % 360, low, min(low + chance.uniform(2, 50), 90)
 
 
-for _ in range(50):
-    latitude = chance.uniform(-70, 70)
-    site = Site(
-        latitude,
-        facing=(chance.uniform(-120, 120) + 180 * (latitude > 0)) % 360,
-        tilt=chance.uniform(-10, 90),
-        width=chance.randint(200, 900),
-        height=chance.randint(200, 900),
-        utc_offset=chance.randint(-12, 14),
-        hours=chance.choice([None, chance.sample(range(24), 2)]),
-        marks=chance.sample(year, chance.randint(0, 2)),
-        patches=[any_patch() for _ in range(chance.randint(1, 6))],
-        eaves=chance.choice([None, chance.uniform(10, 85)]),
-    )
-    outcome = run(site)
-    if outcome.returncode == 0:
-        check_dial(site, outcome)
-    else:
-        check_refusal(site, outcome)
+def test_the_pointer_is_the_tallest():
+    for site in [GARDEN, Site(-34, 20, 0, 300, 300), Site(70, 180, 90, 200, 500), Site(40, 100, -30, 600, 200)]:
+        check_tallest(site, sheet_for(site))
 
-# In summer time: all round the clock, through midnight, in shade, and where hours have little sun.
-for site in [
-    GARDEN,
-    Site(80, 180, 90, 400, 400, longitude=15, utc_offset=1),
-    Site(69.65, 0, 0, 400, 300, longitude=18.96, utc_offset=1, hours=(22, 2)),
-    Site(-34.93, 0, 0, 400, 300, longitude=138.6, utc_offset=9.5, hours=(9, 15), marks=[(3, 1)]),
-    Site(40.71, 0, 0, 400, 300, longitude=-74.01, utc_offset=-5, hours=(23, 7)),
-    GARDEN._replace(patches=[(240, 310, 0, 25)], eaves=70, utc_offset=14),
-]:
-    site = site._replace(summer_time=True)
+
+def test_any_wall_in_any_zone():
+    chance, zones = random.Random(1), random.Random(2)
+    for _ in range(60):
+        site = any_wall(chance)._replace(longitude=zones.uniform(-180, 180), utc_offset=zones.randint(-48, 56) / 4)
+        check_dial(site, run(site))
+
+
+def test_a_north_wall_is_lit_at_dawn_and_dusk_and_not_between():
+    north = Site(51.45, 0, 10, 400, 300)
+    sheet = sheet_for(north)
+    check_rules(north, sheet)
+    assert len(groups(sheet, "date")[0]) == 2
+
+
+def test_a_short_hour_is_a_dot():
+    # At 4:00 the midsummer sun only just clears the horizon, and the line grows with the latitude. The
+    # last two are 1.04 and 1.11 degrees long, or 1.40 and 1.50 mm, where twice the width is 1.43 mm.
+    for latitude, has_dot in [(49.0759030, True), (49.1, True), (50.5, True), (50.6, False)]:
+        site = Site(latitude, 60, 0, 400, 300)
+        sheet = check_dial(site, run(site))
+        assert words(groups(sheet, "numerals")[0])[0] == "4" and is_dot(groups(sheet, "hour")[0][0]) == has_dot, site
+
+
+def test_the_only_hour_may_be_a_dot():
+    site = Site(49.0759030, 60, 0, 400, 300, hours=(3, 4))
     check_dial(site, run(site))
 
-# The sun barely touches that north wall at 8:00, so naming it leaves no room, as in standard time.
-grazed = Site(40.71, 0, 0, 400, 300, hours=(23, 9), summer_time=True)
-check_refusal(grazed, run(grazed))
 
-# A skyline that's given degree by degree.
-skyline = GARDEN._replace(patches=[(start, start + 1, 0, chance.uniform(5, 30)) for start in range(360)])
-check_rules(skyline, sheet_for(skyline))
+def test_a_short_date_is_a_dot():
+    # An anniversary with a tenth of a millimetre on the plate, and then every date seen through a slit.
+    for site, dots in [
+        (Site(51.45, 75, 45, 400, 300, marks=[(2, 7)], patches=[(115, 210, 0, 50)]), [False, False, True]),
+        (Site(45, 180, 0, 400, 300, marks=[(2, 7)], patches=[(180.05, 179.95, 0, 90)]), [True] * 4),
+    ]:
+        assert [is_dot(curve[0]) for curve in groups(check_dial(site, run(site)), "date")] == dots, site
 
-check_names(sheet_for(GARDEN._replace(marks=[(5, 2), (10, 20)])))
 
-# A name can't break the SVG.
-name = "</text><script>&\"é\x01"
-texts = words(sheet_for(GARDEN, f"--mark=05-02={name}"))
-assert name.replace("\x01", "\ufffd") + " (2 May)" in texts
+def test_any_hours_and_anniversaries():
+    # Some of them have little sun or none.
+    chance = random.Random(3)
+    for _ in range(150):
+        site = any_wall(chance)._replace(
+            longitude=chance.uniform(-180, 180),
+            utc_offset=chance.randint(-48, 56) / 4,
+            min_angle=chance.randint(5, 60),
+            hours=chance.sample(range(24), 2),
+            marks=chance.sample(YEAR, chance.randint(0, 7)),
+        )
+        check_dial_or_refusal(site)
 
-# The smallest plate has no room for a pointer.
-assert run(GARDEN._replace(width=1, height=1), "--min-pointer=1").returncode == 1
 
-# The largest plate, with every day of the year marked.
-largest = GARDEN._replace(width=1_000_000, height=1_000_000, marks=year)
-sheet = sheet_for(largest)
-assert len(groups(sheet, "date")) == 366 + 3
-check_rules(largest, sheet)
+def test_the_pointer_is_the_tallest_behind_a_house_a_tree_or_a_hedge():
+    for site in [
+        GARDEN._replace(patches=[(240, 310, 0, 25)]),
+        GARDEN._replace(patches=[(215, 245, 25, 40)]),
+        Site(51.45, 180, 90, 400, 300, patches=[(0, 360, 0, 25)]),
+    ]:
+        check_tallest(site, check_dial(site, run(site)))
+
+
+def test_any_shade():
+    chance = random.Random(4)
+    for _ in range(50):
+        latitude = chance.uniform(-70, 70)
+        site = Site(
+            latitude,
+            facing=(chance.uniform(-120, 120) + 180 * (latitude > 0)) % 360,
+            tilt=chance.uniform(-10, 90),
+            width=chance.randint(200, 900),
+            height=chance.randint(200, 900),
+            utc_offset=chance.randint(-12, 14),
+            hours=chance.choice([None, chance.sample(range(24), 2)]),
+            marks=chance.sample(YEAR, chance.randint(0, 2)),
+            patches=[any_patch(chance) for _ in range(chance.randint(1, 6))],
+            eaves=chance.choice([None, chance.uniform(10, 85)]),
+        )
+        check_dial_or_refusal(site)
+
+
+def test_a_skyline_given_degree_by_degree():
+    chance = random.Random(5)
+    site = GARDEN._replace(patches=[(start, start + 1, 0, chance.uniform(5, 30)) for start in range(360)])
+    check_rules(site, sheet_for(site))
+
+
+def test_summer_time():
+    # All round the clock, through midnight, in shade, and where hours have little sun.
+    for site in [
+        GARDEN,
+        Site(80, 180, 90, 400, 400, longitude=15, utc_offset=1),
+        Site(69.65, 0, 0, 400, 300, longitude=18.96, utc_offset=1, hours=(22, 2)),
+        Site(-34.93, 0, 0, 400, 300, longitude=138.6, utc_offset=9.5, hours=(9, 15), marks=[(3, 1)]),
+        Site(40.71, 0, 0, 400, 300, longitude=-74.01, utc_offset=-5, hours=(23, 7)),
+        GARDEN._replace(patches=[(240, 310, 0, 25)], eaves=70, utc_offset=14),
+    ]:
+        site = site._replace(summer_time=True)
+        check_dial(site, run(site))
+
+
+def test_a_grazed_hour_leaves_no_room_in_summer_time():
+    # The sun barely touches this north wall at 8:00, so naming it leaves no room, as in standard time.
+    site = Site(40.71, 0, 0, 400, 300, hours=(23, 9), summer_time=True)
+    check_refusal(site, run(site))
+
+
+def test_each_name_runs_beside_its_curve():
+    check_names(sheet_for(GARDEN._replace(marks=[(5, 2), (10, 20)])))
+
+
+def test_a_name_cannot_break_the_svg():
+    name = "</text><script>&\"é\x01"
+    texts = words(sheet_for(GARDEN, f"--mark=05-02={name}"))
+    assert name.replace("\x01", "\ufffd") + " (2 May)" in texts
+
+
+def test_the_smallest_plate_has_no_room_for_a_pointer():
+    assert run(GARDEN._replace(width=1, height=1), "--min-pointer=1").returncode == 1
+
+
+def test_the_largest_plate_with_every_day_marked():
+    site = GARDEN._replace(width=1_000_000, height=1_000_000, marks=YEAR)
+    sheet = sheet_for(site)
+    assert len(groups(sheet, "date")) == 366 + 3
+    check_rules(site, sheet)
+
+
+if __name__ == "__main__":
+    for test in [value for name, value in globals().items() if name.startswith("test_")]:
+        test()
