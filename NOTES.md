@@ -1,5 +1,7 @@
 # Notes
 
+README.md says what the pointer, its foot and its base are, and which marks are requested.
+
 ## Rules that must always hold
 1. **Darkness.** No mark is drawn for a moment when the sun is below the horizon, behind the wall,
    or behind something that I told it about. Such a moment is dark in every rule, and lines and
@@ -68,7 +70,7 @@
   colours repeat after six anniversaries.
 - Each date is drawn over those before it in the key, and hours are drawn over dates. So where two
   curves or dots are in the same place, only the last one's colour shows.
-- The table of corrections is for the 5th, 15th and 25th of each month, and allows for the longitude.
+- The corrections are for the 5th, 15th and 25th of each month, and allow for the longitude.
 - The table "Hours of sun" ignores `--hours`. It has one decimal place, and is right to within 0.1.
 - The top of a level plate is the side opposite `--facing`. At `--tilt 90` exactly, "Wall" gives
   that bearing, from 0 up to but not including 360, on a line before any shade.

@@ -1,7 +1,10 @@
 // Runs the real main on a simulated machine, and checks how it saves the dial and reads its
 // options. The files main_*.tests check the rest, and commands.tests has what they all share.
 import server/scenarios { CommandResult, read_file, run_command }
-import ./commands { complaint, garden, on_meridian, refused, saved, unlit, usual_plate }
+import ./commands {
+  bristol, complaint, garden, off_plate, on_meridian, refused, saved, unlit, usual_plate,
+}
+import ./drawings { lettering_after, numbered_lines }
 import ./request { Hours }
 
 pub fn with_tool(scene: fn()) { scenarios.run(main, autostart: false, scene) }
@@ -13,6 +16,18 @@ test "the dial is printed or saved" with scenarios {
     expect printed.stdout.starts_with("<svg ") and printed.stdout.ends_with("</svg>\n")
     expect run_command("{garden} --out dial.svg") == CommandResult { stderr: printed.stderr }
     expect read_file("dial.svg") == printed.stdout
+  })
+}
+
+test "README.md's first example does what it says" with scenarios {
+  wall = "{bristol} --facing 255 --tilt 10 {usual_plate}"
+  with_tool(() => {
+    expect run_command("{wall} --mark '05-02=Ann & Tom' --mark 10-20=Grandpa --out dial.svg")
+      == CommandResult { stderr: "{off_plate}: 11:00\n" }
+    sheet = read_file("dial.svg") else panic("nothing was saved")
+    expect numbered_lines(sheet) == "12 13 14 15 16 17 18 19 20"
+    expect sheet.contains("Pointer, 70 mm tall") and lettering_after(sheet, "15th")[6] == "+16"
+    expect sheet.contains(`width="433.136mm" height="596.805mm"`)
   })
 }
 
